@@ -1,0 +1,33 @@
+// The built-in words, and which of them a rack of letters can make.
+
+const source: Str = embed "words.txt"
+
+pub const all: List<Text> = source.words().list().map(word => Text(word))
+
+// Whether the rack has every letter of the word, as many times as the word uses it.
+pub fn can_make(word: [u8], rack: [u8]) -> Bool {
+  claim result == every letter in word {
+    word.count(it => it == letter) <= rack.count(it => it == letter)
+  }
+
+  word.all(letter => word.count(it => it == letter) <= rack.count(it => it == letter))
+}
+
+pub fn is_listed(list: [Text], letters: [u8]) -> Bool {
+  claim result == any word in list { word.bytes == letters }
+
+  list.any(word => word.bytes == letters)
+}
+
+// Returns every word of this length that the rack can make.
+pub fn makeable(list: [Text], length: Int, rack: [u8]) -> List<Text> {
+  claim every word in result {
+    list.has(word) and word.size == length and can_make(word, rack)
+  }
+
+  claim every word in list {
+    if word.size == length and can_make(word, rack) { result.has(word) }
+  }
+
+  list.filter(word => word.size == length and can_make(word, rack))
+}
