@@ -1,0 +1,184 @@
+// Where every bike is. Only this file can move one. A bike's id is its position in the fleet.
+import ./town { Station }
+
+pub const van_capacity = 4
+
+pub data Dock { station: Station, number: Int }
+pub type Place = parked | away(trip: Int)
+
+// A bike always holds one dock. That's the one that it's parked in, or else the one that's reserved
+// for it at the end of its trip.
+pub data Bike { letter: u8, dock: Dock, place: Place = :parked }
+
+pub type Carrier = group(Int) | van
+
+// A group's ride or the van's haul. The bikes are in the order in which they travel.
+pub data Trip { carrier: Carrier, from: Station, to: Station, bikes: List<Int> }
+
+pub type Refusal = not_parked_there | no_room | van_is_out | van_is_overloaded
+
+pub type Fleet { pub readonly bikes: List<Bike>, pub readonly trips: List<Trip> = [] }
+  // Every dock that's held exists, and is held by just one bike.
+  claim are_docked_apart(@bikes)
+  // A bike is either parked and on no trip, or away on exactly one.
+  claim every id, bike in @bikes {
+    if bike.place is :away(number) { 0 <= number < @trips.size and @trips[number].bikes.has(id) }
+  }
+  // Every bike on a trip is there just once, and holds a dock at the trip's destination.
+  claim every number, trip in @trips {
+    are_distinct(trip.bikes) and every id in trip.bikes {
+      0 <= id < @bikes.size
+        and @bikes[id].place == :away(number)
+        and @bikes[id].dock.station == trip.to
+    }
+  }
+  // There's only one van, and it's small.
+  claim @trips.count(trip => trip.carrier == :van) <= 1
+  claim every trip in @trips {
+    if trip.carrier == :van { trip.bikes.size <= van_capacity }
+  }
+
+spec fn are_docked_apart(bikes: [Bike]) -> Bool {
+  (every bike in bikes { 0 <= bike.dock.number < bike.dock.station.docks })
+    and every later in 0..bikes.size {
+      every earlier in 0..later { bikes[earlier].dock != bikes[later].dock }
+    }
+}
+
+pub fn are_distinct(ids: [Int]) -> Bool {
+  every later in 0..ids.size {
+    every earlier in 0..later { ids[earlier] != ids[later] }
+  }
+}
+
+// Parks a bike for each letter. There's a rack for each station, from the summit down.
+pub fn Fleet.new(racks: [Text]) -> Fleet {
+  claim result.trips.is_empty()
+
+  var bikes = List<Bike>()
+  for station in Station.all {
+    invariant are_docked_apart(bikes) and every bike in bikes { bike.place == :parked }
+
+    for letter in racks[Int(station)].bytes {
+      invariant are_docked_apart(bikes) and every bike in bikes { bike.place == :parked }
+
+      dock = unheld_docks(bikes, station).first() else panic("a rack has more bikes than docks")
+      bikes.push(Bike { letter, dock })
+    }
+  }
+
+  Fleet { bikes }
+}
+
+fn unheld_docks(bikes: [Bike], station: Station) -> List<Dock> {
+  claim every dock in result {
+    dock.station == station
+      and 0 <= dock.number < station.docks
+      and every bike in bikes { bike.dock != dock }
+  }
+
+  claim every number in 0..station.docks {
+    result.has(Dock { station, number })
+      or any bike in bikes { bike.dock == Dock { station, number } }
+  }
+
+  claim every later in 0..result.size {
+    every earlier in 0..later { result[earlier] != result[later] }
+  }
+
+  var docks = List<Dock>()
+  for number in 0..station.docks {
+    dock = Dock { station, number }
+    if bikes.all(bike => bike.dock != dock) { docks.push(dock) }
+  }
+
+  docks
+}
+
+// How many of a station's docks are neither taken nor reserved.
+pub fn Fleet.room_at(self, station: Station) -> Int { unheld_docks(@bikes, station).size }
+
+pub fn Bike.is_parked_at(self, station: Station) -> Bool {
+  @place == :parked and @dock.station == station
+}
+
+// The letters that are parked at a station. Those that are still on their way don't count.
+pub fn Fleet.rack(self, station: Station) -> List<u8> {
+  @bikes.filter(bike => bike.is_parked_at(station)).map(bike => bike.letter)
+}
+
+// Whether these are all different bikes, and are all parked at the station.
+pub fn Fleet.are_parked_at(self, ids: [Int], station: Station) -> Bool {
+  are_distinct(ids) and ids.all(id => 0 <= id < @bikes.size and @bikes[id].is_parked_at(station))
+}
+
+pub fn Fleet.letters_of(self, ids: [Int]) -> List<u8> { ids.map(id => @bikes[id].letter) }
+
+pub fn Fleet.is_van_out(self) -> Bool { @trips.any(trip => trip.carrier == :van) }
+
+pub fn Fleet.refusal(self, trip: Trip) -> Refusal? {
+  if not @are_parked_at(trip.bikes, trip.from) { return :not_parked_there }
+  if trip.carrier == :van and @is_van_out() { return :van_is_out }
+  if trip.carrier == :van and trip.bikes.size > van_capacity { return :van_is_overloaded }
+  if trip.bikes.size > @room_at(trip.to) { return :no_room }
+  none
+}
+
+// Reserves a dock for each of the trip's bikes, and sends them off. The docks that they leave are
+// free at once.
+pub fn Fleet.start(edit self, trip: Trip) {
+  claim succeeds == ((old self).refusal(trip) is none)
+  claim if fails { identical(self, old self) } else { @trips == old @trips + [trip] }
+  claim are_same_letters(@bikes, old @bikes)
+  claim every id, bike in old @bikes { trip.bikes.has(id) or @bikes[id] == bike }
+
+  if @refusal(trip) is some(reason) { fail reason }
+  reserve(edit @bikes, trip.bikes, trip.to, @trips.size)
+  @trips.push(trip)
+}
+
+fn reserve(edit bikes: List<Bike>, ids: [Int], station: Station, trip: Int) {
+  proved require are_docked_apart(bikes) and are_distinct(ids)
+  proved require every id in ids { 0 <= id < bikes.size }
+  proved require ids.size <= unheld_docks(bikes, station).size
+  claim are_docked_apart(bikes) and are_same_letters(bikes, old bikes)
+  claim every id in ids {
+    bikes[id].place == :away(trip) and bikes[id].dock.station == station
+  }
+
+  claim every id, bike in old bikes { ids.has(id) or bikes[id] == bike }
+
+  docks = unheld_docks(bikes, station)
+  for seat, id in ids {
+    invariant are_docked_apart(bikes) and are_same_letters(bikes, old bikes)
+    invariant every later in seat..docks.size {
+      every bike in bikes { bike.dock != docks[later] }
+    }
+
+    invariant every done in ids[..seat] {
+      bikes[done].place == :away(trip) and bikes[done].dock.station == station
+    }
+
+    invariant every other, bike in old bikes { ids[..seat].has(other) or bikes[other] == bike }
+
+    bikes[id].dock = docks[seat]
+    bikes[id].place = :away(trip)
+  }
+}
+
+// Ends every trip. No bike is turned away, since each parks in the dock that it already holds.
+pub fn Fleet.arrive(edit self) {
+  claim @trips.is_empty() and are_same_letters(@bikes, old @bikes)
+  claim every id, bike in old @bikes { @bikes[id].dock == bike.dock }
+  claim every trip in old @trips {
+    every id in trip.bikes { @bikes[id].is_parked_at(trip.to) }
+  }
+
+  for edit bike in @bikes { bike.place = :parked }
+  @trips.clear()
+}
+
+// No bike has appeared, vanished or changed its letter.
+pub spec fn are_same_letters(now: [Bike], before: [Bike]) -> Bool {
+  now.size == before.size and every id, bike in before { now[id].letter == bike.letter }
+}
