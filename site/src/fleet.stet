@@ -112,6 +112,25 @@ pub fn Fleet.are_parked_at(self, ids: [Int], station: Station) -> Bool {
   are_distinct(ids) and ids.all(id => 0 <= id < @bikes.size and @bikes[id].is_parked_at(station))
 }
 
+// Returns a bike that's parked at the station, has this letter, and isn't one of those excluded.
+pub fn Fleet.find(self, station: Station, letter: u8, excluded: [Int]) -> Int? {
+  @parked_at(station).first_where(id => @bikes[id].letter == letter and not excluded.has(id))
+}
+
+// The bikes that are parked at a station, in the order of their docks.
+pub fn Fleet.parked_at(self, station: Station) -> List<Int> {
+  ids = List.filled_by(@bikes.size, id => id).filter(id => @bikes[id].is_parked_at(station))
+  ids.sorted_by(id => @bikes[id].dock.number)
+}
+
+// Chooses bikes at the station that spell the word, or returns none if it lacks a letter.
+pub fn Fleet.spell(self, station: Station, word: [u8]) -> List<Int>? {
+  var ids = List<Int>()
+  for letter in word { ids.push(try @find(station, letter, ids)) }
+
+  ids
+}
+
 pub fn Fleet.letters_of(self, ids: [Int]) -> List<u8> { ids.map(id => @bikes[id].letter) }
 
 pub fn Fleet.is_van_out(self) -> Bool { @trips.any(trip => trip.carrier == :van) }

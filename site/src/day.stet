@@ -1,0 +1,146 @@
+// One day of the bike share: who is waiting, what the player may do, and how an hour passes.
+import ./fares
+import ./fleet { Fleet, Trip }
+import ./lineups
+import ./schedule { Request, closing_hour, opening_hour }
+import ./town { Station }
+import ./words
+
+// How many hours a group waits before it walks.
+pub const patience = 2
+
+// Whether a group could ride now. Only the letters can make that impossible, and a full destination
+// is reported as just that.
+pub type Prospect = ready(word: Text) | no_room | impossible
+
+pub type Fate = undecided | rode(word: Text, fare: Int, hour: Int) | walked(Prospect)
+
+// A group's id is its position in the day.
+pub data Group { request: Request, has_hint: Bool = false, fate: Fate = :undecided }
+
+pub type Move =
+  | ride(group: Int, bikes: List<Int>)
+  | haul(from: Station, to: Station, bikes: List<Int>)
+  | hint(group: Int)
+  | next_hour
+
+pub type Refusal = closed | not_waiting | wrong_length | not_a_word | pointless_haul
+
+pub type Day {
+  pub readonly fleet: Fleet,
+  pub readonly groups: List<Group>,
+  pub readonly hour: Int = opening_hour,
+}
+
+pub fn Day.new(racks: [Text], requests: [Request]) -> Day {
+  Day { fleet: Fleet(racks), groups: requests.map(request => Group { request }) }
+}
+
+pub fn Day.is_over(self) -> Bool { @hour >= closing_hour }
+
+pub fn Day.is_waiting(self, id: Int) -> Bool {
+  0 <= id < @groups.size and @groups[id].fate == :undecided and @groups[id].request.hour <= @hour
+}
+
+pub fn Day.waiting(self) -> List<Int> {
+  List.filled_by(@groups.size, id => id).filter(id => @is_waiting(id))
+}
+
+// The groups that will come when this hour ends.
+pub fn Day.expected(self) -> List<Request> {
+  @groups.map(group => group.request).filter(request => request.hour == @hour + 1)
+}
+
+// Whether a group that's still waiting when this hour ends will walk.
+pub fn Day.is_last_chance(self, request: Request) -> Bool {
+  @hour + 1 >= min(request.hour + patience, closing_hour)
+}
+
+// If the group could ride, this has the word that would earn the most.
+pub fn Day.prospect(self, request: Request) -> Prospect {
+  spec rack = @fleet.rack(request.from)
+  claim (result == :impossible)
+    == not any word in words.all { word.size == request.size and words.can_make(word, rack) }
+  claim if result is :ready(word) {
+    words.all.has(word)
+      and word.size == request.size
+      and words.can_make(word, rack)
+      and request.size <= @fleet.room_at(request.to)
+  }
+
+  claim if result == :no_room { @fleet.room_at(request.to) < request.size }
+
+  choices = words.makeable(words.all, request.size, @fleet.rack(request.from))
+  best = choices.max_by(word => fares.fare(word)) else return :impossible
+  if @fleet.room_at(request.to) < request.size { :no_room } else { :ready(best) }
+}
+
+// Whatever the player does goes through here.
+pub fn Day.play(edit self, move: Move) {
+  claim fleet.are_same_letters(@fleet.bikes, old @fleet.bikes)
+  claim if fails { identical(self, old self) }
+
+  if @is_over() { fail Refusal.closed }
+  match move {
+    :ride(group, bikes) => @ride(group, bikes)
+    :haul(from, to, bikes) => {
+      if bikes.is_empty() or from == to { fail Refusal.pointless_haul }
+      @fleet.start(Trip { carrier: :van, from, to, bikes })
+    }
+    :hint(group) => {
+      if not @is_waiting(group) { fail Refusal.not_waiting }
+      @groups[group].has_hint = true
+    }
+    :next_hour => @end_hour()
+  }
+}
+
+fn Day.ride(edit self, id: Int, bikes: [Int]) {
+  spec request = old @groups[id].request
+  claim fleet.are_same_letters(@fleet.bikes, old @fleet.bikes)
+  claim if fails { identical(self, old self) }
+
+  // A group rides if, and only if, it's given a listed word of its size, in bikes that are parked
+  // at its station, and its destination has room.
+  claim succeeds
+    == ((old self).is_waiting(id)
+      and bikes.size == request.size
+      and (old @fleet).are_parked_at(bikes, request.from)
+      and words.is_listed(words.all, (old @fleet).letters_of(bikes))
+      and request.size <= (old @fleet).room_at(request.to))
+  claim if succeeds {
+    @fleet.trips
+        == old @fleet.trips
+          + [Trip { carrier: :group(id), from: request.from, to: request.to, bikes }]
+      and not @is_waiting(id)
+  }
+
+  // No group is called impossible while there's some choice of bikes that would serve it.
+  claim if succeeds { (old self).prospect(request) != :impossible }
+
+  if not @is_waiting(id) { fail Refusal.not_waiting }
+  Request { size, from, to, .. } = @groups[id].request
+  if bikes.size != size { fail Refusal.wrong_length }
+  if not @fleet.are_parked_at(bikes, from) { fail fleet.Refusal.not_parked_there }
+  letters = @fleet.letters_of(bikes)
+  if not words.is_listed(words.all, letters) { fail Refusal.not_a_word }
+
+  proof lineups.rack_makes_any_lineup(@fleet, from, bikes)
+  @fleet.start(Trip { carrier: :group(id), from, to, bikes })
+  fare = if @groups[id].has_hint { 0 } else { fares.fare(letters) }
+  @groups[id].fate = :rode(letters.utf8_lossy(), fare, @hour)
+}
+
+fn Day.end_hour(edit self) {
+  claim fleet.are_same_letters(@fleet.bikes, old @fleet.bikes)
+
+  // A group that gives up is judged by the letters that it saw, before this hour's trips arrive.
+  @groups = @groups.map(group => {
+    gives_up =
+      group.fate == :undecided and group.request.hour <= @hour and @is_last_chance(group.request)
+    if gives_up { Group { ..group, fate: :walked(@prospect(group.request)) } } else { group }
+  })
+
+  @fleet.arrive()
+  @hour += 1
+}

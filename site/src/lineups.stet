@@ -1,0 +1,56 @@
+// A proof that counting a rack's letters never misses a word that its bikes could line up to spell.
+import ./fleet { Bike, Fleet, are_distinct }
+import ./town { Station }
+import ./words
+
+// Whichever of a station's bikes are lined up, its rack can make what they spell.
+pub proof fn rack_makes_any_lineup(fleet: Fleet, station: Station, ids: [Int]) {
+  require fleet.are_parked_at(ids, station)
+  claim words.can_make(fleet.letters_of(ids), fleet.rack(station))
+
+  prove every letter in fleet.letters_of(ids) {
+    fleet.letters_of(ids).count(it => it == letter) <= fleet.rack(station).count(it => it == letter)
+  } by {
+    rack_has_enough_of(fleet, station, ids, letter)
+  }
+}
+
+proof fn rack_has_enough_of(fleet: Fleet, station: Station, ids: [Int], letter: u8) {
+  require fleet.are_parked_at(ids, station)
+  claim fleet.letters_of(ids).count(it => it == letter)
+    <= fleet.rack(station).count(it => it == letter)
+
+  bikes = fleet.bikes
+  chosen_are_no_more(bikes, station, ids, letter, bikes.size)
+  count_same(
+    ids,
+    id => id < bikes.size and bikes[id].letter == letter,
+    id => bikes[id].letter == letter,
+  )
+}
+
+// By induction on how many of the fleet's bikes have been looked at.
+proof fn chosen_are_no_more(bikes: [Bike], station: Station, ids: [Int], letter: u8, seen: Int) {
+  require 0 <= seen <= bikes.size and are_distinct(ids)
+  require every id in ids { 0 <= id < bikes.size and bikes[id].is_parked_at(station) }
+  claim ids.count(id => id < seen and bikes[id].letter == letter)
+    <= bikes[..seen].count(bike => bike.is_parked_at(station) and bike.letter == letter)
+
+  if seen == 0 { return }
+  before = seen - 1
+  chosen_are_no_more(bikes, station, ids, letter, before)
+  if ids.find(before) is some(at) {
+    count_differs_at(
+      ids,
+      at,
+      id => id < seen and bikes[id].letter == letter,
+      id => id < before and bikes[id].letter == letter,
+    )
+  } else {
+    count_same(
+      ids,
+      id => id < seen and bikes[id].letter == letter,
+      id => id < before and bikes[id].letter == letter,
+    )
+  }
+}
