@@ -1,4 +1,5 @@
 // One day of the bike share: who is waiting, what the player may do, and how an hour passes.
+import json { Json }
 import ./fares
 import ./fleet { Fleet, Trip }
 import ./lineups
@@ -18,7 +19,7 @@ pub type Fate = undecided | rode(word: Text, fare: Int, hour: Int) | walked(Pros
 // A group's id is its position in the day.
 pub data Group { request: Request, has_hint: Bool = false, fate: Fate = :undecided }
 
-pub type Move =
+pub type Move is Json =
   | ride(group: Int, bikes: List<Int>)
   | haul(from: Station, to: Station, bikes: List<Int>)
   | hint(group: Int)
