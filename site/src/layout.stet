@@ -1,0 +1,86 @@
+// Where things go in the picture. The road winds round the hill, so each stretch that can be seen
+// comes out of a tunnel on the left and runs down to a bend on the right. That way a word always
+// reads from left to right.
+import ./fleet { Dock, Fleet, Trip }
+import ./town { Station }
+
+pub const width = 1160.0
+pub const height = 890.0
+
+// How far the road drops for each unit that it runs to the right.
+pub const slope = 0.035
+
+const dock_spacing = 40.0
+pub const rider_spacing = 36.0
+const gap_between_trips = 30.0
+const road_depth = 50.0
+
+// The point on the ground under something.
+pub data Spot { x: F64, y: F64 }
+
+// The level of a station's terrace, at the picture's left edge.
+pub fn level(station: Station) -> F64 { 170.0 + 118.0 * F64(Int(station)) }
+
+pub fn tunnel_x(station: Station) -> F64 { 24.0 + 16.0 * F64(Int(station)) }
+
+pub table bend_x(station: Station) -> F64 {
+  :summit  => 830.0
+  :abbey   => 895.0
+  :college => 950.0
+  :market  => 995.0
+  :mill    => 1035.0
+  :harbor  => 1105.0
+}
+
+fn on_terrace(station: Station, x: F64) -> Spot { Spot { x, y: level(station) + slope * x } }
+
+pub fn on_road(station: Station, x: F64) -> Spot {
+  Spot { x, y: on_terrace(station, x).y + road_depth }
+}
+
+pub fn landmark(station: Station) -> Spot { on_terrace(station, tunnel_x(station) + 80.0) }
+
+fn rack_x(station: Station) -> F64 { tunnel_x(station) + 166.0 }
+
+pub fn dock(dock: Dock) -> Spot {
+  on_terrace(dock.station, rack_x(dock.station) + dock_spacing * F64(dock.number))
+}
+
+// Where a group waits, past the end of the rack. A station gets at most one group in an hour, and
+// none stays for more than two, so the hour at which it came gives it a place of its own.
+pub fn queue(station: Station, hour: Int) -> Spot {
+  rack_end = rack_x(station) + dock_spacing * F64(station.docks)
+  on_terrace(station, rack_end + 32.0 + 92.0 * F64(hour % 2))
+}
+
+pub fn is_uphill(trip: Trip) -> Bool { town.descent(trip.from, trip.to) < 0 }
+
+// The van takes up a place at each end of its load, since its cab is at whichever one is in front.
+fn spare_places(trip: Trip) -> Int {
+  if trip.carrier == :van { 1 } else { 0 }
+}
+
+// Where a trip's first bike stands on a station's road, if these other trips are lined up before
+// it.
+fn lineup_x(station: Station, trip: Trip, before: [Trip]) -> F64 {
+  places = before.sum(other => other.bikes.size + 2 * spare_places(other)) + spare_places(trip)
+  rack_x(station) + rider_spacing * F64(places) + gap_between_trips * F64(before.size)
+}
+
+// Where one seat of a trip is. The seats of the van's cab are just outside those of its bikes.
+pub fn seat(trips: [Trip], number: Int, place: Int) -> Spot {
+  trip = trips[number]
+  start = lineup_x(trip.from, trip, trips[..number].filter(other => other.from == trip.from))
+  on_road(trip.from, start + rider_spacing * F64(place))
+}
+
+pub fn bike(fleet: Fleet, id: Int) -> Spot {
+  match fleet.bikes[id].place {
+    :parked => dock(fleet.bikes[id].dock)
+    :away(number) => seat(
+      fleet.trips,
+      number,
+      fleet.trips[number].bikes.find(id) else panic("a bike isn't on its trip"),
+    )
+  }
+}
