@@ -1,13 +1,68 @@
 // The game that's being played, which is kept in the browser after every move.
 import locale
 import storage
+import ./day { Move }
+import ./draft { Draft }
 import ./game { Deal, Game }
+import ./score { Score }
+import ./wording
 
 var first_game = Game { deal: todays_deal() }
-live saved = storage.slot("game", @first_game)
+live saved = storage.slot("game", @first_game, on.outside_change: forget_draft())
 
 pub live day = @saved.value.replay()
+pub live score = Score.of(@day)
+
+var chosen: Draft? = none
+live suggested = Draft.suggested(@day)
+pub live draft: Draft? = if @chosen is none { @suggested } else { @chosen }
+
+// Says why the last thing that the player tried didn't work.
+pub var complaint: Text? = none
 
 pub fn todays_deal() -> Deal {
   :daily(locale.local_date(Clock.now()) else panic("the clock is past the end of the calendar"))
 }
+
+fn choose(draft: Draft?) {
+  @chosen = draft
+  @complaint = none
+}
+
+// A draft's bikes may have left, so it never outlasts a change to the game.
+fn forget_draft() { choose(none) }
+
+// The controls only offer moves that the rules allow, so a refusal means that another tab has just
+// moved the game on. Its change is about to be shown.
+fn play(move: Move) {
+  @saved.change(game => game.play(move)) catch _ { @saved.read_again() }
+  forget_draft()
+}
+
+pub fn choose_group(id: Int) {
+  if @draft?.carrier != :group(id) { choose(Draft.for_group(@day, id)) }
+}
+
+fn change_draft(change: fn(edit Draft) fails draft.Slip) {
+  var changed = copy @draft else return
+  change(edit changed) catch slip {
+    @complaint = wording.slip(slip, changed)
+    return
+  }
+
+  choose(changed)
+}
+
+pub fn toggle_bike(id: Int) { change_draft((edit it) => it.toggle(@day.fleet, id)) }
+pub fn add_letter(letter: u8) { change_draft((edit it) => it.add_letter(@day.fleet, letter)) }
+pub fn remove_last() { change_draft((edit it) => _ = it.bikes.pop()) }
+pub fn clear() { change_draft((edit it) => it.bikes.clear()) }
+
+pub fn send_draft() {
+  Draft { carrier, bikes, .. } = copy @draft else return
+  :group(id) = carrier else return
+  @complaint = wording.obstacle(@day, @day.groups[id].request, bikes)
+  if @complaint is none { play(:ride(id, bikes)) }
+}
+
+pub fn end_hour() { play(:next_hour) }

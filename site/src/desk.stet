@@ -1,0 +1,54 @@
+// The dispatcher's desk, beside the map: the time and the score, the work to do, and the button
+// that ends the hour.
+import ./groups { WaitingGroups }
+import ./score { star_percents }
+import ./state
+import ./wording
+
+pub view Desk() {
+  <aside class="desk" aria-label="Dispatcher's desk">
+    <Scoreboard/>
+    <div class="work"><WaitingGroups/></div>
+    if not state.day.is_over() { <HourControls/> }
+  </aside>
+}
+
+view Scoreboard() {
+  live score = state.score
+
+  <header>
+    <dl>
+      <div><dt>"Time"</dt><dd id="time">{wording.clock(state.day.hour)}</dd></div>
+      <div>
+        <dt>"Riders carried"</dt>
+        <dd id="carried">"{@score.carried}" <small>" of {@score.riders}"</small></dd>
+      </div>
+      <div><dt>"Fares"</dt><dd id="fares">"${@score.fares.with_commas()}"</dd></div>
+    </dl>
+    <div class="meter" role="img" aria-label="{@score.stars()} of 3 stars">
+      <span class="carried" style.width="{@score.carried * 100 / @score.riders}%"></span>
+      <span class="walked" style.width="{@score.walked * 100 / @score.riders}%"></span>
+      for percent in star_percents {
+        <span
+          class="goal"
+          class.reached={@score.carried >= @score.goal(percent)}
+          style.left="{percent}%"
+        >
+          "★{@score.goal(percent)}"
+        </span>
+      }
+    </div>
+  </header>
+}
+
+view HourControls() {
+  live leaving =
+    state.day.waiting().count(id => state.day.is_last_chance(state.day.groups[id].request))
+
+  <footer>
+    <small id="leaving">
+      if @leaving > 0 { "{@leaving.with_noun("group", "groups")} will walk" }
+    </small>
+    <button class.primary={state.draft is none} on.click={state.end_hour()}>"Next hour"</button>
+  </footer>
+}

@@ -1,0 +1,90 @@
+// The list of waiting groups. The one that's chosen opens, so that its word can be spelled.
+import icons { Icon }
+import random
+import ./draft { Draft }
+import ./picker
+import ./schedule { Request }
+import ./state
+import ./wording
+
+pub view WaitingGroups() {
+  live waiting = state.day.waiting()
+
+  <ul class="groups" aria-label="Waiting groups">
+    for id in @waiting { <GroupCard id={id}/> }
+  </ul>
+  if @waiting.is_empty() { <p class="all-clear">"Nobody is waiting."</p> }
+}
+
+view GroupCard(id: Int) {
+  live request = state.day.groups[id].request
+  live prospect = state.day.prospect(@request)
+  live is_open = state.draft?.carrier == :group(id)
+
+  <li class="job" class.open={@is_open}>
+    <button
+      class="plain job-title"
+      aria-label={@request.name}
+      aria-describedby="route-{id} outlook-{id}"
+      aria-expanded={@is_open}
+      on.click={state.choose_group(id)}
+    >
+      <span class="job-mark">"{@request.size}"</span>
+      <span class="job-words">
+        <strong>{@request.name}</strong>
+        <small id="route-{id}">{wording.route(@request.from, @request.to)}</small>
+      </span>
+      <span class="outlook" id="outlook-{id}">
+        <span
+          class="badge"
+          class.success={@prospect is :ready(_)}
+          class.warning={@prospect == :no_room}
+          class.danger={@prospect == :impossible}
+        >
+          {wording.prospect(@prospect)}
+        </span>
+        if state.day.is_last_chance(@request) {
+          <small class="last-chance">"Last chance"</small>
+        } else {
+          <small>"Will wait an hour"</small>
+        }
+      </span>
+    </button>
+    if @is_open and state.draft is some(draft) { <Speller request={@request} draft={draft}/> }
+  </li>
+}
+
+view Speller(request: Request, draft: Draft) {
+  var shuffles = 0
+  live rack = in_shuffled_order(state.day.fleet.parked_at(draft.from), @shuffles)
+  live obstacle = wording.obstacle(state.day, request, draft.bikes)
+
+  <div class="job-body">
+    <picker.Seats draft={draft}/>
+    <picker.Verdict
+      text={@obstacle else wording.quote(state.day.fleet.letters_of(draft.bikes))}
+      is_good={@obstacle is none}
+    />
+    <picker.Rack draft={draft} ids={@rack}/>
+    <div class="row">
+      <button class="ghost small" on.click={@shuffles += 1}>
+        <Icon name={icons.shuffle}/>"Shuffle"
+      </button>
+      <button
+        id={picker.send_button}
+        class="end"
+        class.primary={@obstacle is none}
+        autofocus={draft.is_full()}
+        on.click={state.send_draft()}
+      >
+        <Icon name={icons.bike}/>"Ride"
+      </button>
+    </div>
+  </div>
+}
+
+fn in_shuffled_order(take ids: List<Int>, shuffles: Int) -> List<Int> {
+  var rng = random.new(shuffles)
+  if shuffles > 0 { rng.shuffle(edit ids) }
+  ids
+}

@@ -1,0 +1,34 @@
+// Helpers for the page tests. Their clock starts on March 1, 2027, so this is the day that they
+// get:
+//
+//   Summit   RKKEBRVALOE    8 am  Proofreaders  4  Summit to College
+//   Abbey    UATORSTNI      8 am  Detectives    3  College to Market
+//   College  HECIONDM       9 am  Fishmongers   6  Market to Harbor
+//   Market   WPAGAEL        9 am  Cheesemakers  3  Harbor to College
+//   Mill     EADOFS         9 am  Bridesmaids   6  College to Mill
+//   Harbor   TYEISXU       10 am  Poets, Plumbers and Geologists
+import test_tabs { BrowserTab, css, wait }
+
+pub fn spell(tab: BrowserTab, word: Str) {
+  for letter in word.lower_ascii().chars { tab.press("{letter}") }
+}
+
+pub fn ride(tab: BrowserTab, group: Str, word: Str) {
+  tab.click(group)
+  spell(tab, word)
+  tab.press("enter")
+}
+
+pub fn next_hour(tab: BrowserTab) {
+  tab.click("Next hour")
+  wait(4s)
+}
+
+pub fn text_of(tab: BrowserTab, selector: Str) -> Text { tab.texts(css(selector)).join("|") }
+pub fn seated(tab: BrowserTab) -> Text { tab.texts(css(".seats b")).join("") }
+pub fn offered(tab: BrowserTab) -> Text { tab.texts(css(".rack b")).join("") }
+pub fn verdict(tab: BrowserTab) -> Text { text_of(tab, ".verdict") }
+pub fn waiting(tab: BrowserTab) -> Text { text_of(tab, ".groups strong") }
+
+// The time, the riders carried and the fares.
+pub fn scoreboard(tab: BrowserTab) -> Text { text_of(tab, ".desk dd") }

@@ -1,0 +1,65 @@
+// The sentences that explain the state of play.
+import ./day { Day, Prospect }
+import ./draft { Draft, Slip }
+import ./fares
+import ./schedule { Request }
+import ./town { Station }
+import ./words
+
+pub fn clock(hour: Int) -> Text {
+  "{(hour + 11) % 12 + 1} {if hour < 12 { "am" } else { "pm" }}"
+}
+
+expect [8, 11, 12, 13, 18].map(clock) == ["8 am", "11 am", "12 pm", "1 pm", "6 pm"]
+
+pub fn free_docks(room: Int) -> Text {
+  if room == 0 { "no free docks" } else { room.with_noun("free dock", "free docks") }
+}
+
+pub fn prospect(prospect: Prospect) -> Str {
+  match prospect {
+    :ready(_) => "Can ride"
+    :no_room => "Needs docks"
+    :impossible => "Impossible"
+  }
+}
+
+pub fn slip(slip: Slip, draft: Draft) -> Text {
+  match slip {
+    :no_seat => "That's {draft.seats} bikes already. Put one back first."
+    :elsewhere(station) =>
+      "That bike is at the {station.label}, and this trip starts at the {draft.from.label}."
+    :on_the_road => "That bike is already on the road."
+    :no_such_letter(letter) => "There's no {Char(letter)} at the {draft.from.label}."
+    :no_more_of(letter) => "There isn't another {Char(letter)} at the {draft.from.label}."
+  }
+}
+
+// What stands between a group and its ride, if the bikes that have been chosen were sent off now.
+pub fn obstacle(day: Day, request: Request, bikes: [Int]) -> Text? {
+  match day.prospect(request) {
+    :impossible =>
+      return "No listed {request.size}-letter word can be made at the {request.from.label}."
+    :no_room => return "The {request.to.label} has {free_docks(day.fleet.room_at(request.to))}, and they need {request.size}."
+    :ready(_) => {}
+  }
+
+  if bikes.size < request.size {
+    return "Choose {(request.size - bikes.size).with_noun("more bike", "more bikes")}."
+  }
+
+  letters = day.fleet.letters_of(bikes)
+  if not words.is_listed(words.all, letters) {
+    return "{letters.utf8_lossy()} isn't in the word list."
+  }
+
+  none
+}
+
+pub fn quote(letters: [u8]) -> Text {
+  "{letters.utf8_lossy()} earns ${fares.fare(letters)}: {letters.size} riders at ${fares.worth(letters)} each."
+}
+
+pub fn route(from: Station, to: Station) -> Text {
+  "{from.label} {if town.descent(from, to) > 0 { "down" } else { "up" }} to {to.label}"
+}
