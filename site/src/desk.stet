@@ -3,12 +3,17 @@
 import ./groups { WaitingGroups }
 import ./score { star_percents }
 import ./state
+import ./van { Forecast, VanCard }
 import ./wording
 
 pub view Desk() {
   <aside class="desk" aria-label="Dispatcher's desk">
     <Scoreboard/>
-    <div class="work"><WaitingGroups/></div>
+    <div class="work">
+      <WaitingGroups/>
+      <VanCard/>
+      <Forecast/>
+    </div>
     if not state.day.is_over() { <HourControls/> }
   </aside>
 }

@@ -1,6 +1,6 @@
 // A trip that the player is putting together, and hasn't sent off yet.
-import ./day { Day }
-import ./fleet { Carrier, Fleet }
+import ./day { Day, Move }
+import ./fleet { Carrier, Fleet, van_capacity }
 import ./town { Station }
 
 pub data Draft { carrier: Carrier, from: Station, to: Station, seats: Int, bikes: List<Int> = [] }
@@ -13,10 +13,30 @@ pub fn Draft.for_group(day: Day, id: Int) -> Draft {
   Draft { carrier: :group(id), from: request.from, to: request.to, seats: request.size }
 }
 
-// What to open when the player hasn't chosen: the group that has waited longest and can ride.
+// The van starts out bound for whichever other station has the most room.
+pub fn Draft.for_van(fleet: Fleet, from: Station) -> Draft {
+  others = Station.all.filter(station => station != from)
+  to = others.max_by(station => fleet.room_at(station)) else panic("the town has one station")
+  Draft { carrier: :van, from, to, seats: van_capacity }
+}
+
+pub fn fullest_station(fleet: Fleet) -> Station {
+  Station.all.max_by(station => fleet.rack(station).size) else panic("the town has no stations")
+}
+
+// What to open when the player hasn't chosen: the first group that can ride, or else the van.
 pub fn Draft.suggested(day: Day) -> Draft? {
-  id = try day.waiting().first_where(id => day.prospect(day.groups[id].request) is :ready(_))
-  Draft.for_group(day, id)
+  ready = day.waiting().first_where(id => day.prospect(day.groups[id].request) is :ready(_))
+  if ready is some(id) { return Draft.for_group(day, id) }
+  if day.is_over() or day.fleet.is_van_out() { return none }
+  Draft.for_van(day.fleet, fullest_station(day.fleet))
+}
+
+pub fn Draft.move(self) -> Move {
+  match @carrier {
+    :group(id) => :ride(id, @bikes)
+    :van => :haul(@from, @to, @bikes)
+  }
 }
 
 pub fn Draft.is_full(self) -> Bool { @bikes.size == @seats }
@@ -29,6 +49,12 @@ pub fn Draft.toggle(edit self, fleet: Fleet, id: Int) {
   if bike.dock.station != @from { fail Slip.elsewhere(bike.dock.station) }
   if @is_full() { fail Slip.no_seat }
   @bikes.push(id)
+}
+
+// The bikes that were loaded are put back, since the van calls at only one station.
+pub fn Draft.start_from(edit self, station: Station) {
+  if station != @from { @bikes.clear() }
+  @from = station
 }
 
 pub fn Draft.add_letter(edit self, fleet: Fleet, letter: u8) {

@@ -3,7 +3,6 @@ import icons { Icon }
 import random
 import ./draft { Draft }
 import ./picker
-import ./schedule { Request }
 import ./state
 import ./wording
 
@@ -50,14 +49,14 @@ view GroupCard(id: Int) {
         }
       </span>
     </button>
-    if @is_open and state.draft is some(draft) { <Speller request={@request} draft={draft}/> }
+    if @is_open and state.draft is some(draft) { <Speller draft={draft}/> }
   </li>
 }
 
-view Speller(request: Request, draft: Draft) {
+view Speller(draft: Draft) {
   var shuffles = 0
   live rack = in_shuffled_order(state.day.fleet.parked_at(draft.from), @shuffles)
-  live obstacle = wording.obstacle(state.day, request, draft.bikes)
+  live obstacle = wording.obstacle(state.day, draft)
 
   <div class="job-body">
     <picker.Seats draft={draft}/>

@@ -32,3 +32,11 @@ pub fn waiting(tab: BrowserTab) -> Text { text_of(tab, ".groups strong") }
 
 // The time, the riders carried and the fares.
 pub fn scoreboard(tab: BrowserTab) -> Text { text_of(tab, ".desk dd") }
+
+pub fn haul(tab: BrowserTab, from: Str, letters: Str, to: Str) {
+  tab.click("The van")
+  tab.click("From {from}")
+  spell(tab, letters)
+  tab.click("To {to}")
+  tab.click("Send the van")
+}

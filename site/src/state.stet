@@ -5,6 +5,7 @@ import ./day { Move }
 import ./draft { Draft }
 import ./game { Deal, Game }
 import ./score { Score }
+import ./town { Station }
 import ./wording
 
 var first_game = Game { deal: todays_deal() }
@@ -43,6 +44,12 @@ pub fn choose_group(id: Int) {
   if @draft?.carrier != :group(id) { choose(Draft.for_group(@day, id)) }
 }
 
+pub fn choose_van() {
+  if @draft?.carrier != :van {
+    choose(Draft.for_van(@day.fleet, draft.fullest_station(@day.fleet)))
+  }
+}
+
 fn change_draft(change: fn(edit Draft) fails draft.Slip) {
   var changed = copy @draft else return
   change(edit changed) catch slip {
@@ -58,11 +65,13 @@ pub fn add_letter(letter: u8) { change_draft((edit it) => it.add_letter(@day.fle
 pub fn remove_last() { change_draft((edit it) => _ = it.bikes.pop()) }
 pub fn clear() { change_draft((edit it) => it.bikes.clear()) }
 
+pub fn haul_from(station: Station) { change_draft((edit it) => it.start_from(station)) }
+pub fn haul_to(station: Station) { change_draft((edit it) => it.to = station) }
+
 pub fn send_draft() {
-  Draft { carrier, bikes, .. } = copy @draft else return
-  :group(id) = carrier else return
-  @complaint = wording.obstacle(@day, @day.groups[id].request, bikes)
-  if @complaint is none { play(:ride(id, bikes)) }
+  ready = copy @draft else return
+  @complaint = wording.obstacle(@day, ready)
+  if @complaint is none { play(ready.move()) }
 }
 
 pub fn end_hour() { play(:next_hour) }

@@ -2,6 +2,7 @@
 import ./day { Day, Prospect }
 import ./draft { Draft, Slip }
 import ./fares
+import ./fleet { Fleet }
 import ./schedule { Request }
 import ./town { Station }
 import ./words
@@ -35,8 +36,26 @@ pub fn slip(slip: Slip, draft: Draft) -> Text {
   }
 }
 
-// What stands between a group and its ride, if the bikes that have been chosen were sent off now.
-pub fn obstacle(day: Day, request: Request, bikes: [Int]) -> Text? {
+// What would stop a draft, if it were sent off now.
+pub fn obstacle(day: Day, draft: Draft) -> Text? {
+  match draft.carrier {
+    :group(id) => ride_obstacle(day, day.groups[id].request, draft.bikes)
+    :van => haul_obstacle(day.fleet, draft)
+  }
+}
+
+fn haul_obstacle(fleet: Fleet, draft: Draft) -> Text? {
+  room = fleet.room_at(draft.to)
+  if draft.bikes.is_empty() { return "Choose up to {draft.seats} bikes to load." }
+  if draft.from == draft.to { return "Choose another station to take them to." }
+  if room < draft.bikes.size {
+    return "The {draft.to.label} has {free_docks(room)}, and the van has {draft.bikes.size.with_noun("bike", "bikes")}."
+  }
+
+  none
+}
+
+fn ride_obstacle(day: Day, request: Request, bikes: [Int]) -> Text? {
   match day.prospect(request) {
     :impossible =>
       return "No listed {request.size}-letter word can be made at the {request.from.label}."
@@ -63,3 +82,5 @@ pub fn quote(letters: [u8]) -> Text {
 pub fn route(from: Station, to: Station) -> Text {
   "{from.label} {if town.descent(from, to) > 0 { "down" } else { "up" }} to {to.label}"
 }
+
+pub fn listed(letters: [u8]) -> Text { letters.map(letter => "{Char(letter)}").join(", ") }

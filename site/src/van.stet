@@ -1,0 +1,102 @@
+// The van's card on the desk, and the forecast that helps to decide where to send it.
+import icons { Icon }
+import ./draft { Draft }
+import ./fleet { van_capacity }
+import ./picker
+import ./state
+import ./town { Station }
+import ./wording
+
+pub view VanCard() {
+  live haul = state.day.fleet.trips.first_where(trip => trip.carrier == :van)
+  live is_open = state.draft?.carrier == :van
+
+  <section class="job" class.open={@is_open}>
+    <button
+      class="plain job-title"
+      aria-label="The van"
+      aria-describedby="van-status"
+      aria-expanded={@is_open}
+      disabled={@haul is not none}
+      on.click={state.choose_van()}
+    >
+      <span class="job-mark"><Icon name={icons.truck}/></span>
+      <span class="job-words">
+        <strong>"The van"</strong>
+        <small id="van-status">
+          if @haul is some(haul) {
+            "Hauling {wording.listed(state.day.fleet.letters_of(haul.bikes))} from {wording.route(haul.from, haul.to)}"
+          } else {
+            "Can haul up to {van_capacity} bikes this hour"
+          }
+        </small>
+      </span>
+    </button>
+    if @is_open and state.draft is some(draft) { <Loader draft={draft}/> }
+  </section>
+}
+
+view Loader(draft: Draft) {
+  live fleet = state.day.fleet
+  live obstacle = wording.obstacle(state.day, draft)
+
+  <div class="job-body">
+    <StationChoice
+      label="From"
+      chosen={draft.from}
+      notes={Station.all.map(it => @fleet.rack(it).size.with_noun("bike", "bikes"))}
+      on.choose={state.haul_from(value)}
+    />
+    <picker.Rack draft={draft} ids={@fleet.parked_at(draft.from)}/>
+    <StationChoice
+      label="To"
+      chosen={draft.to}
+      notes={Station.all.map(it => "{@fleet.room_at(it)} free")}
+      on.choose={state.haul_to(value)}
+    />
+    <picker.Verdict
+      text={
+        @obstacle
+          else "{wording.listed(@fleet.letters_of(draft.bikes))} will go from {wording.route(draft.from, draft.to)}."
+      }
+      is_good={@obstacle is none}
+    />
+    <button id={picker.send_button} class.primary={@obstacle is none} on.click={state.send_draft()}>
+      <Icon name={icons.truck}/>
+      "Send the van"
+    </button>
+  </div>
+}
+
+view StationChoice(label: Str, chosen: Station, notes: [Text], on.choose: Station) {
+  <div class="stations" role="group" aria-label={label}>
+    <small>{label}</small>
+    for station in Station.all {
+      <button
+        class="plain"
+        aria-label="{label} {station.label}"
+        aria-description={notes[Int(station)]}
+        aria-pressed={station == chosen}
+        on.click={on.choose(station)}
+      >
+        <b>{station.label}</b>
+        <span>{notes[Int(station)]}</span>
+      </button>
+    }
+  </div>
+}
+
+pub view Forecast() {
+  live expected = state.day.expected()
+
+  if not @expected.is_empty() {
+    <section class="forecast">
+      <h2>"Coming at {wording.clock(state.day.hour + 1)}"</h2>
+      <ul>
+        for request in @expected key request.name {
+          <li><b>"{request.size}"</b> " from {wording.route(request.from, request.to)}"</li>
+        }
+      </ul>
+    </section>
+  }
+}

@@ -1,0 +1,70 @@
+import test_tabs { css, open_tab }
+import ./playing { haul, next_hour, offered, ride, spell, text_of, verdict }
+
+with test_tabs
+
+test "the van brings an impossible group the letters that it needs, once an hour" {
+  tab = open_tab("/")
+  haul(tab, "Harbor", "ST", "Market")
+  expect text_of(tab, "#van-status") == "Hauling S, T from Harbor up to Market"
+  expect tab.is_disabled("The van")
+
+  next_hour(tab)
+  expect not tab.is_disabled("The van")
+  tab.click("Fishmongers")
+  expect offered(tab) == "WPAGAELST"
+  spell(tab, "PLATES")
+  expect verdict(tab) == "PLATES earns $48: 6 riders at $8 each."
+}
+
+test "each station's bikes and free docks allow for the trips that are under way" {
+  tab = open_tab("/")
+  ride(tab, "Proofreaders", "BARK")
+  tab.click("The van")
+  expect text_of(tab, `[aria-label="From"] span`)
+    == "7 bikes|9 bikes|8 bikes|7 bikes|6 bikes|7 bikes"
+  expect text_of(tab, `[aria-label="To"] span`) == "4 free|2 free|0 free|5 free|7 free|9 free"
+}
+
+test "the van won't leave empty, overloaded, for where it is, or for too few docks" {
+  tab = open_tab("/")
+  haul(tab, "Harbor", "", "Mill")
+  expect verdict(tab) == "Choose up to 4 bikes to load."
+  spell(tab, "SIXTY")
+  expect verdict(tab) == "That's 4 bikes already. Put one back first."
+  haul(tab, "Harbor", "", "Harbor")
+  expect verdict(tab) == "Choose another station to take them to."
+  haul(tab, "Harbor", "", "Abbey")
+  expect verdict(tab) == "The Abbey has 2 free docks, and the van has 4 bikes."
+  expect text_of(tab, "#van-status") == "Can haul up to 4 bikes this hour"
+
+  tab.click("Take X")
+  tab.click("Take T")
+  expect verdict(tab) == "S, I will go from Harbor up to Abbey."
+}
+
+test "choosing another station to load from puts the bikes back" {
+  tab = open_tab("/")
+  tab.click("The van")
+  spell(tab, "VK")
+  expect tab.count(css(`.rack [aria-pressed="true"]`)) == 2
+  tab.click("From Mill")
+  expect offered(tab) == "EADOFS" and verdict(tab) == "Choose up to 4 bikes to load."
+}
+
+test "the van opens when nobody is left to serve" {
+  tab = open_tab("/")
+  ride(tab, "Proofreaders", "BARK")
+  ride(tab, "Detectives", "HEM")
+  expect tab.is_visible("Send the van")
+}
+
+test "the forecast lists the next hour's groups" {
+  tab = open_tab("/")
+  expect text_of(tab, ".forecast h2") == "Coming at 9 am"
+  expect tab.texts(css(".forecast li")) == [
+    "6 from Market down to Harbor",
+    "3 from Harbor up to College",
+    "6 from College down to Mill",
+  ]
+}
