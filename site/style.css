@@ -9,6 +9,7 @@
 
   /* The bikes look the same in the light and in the dark. */
   --ink: #27304a;
+  --highlight: #12708f;
   --vowel: #ffc247;
   --consonant: #fffaf0;
 }
@@ -35,3 +36,7 @@
 }
 
 .job.open .job-mark { background: var(--primary); color: var(--primary-foreground); }
+
+@keyframes appear {
+  from { opacity: 0; }
+}

@@ -1,10 +1,8 @@
-import test_tabs { css, open_tab }
+import test_tabs { open_tab }
 
 with test_tabs
 
-test "the town opens with all of its stations, docks and bikes" {
-  tab = open_tab("/")
-  expect tab.texts(css(".sign")) == ["Summit", "Abbey", "College", "Market", "Mill", "Harbor"]
-  expect tab.count(css(".dock")) == 75 and tab.count(css(".bike")) == 48
-  expect tab.count(css(".bike.vowel")) == 20
+test "no run of clicks, keys and reloads breaks the page" {
+  set_time_limit(120s)
+  open_tab("/").run_random_steps(80)
 }

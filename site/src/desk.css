@@ -11,7 +11,7 @@ header { border-bottom: 1px solid var(--border); }
 footer { display: flex; gap: 0.75rem; align-items: center; border-top: 1px solid var(--border); }
 #leaving { flex: 1; color: var(--destructive); text-align: end; }
 
-.work { display: grid; flex: 1; gap: 0.5rem; align-content: start; padding: 0.75rem; overflow-y: auto; }
+.work { display: grid; grid-template-columns: minmax(0, 1fr); flex: 1; gap: 0.5rem; align-content: start; padding: 0.75rem; overflow-y: auto; }
 
 dl { display: flex; justify-content: space-between; margin: 0; }
 dl > div:last-child { text-align: end; }

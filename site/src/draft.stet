@@ -1,6 +1,6 @@
 // A trip that the player is putting together, and hasn't sent off yet.
 import ./day { Day, Move }
-import ./fleet { Carrier, Fleet, van_capacity }
+import ./fleet { Carrier, Fleet, Trip, van_capacity }
 import ./town { Station }
 
 pub data Draft { carrier: Carrier, from: Station, to: Station, seats: Int, bikes: List<Int> = [] }
@@ -30,6 +30,10 @@ pub fn Draft.suggested(day: Day) -> Draft? {
   if ready is some(id) { return Draft.for_group(day, id) }
   if day.is_over() or day.fleet.is_van_out() { return none }
   Draft.for_van(day.fleet, fullest_station(day.fleet))
+}
+
+pub fn Draft.trip(self) -> Trip {
+  Trip { carrier: @carrier, from: @from, to: @to, bikes: @bikes }
 }
 
 pub fn Draft.move(self) -> Move {

@@ -38,6 +38,9 @@ pub fn on_road(station: Station, x: F64) -> Spot {
   Spot { x, y: on_terrace(station, x).y + road_depth }
 }
 
+// Where the van waits between hauls.
+pub const garage: Spot = on_road(:harbor, 1030.0)
+
 pub fn landmark(station: Station) -> Spot { on_terrace(station, tunnel_x(station) + 80.0) }
 
 fn rack_x(station: Station) -> F64 { tunnel_x(station) + 166.0 }
@@ -74,13 +77,10 @@ pub fn seat(trips: [Trip], number: Int, place: Int) -> Spot {
   on_road(trip.from, start + rider_spacing * F64(place))
 }
 
-pub fn bike(fleet: Fleet, id: Int) -> Spot {
-  match fleet.bikes[id].place {
-    :parked => dock(fleet.bikes[id].dock)
-    :away(number) => seat(
-      fleet.trips,
-      number,
-      fleet.trips[number].bikes.find(id) else panic("a bike isn't on its trip"),
-    )
+pub fn bike(fleet: Fleet, trips: [Trip], id: Int) -> Spot {
+  for number, trip in trips {
+    if trip.bikes.find(id) is some(place) { return seat(trips, number, place) }
   }
+
+  dock(fleet.bikes[id].dock)
 }

@@ -17,3 +17,21 @@ svg {
 .bike text { fill: var(--ink); font-size: 24px; }
 .wheel { fill: #fffaf0; stroke: var(--ink); stroke-width: 2.5; }
 .frame { fill: none; stroke: var(--ink); stroke-width: 2.5; stroke-linecap: round; stroke-linejoin: round; }
+
+.clickable { cursor: pointer; }
+.sign.destination rect { fill: var(--highlight); stroke-width: 3; }
+.bike.clickable:hover rect { stroke-width: 3.5; }
+.hauled .parts { display: none; }
+.rider { pointer-events: none; }
+
+.reserved rect { fill: #ffffff59; stroke: #2f5a2c; stroke-width: 1.5; stroke-dasharray: 4 3; }
+.reserved text { fill: #2f5a2c; font-size: 20px; }
+
+.paint { fill: #d94a38; stroke: var(--ink); stroke-width: 2; stroke-linejoin: round; }
+.glass { fill: #d9f1fb; }
+.tire { fill: #e8e2d6; stroke: var(--ink); stroke-width: 4; }
+
+@media (prefers-reduced-motion: no-preference) {
+  .bike, .cab { transition: transform 0.4s cubic-bezier(0.3, 1.15, 0.6, 1); }
+  .rider, .reserved, .flatbed, .cab, .idle-van { animation: appear 0.5s; }
+}

@@ -1,10 +1,15 @@
-// The picture of the town, with every dock and every bike.
+// The picture of the town, with every dock and every bike. All that can be clicked here can also be
+// done from the desk.
+import ./crowds { Crowd, Person }
 import ./fares
-import ./fleet { Dock }
-import ./layout
+import ./fleet { Dock, Trip }
+import ./layout { Spot }
 import ./scenery { Scenery }
 import ./state
 import ./town { Station }
+
+// The draft's bikes line up on the road too, so that its word can be seen taking shape.
+live lineups = state.day.fleet.trips + if state.draft is some(draft) { [draft.trip()] } else { [] }
 
 pub view TownMap() {
   <svg
@@ -14,40 +19,117 @@ pub view TownMap() {
   >
     <Scenery hour={state.day.hour}/>
     for station in Station.all { <Rack station={station}/> }
+    for id in state.day.waiting() { <Crowd id={id}/> }
+    <Van/>
     for id in 0..state.day.fleet.bikes.size { <Bike id={id}/> }
+    <Riders/>
   </svg>
 }
 
 view Rack(station: Station) {
   live sign = layout.landmark(station)
+  live is_van_open = state.draft?.carrier == :van
 
-  <g class="sign" transform="translate({@sign.x + 4.0} {@sign.y + 16.0})">
+  <g
+    class="sign"
+    class.destination={state.draft?.to == station}
+    class.clickable={@is_van_open}
+    transform="translate({@sign.x + 4.0} {@sign.y + 16.0})"
+    on.click={if @is_van_open { state.haul_to(station) }}
+  >
     <rect x="-46" y="-14" width="92" height="28" rx="7"/>
     <text y="6">{station.label}</text>
   </g>
-  for number in 0..station.docks {
-    spot = layout.dock(Dock { station, number })
-    <path
-      class="dock"
-      transform="translate({spot.x} {spot.y})"
-      d="M -11 2 V -14 a 11 11 0 0 1 22 0 V 2"
-    />
-  }
+  for number in 0..station.docks { <Stand dock={Dock { station, number }}/> }
+}
+
+// A dock that's reserved shows the letter that's on its way.
+view Stand(dock: Dock) {
+  live holder = state.day.fleet.bikes.first_where(bike => bike.dock == dock)
+
+  <Placed spot={layout.dock(dock)}>
+    <path class="dock" d="M -11 2 V -14 a 11 11 0 0 1 22 0 V 2"/>
+    if @holder is some(bike) and bike.place != :parked {
+      <g class="reserved" data-station={dock.station.name}>
+        <rect x="-15" y="-44" width="30" height="29" rx="7"/>
+        <text y="-22">"{Char(bike.letter)}"</text>
+      </g>
+    }
+  </Placed>
+}
+
+view Placed(spot: Spot, children: view(), ...g) {
+  <g style.transform="translate({spot.x.round_to(1)}px, {spot.y.round_to(1)}px)" ...>children()</g>
 }
 
 view Bike(id: Int) {
   live bike = state.day.fleet.bikes[id]
-  live spot = layout.bike(state.day.fleet, id)
+  live trip = @lineups.first_where(trip => trip.bikes.has(id))
 
-  <g
+  <Placed
+    spot={layout.bike(state.day.fleet, @lineups, id)}
     class="bike"
+    data-id={id}
     class.vowel={fares.is_vowel(@bike.letter)}
-    style.transform="translate({@spot.x}px, {@spot.y}px)"
+    class.clickable={@bike.place == :parked}
+    class.hauled={@trip?.carrier == :van}
+    on.click={state.point_at_bike(id)}
   >
-    <circle class="wheel" cx="-10" cy="-5" r="7"/>
-    <circle class="wheel" cx="10" cy="-5" r="7"/>
-    <path class="frame" d="M -10 -5 L -6 -15 M 10 -5 L 7 -15 M 8 -44 l 2 -6 h 6 M -13 -48 h 8"/>
+    <g class="parts">
+      <circle class="wheel" cx="-9" cy="-5" r="6.5"/>
+      <circle class="wheel" cx="9" cy="-5" r="6.5"/>
+      <path class="frame" d="M -9 -5 L -5 -15 M 9 -5 L 6 -15 M 8 -44 l 2 -6 h 6 M -13 -48 h 8"/>
+    </g>
     <rect x="-16" y="-45" width="32" height="31" rx="7"/>
     <text y="-21">"{Char(@bike.letter)}"</text>
+  </Placed>
+}
+
+// These are drawn after all the bikes, so that no head is hidden by the rack behind it.
+view Riders() {
+  for number, trip in state.day.fleet.trips key number {
+    :group(group) = trip.carrier else continue
+    for place in 0..trip.bikes.size {
+      <Placed class="rider" spot={layout.seat(@lineups, number, place)}>
+        <g transform="translate(-3 -45) scale(0.85)"><Person group={group} number={place}/></g>
+      </Placed>
+    }
+  }
+}
+
+// The van is drawn in pieces, with a length of flatbed under each bike.
+view Van() {
+  live number = @lineups.find_where(trip => trip.carrier == :van and not trip.bikes.is_empty())
+
+  if @number is some(number) {
+    trip: Trip = @lineups[number]
+    is_uphill = layout.is_uphill(trip)
+    for place in 0..trip.bikes.size {
+      <Placed class="flatbed" spot={layout.seat(@lineups, number, place)}><Flatbed/></Placed>
+    }
+    <Placed
+      class="cab"
+      spot={layout.seat(@lineups, number, if is_uphill { -1 } else { trip.bikes.size })}
+    >
+      <Cab faces_left={is_uphill}/>
+    </Placed>
+  } else {
+    <Placed class="idle-van clickable" spot={layout.garage} on.click={state.choose_van()}>
+      <Cab faces_left={true}/>
+      <g transform="translate({layout.rider_spacing} 1)"><Flatbed/></g>
+    </Placed>
+  }
+}
+
+view Flatbed() {
+  <path class="paint" d="M -19 -14 h 38 v 9 h -38 Z"/>
+  <circle class="tire" cy="-3" r="6"/>
+}
+
+view Cab(faces_left: Bool) {
+  <g transform="scale({if faces_left { -1 } else { 1 }} 1)">
+    <path class="paint" d="M -18 -5 V -38 q 0 -5 5 -5 H 6 l 12 17 q 8 1 8 8 V -5 Z"/>
+    <path class="glass" d="M -10 -37 H 3 l 8 12 H -10 Z"/>
+    <circle class="tire" cx="9" cy="-3" r="6"/>
   </g>
 }

@@ -68,6 +68,13 @@ pub fn clear() { change_draft((edit it) => it.bikes.clear()) }
 pub fn haul_from(station: Station) { change_draft((edit it) => it.start_from(station)) }
 pub fn haul_to(station: Station) { change_draft((edit it) => it.to = station) }
 
+// On the map, the van goes to whichever station's bike is clicked.
+pub fn point_at_bike(id: Int) {
+  bike = @day.fleet.bikes[id]
+  if @draft?.carrier == :van and bike.place == :parked { haul_from(bike.dock.station) }
+  toggle_bike(id)
+}
+
 pub fn send_draft() {
   ready = copy @draft else return
   @complaint = wording.obstacle(@day, ready)

@@ -1,0 +1,76 @@
+import test_tabs { BrowserTab, css, open_tab }
+import ./playing { haul, next_hour, offered, ride, seated, spell, text_of, verdict }
+
+with test_tabs
+
+// Reads the bikes off the drawing, going by where each one is. There's a row for each station's
+// docks and another for its road, from the top down.
+fn rows(tab: BrowserTab) -> List<Text> {
+  var bikes = List<(F64, F64, Text)>()
+  for id, letter in tab.texts(css(".bike")) {
+    style = tab.attribute(css(".bike[data-id='{id}']"), "style") else ""
+    numbers = style.cut('(').1?.replace("px", "") else panic("a bike has no position")
+    (x, y) = (number_in(numbers, 0), number_in(numbers, 1))
+    bikes.push((x, y - 0.035 * x, letter))
+  }
+
+  bikes.sort_by(bike => bike.0.to_int_clamped(0, 2000))
+  levels = List.filled_by(12, row => F64(170 + row / 2 * 118 + row % 2 * 50))
+  levels.map(
+    level => bikes.filter(bike => (bike.1 - level).abs() < 1.0).map(bike => bike.2).join("")
+  )
+}
+
+fn number_in(list: Str, position: Int) -> F64 {
+  list.cut(')').0.split(',').list()[position].trim().to_float() else panic("that isn't a number")
+}
+
+fn drawing(tab: BrowserTab) -> Text { rows(tab).join("/") }
+
+test "the town opens with all of its stations, docks and bikes" {
+  tab = open_tab("/")
+  expect text_of(tab, ".sign") == "Summit|Abbey|College|Market|Mill|Harbor"
+  expect tab.count(css(".dock")) == 75 and tab.count(css(".bike.vowel")) == 20
+  expect drawing(tab) == "RKKEBRVALOE//UATORSTNI//HECIONDM//WPAGAEL//EADOFS//TYEISXU/"
+  expect text_of(tab, ".crowd") == "4 ↓ College|3 ↓ Market" and tab.count(css(".person")) == 7
+}
+
+test "trips line up on the road, reserve their docks, and park in them when the hour ends" {
+  tab = open_tab("/")
+  spell(tab, "BA")
+  expect rows(tab)[..2] == ["RKKERVLOE", "BA"] and tab.count(css(".reserved")) == 0
+  ride(tab, "Proofreaders", "RK")
+  haul(tab, "Summit", "VK", "Harbor")
+  expect drawing(tab) == "ERLOE/BARKVK/UATORSTNI//HECIONDM//WPAGAEL//EADOFS//TYEISXU/"
+  expect text_of(tab, `.reserved[data-station="college"]`) == "B|A|R|K"
+  expect text_of(tab, `.reserved[data-station="harbor"]`) == "V|K"
+  expect tab.count(css(".rider")) == 4 and tab.count(css(".flatbed")) == 2
+
+  next_hour(tab)
+  expect drawing(tab) == "ERLOE//UATORSTNI//HECIONDMBARK//WPAGAEL//EADOFS//TYEISXUVK/"
+  expect tab.count(css(".reserved")) == 0 and tab.count(css(".idle-van")) == 1
+}
+
+test "a group and its bikes can be chosen on the map, but not another station's bikes" {
+  tab = open_tab("/")
+  tab.click(css(".crowd", text: "3 ↓ Market"))
+  tab.click(css(".bike", text: "H"))
+  expect offered(tab) == "HECIONDM" and seated(tab) == "H"
+  tab.click(css(".bike", text: "X"))
+  expect verdict(tab) == "That bike is at the Harbor, and this trip starts at the College."
+  tab.click(css(".bike", text: "H"))
+  expect seated(tab) == ""
+
+  ride(tab, "Proofreaders", "BARK")
+  tab.click(css(".bike", text: "B"))
+  expect verdict(tab) == "That bike is already on the road."
+}
+
+test "the van can be loaded and aimed on the map" {
+  tab = open_tab("/")
+  tab.click(css(".idle-van"))
+  for letter in ["V", "X", "Y"] { tab.click(css(".bike", text: letter)) }
+
+  tab.click(css(".sign", text: "Market"))
+  expect verdict(tab) == "X, Y will go from Harbor up to Market."
+}
