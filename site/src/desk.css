@@ -35,3 +35,5 @@ dd small { font: 400 0.85rem var(--font-sans); }
 }
 
 .goal.reached { color: var(--warning); font-weight: 700; }
+
+.work[inert] { opacity: 0.55; }

@@ -9,7 +9,7 @@ import ./wording
 pub view Desk() {
   <aside class="desk" aria-label="Dispatcher's desk">
     <Scoreboard/>
-    <div class="work">
+    <div class="work" inert={state.is_rolling}>
       <WaitingGroups/>
       <VanCard/>
       <Forecast/>
@@ -54,6 +54,12 @@ view HourControls() {
     <small id="leaving">
       if @leaving > 0 { "{@leaving.with_noun("group", "groups")} will walk" }
     </small>
-    <button class.primary={state.draft is none} on.click={state.end_hour()}>"Next hour"</button>
+    <button
+      class.primary={state.draft is none}
+      aria-busy={state.is_rolling}
+      on.click={state.end_hour()}
+    >
+      "Next hour"
+    </button>
   </footer>
 }

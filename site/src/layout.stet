@@ -12,11 +12,12 @@ pub const slope = 0.035
 
 const dock_spacing = 40.0
 pub const rider_spacing = 36.0
-const gap_between_trips = 30.0
+const gap_between_trips = 22.0
 const road_depth = 50.0
+const vanishing_distance = 30.0
 
 // The point on the ground under something.
-pub data Spot { x: F64, y: F64 }
+pub data Spot { x: F64, y: F64, scale: F64 = 1.0 }
 
 // The level of a station's terrace, at the picture's left edge.
 pub fn level(station: Station) -> F64 { 170.0 + 118.0 * F64(Int(station)) }
@@ -70,16 +71,39 @@ fn lineup_x(station: Station, trip: Trip, before: [Trip]) -> F64 {
   rack_x(station) + rider_spacing * F64(places) + gap_between_trips * F64(before.size)
 }
 
-// Where one seat of a trip is. The seats of the van's cab are just outside those of its bikes.
-pub fn seat(trips: [Trip], number: Int, place: Int) -> Spot {
-  trip = trips[number]
-  start = lineup_x(trip.from, trip, trips[..number].filter(other => other.from == trip.from))
-  on_road(trip.from, start + rider_spacing * F64(place))
+// Where one seat of a trip is, as its progress goes from 0 to 1. It rides off the end of its own
+// stretch of road, and comes out on its destination's. The van's cab is one place past its load.
+pub fn seat(trips: [Trip], number: Int, place: Int, progress: F64) -> Spot {
+  (trip, earlier) = (trips[number], trips[..number])
+  offset = rider_spacing * F64(place)
+  start = lineup_x(trip.from, trip, earlier.filter(other => other.from == trip.from)) + offset
+  stop = lineup_x(trip.to, trip, earlier.filter(other => other.to == trip.to)) + offset
+  (exit, entrance, heading) = if is_uphill(trip) {
+    (tunnel_x(trip.from), bend_x(trip.to), -1.0)
+  } else {
+    (bend_x(trip.from), tunnel_x(trip.to), 1.0)
+  }
+
+  first_leg = (exit - start).abs()
+  ridden = ease(progress) * (first_leg + (stop - entrance).abs())
+  if ridden <= first_leg {
+    passing(trip.from, start + heading * ridden)
+  } else {
+    passing(trip.to, entrance + heading * (ridden - first_leg))
+  }
 }
 
-pub fn bike(fleet: Fleet, trips: [Trip], id: Int) -> Spot {
+fn ease(progress: F64) -> F64 { progress * progress * (3.0 - 2.0 * progress) }
+
+// Things shrink away as they go into a tunnel or round a bend.
+fn passing(station: Station, x: F64) -> Spot {
+  to_nearer_end = min(x - tunnel_x(station), bend_x(station) - x)
+  Spot { ..on_road(station, x), scale: (to_nearer_end / vanishing_distance).clamp(0.0, 1.0) }
+}
+
+pub fn bike(fleet: Fleet, trips: [Trip], id: Int, progress: F64) -> Spot {
   for number, trip in trips {
-    if trip.bikes.find(id) is some(place) { return seat(trips, number, place) }
+    if trip.bikes.find(id) is some(place) { return seat(trips, number, place, progress) }
   }
 
   dock(fleet.bikes[id].dock)

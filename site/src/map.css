@@ -35,3 +35,6 @@ svg {
   .bike, .cab { transition: transform 0.4s cubic-bezier(0.3, 1.15, 0.6, 1); }
   .rider, .reserved, .flatbed, .cab, .idle-van { animation: appear 0.5s; }
 }
+
+/* The trips are moved a frame at a time, and jump from one stretch of road to another. */
+.rolling :is(.bike, .cab) { transition: none; }

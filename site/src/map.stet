@@ -11,9 +11,12 @@ import ./town { Station }
 // The draft's bikes line up on the road too, so that its word can be seen taking shape.
 live lineups = state.day.fleet.trips + if state.draft is some(draft) { [draft.trip()] } else { [] }
 
+fn seat(trip: Int, place: Int) -> Spot { layout.seat(@lineups, trip, place, state.progress) }
+
 pub view TownMap() {
   <svg
     viewBox="0 0 {layout.width} {layout.height}"
+    class.rolling={state.is_rolling}
     role="img"
     aria-label="The town's six stations, and their bikes"
   >
@@ -59,7 +62,12 @@ view Stand(dock: Dock) {
 }
 
 view Placed(spot: Spot, children: view(), ...g) {
-  <g style.transform="translate({spot.x.round_to(1)}px, {spot.y.round_to(1)}px)" ...>children()</g>
+  <g
+    style.transform="translate({spot.x.round_to(1)}px, {spot.y.round_to(1)}px) scale({spot.scale.round_to(2)})"
+    ...
+  >
+    children()
+  </g>
 }
 
 view Bike(id: Int) {
@@ -67,7 +75,7 @@ view Bike(id: Int) {
   live trip = @lineups.first_where(trip => trip.bikes.has(id))
 
   <Placed
-    spot={layout.bike(state.day.fleet, @lineups, id)}
+    spot={layout.bike(state.day.fleet, @lineups, id, state.progress)}
     class="bike"
     data-id={id}
     class.vowel={fares.is_vowel(@bike.letter)}
@@ -90,7 +98,7 @@ view Riders() {
   for number, trip in state.day.fleet.trips key number {
     :group(group) = trip.carrier else continue
     for place in 0..trip.bikes.size {
-      <Placed class="rider" spot={layout.seat(@lineups, number, place)}>
+      <Placed class="rider" spot={seat(number, place)}>
         <g transform="translate(-3 -45) scale(0.85)"><Person group={group} number={place}/></g>
       </Placed>
     }
@@ -105,12 +113,9 @@ view Van() {
     trip: Trip = @lineups[number]
     is_uphill = layout.is_uphill(trip)
     for place in 0..trip.bikes.size {
-      <Placed class="flatbed" spot={layout.seat(@lineups, number, place)}><Flatbed/></Placed>
+      <Placed class="flatbed" spot={seat(number, place)}><Flatbed/></Placed>
     }
-    <Placed
-      class="cab"
-      spot={layout.seat(@lineups, number, if is_uphill { -1 } else { trip.bikes.size })}
-    >
+    <Placed class="cab" spot={seat(number, if is_uphill { -1 } else { trip.bikes.size })}>
       <Cab faces_left={is_uphill}/>
     </Placed>
   } else {

@@ -1,5 +1,5 @@
-import test_tabs { BrowserTab, css, open_tab }
-import ./playing { haul, next_hour, offered, ride, seated, spell, text_of, verdict }
+import test_tabs { BrowserTab, css, open_tab, wait }
+import ./playing { haul, next_hour, offered, ride, scoreboard, seated, spell, text_of, verdict }
 
 with test_tabs
 
@@ -73,4 +73,30 @@ test "the van can be loaded and aimed on the map" {
 
   tab.click(css(".sign", text: "Market"))
   expect verdict(tab) == "X, Y will go from Harbor up to Market."
+}
+
+test "a word rides to its destination's road before it parks, and nothing can be started meanwhile" {
+  tab = open_tab("/")
+  ride(tab, "Proofreaders", "BARK")
+  tab.click("Next hour")
+  wait(2400ms)
+  expect rows(tab)[4..6] == ["HECIONDM", "BARK"] and scoreboard(tab) == "8 am|4 of 110|$40"
+  tab.click(css(".crowd"))
+  spell(tab, "HEM")
+  tab.press("enter")
+  wait(1s)
+  expect scoreboard(tab) == "9 am|4 of 110|$40" and seated(tab) == ""
+}
+
+test "a double click ends one hour, and a reload during the ride loses nothing" {
+  tab = open_tab("/")
+  tab.double_click("Next hour")
+  wait(4s)
+  expect scoreboard(tab) == "9 am|0 of 110|$0"
+
+  ride(tab, "Proofreaders", "BARK")
+  tab.click("Next hour")
+  wait(1s)
+  tab.reload()
+  expect scoreboard(tab) == "10 am|4 of 110|$40" and rows(tab)[4] == "HECIONDMBARK"
 }

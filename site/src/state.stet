@@ -1,22 +1,39 @@
 // The game that's being played, which is kept in the browser after every move.
 import locale
 import storage
-import ./day { Move }
+import ./day { Day, Move }
 import ./draft { Draft }
 import ./game { Deal, Game }
 import ./score { Score }
 import ./town { Station }
 import ./wording
 
+const rolling_ms = 2600.0
+
 var first_game = Game { deal: todays_deal() }
 live saved = storage.slot("game", @first_game, on.outside_change: forget_draft())
 
-pub live day = @saved.value.replay()
+live latest = @saved.value.replay()
+
+// While an hour's trips are being played out, the page goes on showing that hour.
+var ending: Day? = none
+pub var progress = 0.0
+pub live is_rolling = @ending is not none
+
+pub live day: Day = @ending else @latest
+
 pub live score = Score.of(@day)
 
 var chosen: Draft? = none
 live suggested = Draft.suggested(@day)
-pub live draft: Draft? = if @chosen is none { @suggested } else { @chosen }
+
+pub live draft: Draft? = if @is_rolling {
+  none
+} else if @chosen is none {
+  @suggested
+} else {
+  @chosen
+}
 
 // Says why the last thing that the player tried didn't work.
 pub var complaint: Text? = none
@@ -81,4 +98,26 @@ pub fn send_draft() {
   if @complaint is none { play(ready.move()) }
 }
 
-pub fn end_hour() { play(:next_hour) }
+// Even an hour with nothing to watch takes a moment to end, so that a double click ends only one.
+pub action end_hour() {
+  skip if running
+
+  @ending = @day
+  play(:next_hour)
+  if @day.fleet.trips.is_empty() or Window.matches_media("(prefers-reduced-motion: reduce)") {
+    await sleep(500ms)
+  } else {
+    await roll()
+  }
+
+  (@ending, @progress) = (none, 0.0)
+  forget_draft()
+}
+
+fn roll() {
+  began = await Window.next_frame()
+  while @progress < 1.0 {
+    now = await Window.next_frame()
+    @progress = min((now - began) / rolling_ms, 1.0)
+  }
+}
