@@ -1,5 +1,6 @@
 // The dispatcher's desk, beside the map: the time and the score, the work to do, and the button
 // that ends the hour.
+import icons { Icon }
 import ./groups { WaitingGroups }
 import ./score { star_percents }
 import ./state
@@ -51,6 +52,9 @@ view HourControls() {
     state.day.waiting().count(id => state.day.is_last_chance(state.day.groups[id].request))
 
   <footer>
+    <button class="ghost" disabled={not state.can_undo} on.click={state.undo()}>
+      <Icon name={icons.undo_2}/>"Undo"
+    </button>
     <small id="leaving">
       if @leaving > 0 { "{@leaving.with_noun("group", "groups")} will walk" }
     </small>

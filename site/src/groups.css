@@ -4,3 +4,4 @@
 
 .outlook { display: grid; gap: 2px; justify-items: end; }
 .last-chance { color: var(--destructive); font-weight: 600; }
+.row { --gap: 0; flex-wrap: nowrap; }

@@ -49,25 +49,35 @@ view GroupCard(id: Int) {
         }
       </span>
     </button>
-    if @is_open and state.draft is some(draft) { <Speller draft={draft}/> }
+    if @is_open and state.draft is some(draft) {
+      <Speller
+        draft={draft}
+        has_hint={state.day.groups[id].has_hint}
+        can_ride={@prospect is :ready(_)}
+      />
+    }
   </li>
 }
 
-view Speller(draft: Draft) {
+view Speller(draft: Draft, has_hint: Bool, can_ride: Bool) {
   var shuffles = 0
   live rack = in_shuffled_order(state.day.fleet.parked_at(draft.from), @shuffles)
   live obstacle = wording.obstacle(state.day, draft)
 
-  <div class="job-body">
+  <picker.Body>
     <picker.Seats draft={draft}/>
     <picker.Verdict
-      text={@obstacle else wording.quote(state.day.fleet.letters_of(draft.bikes))}
+      text={@obstacle else wording.quote(state.day.fleet.letters_of(draft.bikes), has_hint)}
       is_good={@obstacle is none}
     />
     <picker.Rack draft={draft} ids={@rack}/>
     <div class="row">
       <button class="ghost small" on.click={@shuffles += 1}>
         <Icon name={icons.shuffle}/>"Shuffle"
+      </button>
+      <button class="ghost small" disabled={not can_ride} on.click={state.hint()}>
+        <Icon name={icons.lightbulb}/>
+        "Hint (no fare)"
       </button>
       <button
         id={picker.send_button}
@@ -79,7 +89,7 @@ view Speller(draft: Draft) {
         <Icon name={icons.bike}/>"Ride"
       </button>
     </div>
-  </div>
+  </picker.Body>
 }
 
 fn in_shuffled_order(take ids: List<Int>, shuffles: Int) -> List<Int> {

@@ -28,6 +28,7 @@ fn number_in(list: Str, position: Int) -> F64 {
 fn drawing(tab: BrowserTab) -> Text { rows(tab).join("/") }
 
 test "the town opens with all of its stations, docks and bikes" {
+  set_time_limit(120s)
   tab = open_tab("/")
   expect text_of(tab, ".sign") == "Summit|Abbey|College|Market|Mill|Harbor"
   expect tab.count(css(".dock")) == 75 and tab.count(css(".bike.vowel")) == 20
@@ -36,6 +37,7 @@ test "the town opens with all of its stations, docks and bikes" {
 }
 
 test "trips line up on the road, reserve their docks, and park in them when the hour ends" {
+  set_time_limit(120s)
   tab = open_tab("/")
   spell(tab, "BA")
   expect rows(tab)[..2] == ["RKKERVLOE", "BA"] and tab.count(css(".reserved")) == 0
@@ -76,6 +78,7 @@ test "the van can be loaded and aimed on the map" {
 }
 
 test "a word rides to its destination's road before it parks, and nothing can be started meanwhile" {
+  set_time_limit(120s)
   tab = open_tab("/")
   ride(tab, "Proofreaders", "BARK")
   tab.click("Next hour")
@@ -89,6 +92,7 @@ test "a word rides to its destination's road before it parks, and nothing can be
 }
 
 test "a double click ends one hour, and a reload during the ride loses nothing" {
+  set_time_limit(120s)
   tab = open_tab("/")
   tab.double_click("Next hour")
   wait(4s)

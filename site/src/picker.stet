@@ -6,6 +6,14 @@ import ./state
 // The id of the button that sends the draft off.
 pub const send_button = "send"
 
+// The part of a card that opens. It may have been opened from the map or by a key, so it brings
+// itself into view.
+pub view Body(children: view()) {
+  <div id="open-job" class="job-body" on.mount={Window.scroll_into_view("open-job")}>
+    children()
+  </div>
+}
+
 // The bikes that have been chosen, in order, and a space for each that's still to come.
 pub view Seats(draft: Draft) {
   <div class="seats" role="group" aria-label="Chosen bikes">

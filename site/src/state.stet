@@ -1,8 +1,10 @@
 // The game that's being played, which is kept in the browser after every move.
 import locale
 import storage
+import widgets/toasts
 import ./day { Day, Move }
 import ./draft { Draft }
+import ./fleet { Carrier }
 import ./game { Deal, Game }
 import ./score { Score }
 import ./town { Station }
@@ -92,6 +94,38 @@ pub fn point_at_bike(id: Int) {
   toggle_bike(id)
 }
 
+// Lines up the best word for the chosen group, whose ride is then free.
+pub fn hint() {
+  some(:group(id)) = @draft?.carrier else return
+  :ready(word) = @day.prospect(@day.groups[id].request) else return
+  if not @day.groups[id].has_hint { play(:hint(id)) }
+  var hinted = Draft.for_group(@day, id)
+
+  // The letters are only missing if another tab has just taken them.
+  hinted.bikes = @day.fleet.spell(hinted.from, word) else return
+  choose(hinted)
+}
+
+pub live can_undo = @saved.value.can_undo()
+
+pub fn undo() {
+  if not @can_undo { return }
+  @saved.change(game => game.undo())
+  forget_draft()
+}
+
+// Opens the next or the previous card on the desk, going round at the ends.
+pub fn step_choice(step: Int) {
+  var carriers: List<Carrier> = @day.waiting().map(id => :group(id))
+  if not @day.fleet.is_van_out() { carriers.push(:van) }
+  if carriers.is_empty() or @day.is_over() { return }
+  at = if @draft is some(open) { (carriers.find(open.carrier) else 0) + step } else { 0 }
+  match carriers[at.floor_mod(carriers.size)] {
+    :group(id) => choose_group(id)
+    :van => choose_van()
+  }
+}
+
 pub fn send_draft() {
   ready = copy @draft else return
   @complaint = wording.obstacle(@day, ready)
@@ -102,6 +136,8 @@ pub fn send_draft() {
 pub action end_hour() {
   skip if running
 
+  if @day.is_over() { return }
+
   @ending = @day
   play(:next_hour)
   if @day.fleet.trips.is_empty() or Window.matches_media("(prefers-reduced-motion: reduce)") {
@@ -110,8 +146,17 @@ pub action end_hour() {
     await roll()
   }
 
+  were_waiting = @day.waiting()
   (@ending, @progress) = (none, 0.0)
   forget_draft()
+  for id in were_waiting { report_if_walked(id) }
+}
+
+fn report_if_walked(id: Int) {
+  group = @day.groups[id]
+  if group.fate is :walked(prospect) and not @day.is_over() {
+    toasts.show("The {group.request.name.lower_ascii()} walked. {wording.why_walked(prospect)}")
+  }
 }
 
 fn roll() {

@@ -40,7 +40,7 @@ view Loader(draft: Draft) {
   live fleet = state.day.fleet
   live obstacle = wording.obstacle(state.day, draft)
 
-  <div class="job-body">
+  <picker.Body>
     <StationChoice
       label="From"
       chosen={draft.from}
@@ -65,7 +65,7 @@ view Loader(draft: Draft) {
       <Icon name={icons.truck}/>
       "Send the van"
     </button>
-  </div>
+  </picker.Body>
 }
 
 view StationChoice(label: Str, chosen: Station, notes: [Text], on.choose: Station) {

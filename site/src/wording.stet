@@ -75,7 +75,19 @@ fn ride_obstacle(day: Day, request: Request, bikes: [Int]) -> Text? {
   none
 }
 
-pub fn quote(letters: [u8]) -> Text {
+pub fn why_walked(prospect: Prospect) -> Text {
+  match prospect {
+    :ready(word) => "{word} would have done."
+    :no_room => "There was nowhere to park."
+    :impossible => "No word could be made."
+  }
+}
+
+pub fn quote(letters: [u8], has_hint: Bool) -> Text {
+  if has_hint {
+    return "{letters.utf8_lossy()} rides for free, after a hint."
+  }
+
   "{letters.utf8_lossy()} earns ${fares.fare(letters)}: {letters.size} riders at ${fares.worth(letters)} each."
 }
 

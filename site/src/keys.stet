@@ -1,0 +1,46 @@
+// Playing from the keyboard.
+import widgets/shortcuts { Command }
+import ./picker
+import ./state
+
+pub type Shortcut = next_card | previous_card | remove_last | clear | undo | next_hour
+
+pub const commands: List<Command<Shortcut>> = [
+  Command { id: :remove_last, label: "Put the last bike back", keys: "backspace" },
+  Command { id: :clear, label: "Put them all back", keys: "escape" },
+  Command { id: :next_card, label: "Next group, or the van", keys: "down" },
+  Command { id: :previous_card, label: "Previous group", keys: "up" },
+  Command { id: :undo, label: "Undo", keys: "mod+z" },
+  Command { id: :next_hour, label: "Next hour", keys: "mod+enter" },
+]
+
+var listener = shortcuts.Listener()
+
+pub fn press(event: KeyEvent) {
+  if @listener.press(event, commands) is some(shortcut) {
+    run(shortcut)
+  } else {
+    state.add_letter(typed_letter(event) else return)
+    event.prevent_default()
+  }
+
+  // Enter should now send these bikes off, and not press whichever button was clicked last.
+  if state.draft is not none { Window.focus(picker.send_button) }
+}
+
+fn run(shortcut: Shortcut) {
+  match shortcut {
+    :next_card => state.step_choice(1)
+    :previous_card => state.step_choice(-1)
+    :remove_last => state.remove_last()
+    :clear => state.clear()
+    :undo => state.undo()
+    :next_hour => state.end_hour()
+  }
+}
+
+fn typed_letter(event: KeyEvent) -> u8? {
+  if event.ctrl or event.meta or event.alt { return none }
+  [letter] = event.key.upper_ascii().bytes else return none
+  if letter is 'A'..='Z' { letter } else { none }
+}
