@@ -2,6 +2,8 @@
 // that ends the hour.
 import icons { Icon }
 import ./groups { WaitingGroups }
+import ./report { Report }
+import ./schedule { closing_hour }
 import ./score { star_percents }
 import ./state
 import ./van { Forecast, VanCard }
@@ -11,11 +13,17 @@ pub view Desk() {
   <aside class="desk" aria-label="Dispatcher's desk">
     <Scoreboard/>
     <div class="work" inert={state.is_rolling}>
-      <WaitingGroups/>
-      <VanCard/>
-      <Forecast/>
+      if state.day.is_over() {
+        <Report/>
+      } else {
+        <WaitingGroups/>
+        <VanCard/>
+      }
     </div>
-    if not state.day.is_over() { <HourControls/> }
+    if not state.day.is_over() {
+      <Forecast/>
+      <HourControls/>
+    }
   </aside>
 }
 
@@ -63,7 +71,7 @@ view HourControls() {
       aria-busy={state.is_rolling}
       on.click={state.end_hour()}
     >
-      "Next hour"
+      if state.day.hour + 1 == closing_hour { "Close for the day" } else { "Next hour" }
     </button>
   </footer>
 }

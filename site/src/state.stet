@@ -15,6 +15,7 @@ const rolling_ms = 2600.0
 var first_game = Game { deal: todays_deal() }
 live saved = storage.slot("game", @first_game, on.outside_change: forget_draft())
 
+pub live deal = @saved.value.deal
 live latest = @saved.value.replay()
 
 // While an hour's trips are being played out, the page goes on showing that hour.
@@ -25,6 +26,7 @@ pub live is_rolling = @ending is not none
 pub live day: Day = @ending else @latest
 
 pub live score = Score.of(@day)
+pub live is_under_way = not @saved.value.moves.is_empty() and not @latest.is_over()
 
 var chosen: Draft? = none
 live suggested = Draft.suggested(@day)
@@ -56,6 +58,13 @@ fn forget_draft() { choose(none) }
 // moved the game on. Its change is about to be shown.
 fn play(move: Move) {
   @saved.change(game => game.play(move)) catch _ { @saved.read_again() }
+  forget_draft()
+}
+
+pub fn start(deal: Deal) {
+  end_hour.stop()
+  (@ending, @progress) = (none, 0.0)
+  @saved.set(Game { deal })
   forget_draft()
 }
 

@@ -94,7 +94,7 @@ pub view Forecast() {
       <h2>"Coming at {wording.clock(state.day.hour + 1)}"</h2>
       <ul>
         for request in @expected key request.name {
-          <li><b>"{request.size}"</b> " from {wording.route(request.from, request.to)}"</li>
+          <li><b>"{request.size} at {request.from.label}"</b> " to {request.to.label}"</li>
         }
       </ul>
     </section>

@@ -62,9 +62,6 @@ test "the van opens when nobody is left to serve" {
 test "the forecast lists the next hour's groups" {
   tab = open_tab("/")
   expect text_of(tab, ".forecast h2") == "Coming at 9 am"
-  expect tab.texts(css(".forecast li")) == [
-    "6 from Market down to Harbor",
-    "3 from Harbor up to College",
-    "6 from College down to Mill",
-  ]
+  expect tab.texts(css(".forecast li"))
+    == ["6 at Market to Harbor", "3 at Harbor to College", "6 at College to Mill"]
 }

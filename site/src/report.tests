@@ -1,0 +1,55 @@
+import test_tabs { BrowserTab, css, open_tab, wait }
+import ./playing { haul, next_hour, offered, ride, scoreboard, text_of }
+
+with test_tabs
+
+// Serves three groups, one of them after a hint, and lets the rest of the day go by.
+fn play_a_lazy_day() -> BrowserTab {
+  tab = open_tab("/")
+  tab.set_frame_rate(4)
+  ride(tab, "Proofreaders", "LORE")
+  tab.click("Hint (no fare)")
+  tab.click("Ride")
+  haul(tab, "Summit", "BREA", "Harbor")
+  next_hour(tab)
+  ride(tab, "Cheesemakers", "SIX")
+  for _ in 9..17 { next_hour(tab) }
+
+  tab.click("Close for the day")
+  wait(1s)
+  tab
+}
+
+test "the report adds up the day" {
+  tab = play_a_lazy_day()
+  expect scoreboard(tab).starts_with("6 pm|10 of 110|$46") and text_of(tab, ".stars") == "☆☆☆"
+  expect text_of(tab, ".report dd") == "100|SIX, for $30|4 of 20|K, K, V"
+  tab.click("Copy my result")
+  expect tab.copied()
+    == "All the Vowels Roll Downhill, 2027-03-01\n☆☆☆ 10 of 110 riders, $46\n"
+      + "🟩🟨⬜🟩{"⬜".repeat(9)}\n{"⬜".repeat(13)}"
+
+  tab.press("control+enter")
+  tab.press("down")
+  wait(1s)
+  expect text_of(tab, "#time") == "6 pm" and tab.count(css(".crowd")) == 0
+}
+
+test "the logbook has each group's word, or why it walked" {
+  set_time_limit(120s)
+  tab = play_a_lazy_day()
+  tab.click("See every group's word")
+  expect tab.texts(css("dialog td"))[..15] == [
+    "8 am", "4 proofreaders", "Summit down to College", "LORE", "$16",
+    "8 am", "3 detectives", "College down to Market", "CHI (hinted)", "$0",
+    "9 am", "6 fishmongers", "Market down to Harbor", "Walked. AWEIGH would have done.", "$0",
+  ]
+}
+
+test "another day can be played, or the same one again" {
+  tab = play_a_lazy_day()
+  tab.click("Play another day")
+  tab.click("Start this one over")
+  expect scoreboard(tab) == "8 am|0 of 110|$0" and offered(tab) == "RKKEBRVALOE"
+  expect tab.count(css("dialog")) == 0
+}
