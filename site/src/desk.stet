@@ -2,6 +2,7 @@
 // that ends the hour.
 import icons { Icon }
 import ./groups { WaitingGroups }
+import ./help { Prompt }
 import ./report { Report }
 import ./schedule { closing_hour }
 import ./score { star_percents }
@@ -16,6 +17,7 @@ pub view Desk() {
       if state.day.is_over() {
         <Report/>
       } else {
+        <Prompt/>
         <WaitingGroups/>
         <VanCard/>
       }

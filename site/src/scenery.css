@@ -1,7 +1,7 @@
 .scenery { --zenith: #7cc4ea; --haze: #dff3f7; --sun: #ffe27a; --sea: #3f9fc0; --grass: #8fbf6a; }
 .scenery.dawn { --zenith: #94c8ea; --haze: #ffe9cf; }
 .scenery.evening { --zenith: #86b0e0; --haze: #ffd9a3; --sun: #ffc65c; --grass: #95b862; }
-.scenery.dusk { --zenith: #5d63a8; --haze: #ff9e7a; --sun: #ffb054; --sea: #3d6a9e; --grass: #6c955f; }
+.scenery.dusk { --zenith: #a6a4e0; --haze: #ff9e7a; --sun: #ffb054; --sea: #3d6a9e; --grass: #6c955f; }
 
 .zenith, .haze, .sun, .sea, .hill { transition: 2s ease-in-out; }
 .zenith { stop-color: var(--zenith); }
@@ -11,7 +11,7 @@
 .hill { fill: var(--grass); }
 
 .cloud { fill: #fff; opacity: 0.85; }
-.far-hills { fill: #7fa8b5; opacity: 0.6; }
+.far-hills { fill: #9db8c0; }
 .meadow { fill: #fff; opacity: 0.16; }
 .sail { fill: #fffaf0; }
 .hull { fill: #b5452f; }

@@ -1,0 +1,49 @@
+// The rules, and the prompts that lead a player through the first hour.
+import widgets/dialog
+import widgets/shortcuts
+import ./fleet { van_capacity }
+import ./keys
+import ./schedule { closing_hour, opening_hour }
+import ./score { star_percents }
+import ./state
+import ./wording
+import ./words
+
+pub view Help(on.close) {
+  <dialog.Dialog class="help" aria-label="How to play" on.close={on.close()}>
+    <div class="stack">
+      <header class="row">
+        <h2>"How to play"</h2>
+        <button class="end" on.click={on.close()}>"Close"</button>
+      </header>
+      <p>
+        "You run a bike share whose bikes are letters, from {wording.clock(opening_hour)} to {wording.clock(closing_hour)}. "
+        "Carry {star_percents[0]}% of the day's riders for a star, {star_percents[1]}% for two and {star_percents[2]}% for three."
+      </p>
+      <ul>
+        <li><b>"Spell a word for each group. "</b> "It takes one letter for each rider, from the bikes at their station. A group waits for the hour that it comes in and the next, and then walks."</li>
+        <li><b>"The letters stay where they're ridden to. "</b> "A trip needs a free dock for each bike at its destination, and reserves them as it leaves. Everything arrives when the hour ends."</li>
+        <li><b>"Most trips go downhill. "</b> "Once an hour, the van can haul up to {van_capacity} bikes from one station to another. The forecast says where they'll be needed."</li>
+        <li><b>"Awkward letters pay best. "</b> "Every rider pays the sum of the word's letters, so KAYAK earns $80 and TEA earns $9. After a hint, the group rides for free."</li>
+        <li><b>"Impossible means impossible. "</b> "A group is only marked so when none of the {words.all.size.with_commas()} listed words can be made at its station. The van may still save it."</li>
+      </ul>
+      <h3>"Keys"</h3>
+      <p>"Type letters to choose bikes, and press Enter to send them off."</p>
+      <shortcuts.Sheet commands={keys.commands}/>
+    </div>
+  </dialog.Dialog>
+}
+
+pub view Prompt() {
+  if state.day.hour == opening_hour {
+    <p class="prompt">
+      if state.day.fleet.is_van_out() and state.day.waiting().is_empty() {
+        "That's all for now. Press Next hour, and watch them go."
+      } else if state.draft?.carrier == :van {
+        "The van can take bikes to where the next groups will need them. Load it if you like, and then press Next hour."
+      } else {
+        "The bikes are letters. Type or tap a word for each group, and they'll ride it to their destination."
+      }
+    </p>
+  }
+}

@@ -1,0 +1,31 @@
+header {
+  position: absolute;
+  inset: 0.7rem 0.9rem auto auto;
+  z-index: 1;
+  display: flex;
+  gap: 1rem;
+  align-items: center;
+}
+
+h1 {
+  margin: 0;
+  color: var(--ink);
+  font-size: clamp(1.05rem, 1.9vw, 1.9rem);
+  letter-spacing: -0.01em;
+  white-space: pre;
+}
+
+/* The title's own vowels have started to roll. */
+.vowel { display: inline-block; margin: 0 0.05em; color: #b5370f; transform: translateY(0.16em) rotate(14deg); }
+
+nav { display: flex; gap: 0.35rem; }
+button { border-radius: 50%; background: #fffaf0d9; color: var(--ink); }
+button:hover { background: #fff; }
+
+@media (prefers-reduced-motion: no-preference) {
+  .vowel { animation: slip 1.1s backwards cubic-bezier(0.5, 0, 0.4, 1.5); }
+}
+
+@keyframes slip {
+  from { transform: rotate(-1turn); }
+}
