@@ -22,7 +22,7 @@
 .job.open { border-color: var(--primary); box-shadow: 0 0 0 1px var(--primary), 0 4px 14px #0002; }
 .job-title { display: flex; gap: 0.65rem; align-items: center; width: 100%; padding: 0.5rem 0.7rem; border-radius: inherit; text-align: start; }
 .job-words { display: grid; flex: 1; }
-.job-body { scroll-margin: 4rem 0 0.5rem; display: grid; gap: 0.6rem; padding: 0.25rem 0.7rem 0.7rem; }
+.job-body { display: grid; scroll-margin: 4rem 0; gap: 0.6rem; padding: 0.25rem 0.7rem 0.7rem; }
 
 .job-mark {
   display: grid;
@@ -41,4 +41,12 @@
   from { opacity: 0; }
 }
 
-.toasts { --toasts-inset: auto 25rem 1rem auto; }
+/* Toasts go in the sky, where they hide no station. */
+.toasts { --toasts-inset: 4rem 24.9rem auto auto; width: 15rem; }
+
+/* On a narrow screen the desk goes under the map. */
+@media (max-width: 56rem) and (orientation: portrait), (max-width: 36rem) {
+  .game { grid-template: auto 1fr / minmax(0, 1fr); height: auto; min-height: 100dvh; }
+  .stage { overflow: hidden; }
+  .toasts { --toasts-inset: 2.6rem 0.5rem auto auto; width: 19rem; }
+}

@@ -8,7 +8,7 @@
 
 header, footer { padding: 0.75rem 1rem; background: var(--background); }
 header { border-bottom: 1px solid var(--border); }
-footer { display: flex; gap: 0.75rem; align-items: center; border-top: 1px solid var(--border); }
+footer { position: sticky; bottom: 0; display: flex; gap: 0.75rem; align-items: center; border-top: 1px solid var(--border); }
 #leaving { flex: 1; color: var(--destructive); text-align: end; }
 
 .work { display: grid; grid-template-columns: minmax(0, 1fr); flex: 1; gap: 0.5rem; align-content: start; padding: 0.75rem; overflow-y: auto; }
@@ -37,3 +37,20 @@ dd small { font: 400 0.85rem var(--font-sans); }
 .goal.reached { color: var(--warning); font-weight: 700; }
 
 .work[inert] { opacity: 0.55; }
+
+@media (max-width: 56rem) and (orientation: portrait), (max-width: 36rem) {
+  .desk { border-left: none; }
+  header, footer { padding-block: 0.35rem; }
+  dl > div { display: flex; gap: 0.35rem; align-items: baseline; }
+  dt { position: absolute; opacity: 0; }
+  dd { font-size: 1.1rem; }
+  .meter { margin-top: 0.2rem; }
+  .work { padding: 0.5rem; overflow: visible; }
+}
+
+/* A short window has no room to keep the score and the forecast in place. */
+@media (max-height: 36rem) and (min-width: 36rem) {
+  .desk { overflow-y: auto; }
+  .work { flex: 1 0 auto; overflow: visible; }
+  footer { padding-block: 0.35rem; }
+}

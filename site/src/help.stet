@@ -21,11 +21,26 @@ pub view Help(on.close) {
         "Carry {star_percents[0]}% of the day's riders for a star, {star_percents[1]}% for two and {star_percents[2]}% for three."
       </p>
       <ul>
-        <li><b>"Spell a word for each group. "</b> "It takes one letter for each rider, from the bikes at their station. A group waits for the hour that it comes in and the next, and then walks."</li>
-        <li><b>"The letters stay where they're ridden to. "</b> "A trip needs a free dock for each bike at its destination, and reserves them as it leaves. Everything arrives when the hour ends."</li>
-        <li><b>"Most trips go downhill. "</b> "Once an hour, the van can haul up to {van_capacity} bikes from one station to another. The forecast says where they'll be needed."</li>
-        <li><b>"Awkward letters pay best. "</b> "Every rider pays the sum of the word's letters, so KAYAK earns $80 and TEA earns $9. After a hint, the group rides for free."</li>
-        <li><b>"Impossible means impossible. "</b> "A group is only marked so when none of the {words.all.size.with_commas()} listed words can be made at its station. The van may still save it."</li>
+        <li>
+          <b>"Spell a word for each group. "</b>
+          "It takes one letter for each rider, from the bikes at their station. A group waits for the hour that it comes in and the next, and then walks."
+        </li>
+        <li>
+          <b>"The letters stay where they're ridden to. "</b>
+          "A trip needs a free dock for each bike at its destination, and reserves them as it leaves. Everything arrives when the hour ends."
+        </li>
+        <li>
+          <b>"Most trips go downhill. "</b>
+          "Once an hour, the van can haul up to {van_capacity} bikes from one station to another. The forecast says where they'll be needed."
+        </li>
+        <li>
+          <b>"Awkward letters pay best. "</b>
+          "Every rider pays the sum of the word's letters, so KAYAK earns $80 and TEA earns $9. After a hint, the group rides for free."
+        </li>
+        <li>
+          <b>"Impossible means impossible. "</b>
+          "A group is only marked so when none of the {words.all.size.with_commas()} listed words can be made at its station. The van may still save it."
+        </li>
       </ul>
       <h3>"Keys"</h3>
       <p>"Type letters to choose bikes, and press Enter to send them off."</p>

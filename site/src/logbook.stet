@@ -30,11 +30,11 @@ fn entry(group: Group) -> Entry? {
 pub view Logbook(on.close) {
   live entries = state.day.groups.filter_map(entry)
   live columns = [
-    data_table.column("hour", "Came at"),
-    data_table.column("group", "Group"),
-    data_table.column("route", "Route"),
-    data_table.column("outcome", "Word"),
-    data_table.column("fare", "Fare"),
+    data_table.column("hour", "Came at", width: 90),
+    data_table.column("group", "Group", width: 170),
+    data_table.column("route", "Route", width: 205),
+    data_table.column("outcome", "Word", width: 310, cell_class: "wrap"),
+    data_table.column("fare", "Fare", width: 80),
   ]
   live table = data_table.table(@entries, row => row.group, @columns, is_paged: false)
 

@@ -14,7 +14,15 @@ live lineups = state.day.fleet.trips + if state.draft is some(draft) { [draft.tr
 fn seat(trip: Int, place: Int) -> Spot { layout.seat(@lineups, trip, place, state.progress) }
 
 pub view TownMap() {
+  // On a phone the map may have been scrolled away.
+  task show_the_ride {
+    run while state.is_rolling
+
+    Window.scroll_into_view("map")
+  }
+
   <svg
+    id="map"
     viewBox="0 0 {layout.width} {layout.height}"
     class.rolling={state.is_rolling}
     role="img"

@@ -29,3 +29,10 @@ button:hover { background: #fff; }
 @keyframes slip {
   from { transform: rotate(-1turn); }
 }
+
+@media (max-width: 56rem) and (orientation: portrait), (max-width: 36rem) {
+  header { position: relative; inset: 0; gap: 0.25rem; justify-content: space-between; padding: 0.25rem 0.5rem; background: #bfe0f2; }
+  h1 { font-size: min(3.6vw, 1.4rem); }
+  nav { gap: 0.2rem; }
+  button { width: 2rem; min-width: 0; height: 2rem; min-height: 0; }
+}

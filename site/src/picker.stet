@@ -7,9 +7,13 @@ import ./state
 pub const send_button = "send"
 
 // The part of a card that opens. It may have been opened from the map or by a key, so it brings
-// itself into view.
+// itself into view, except on the first screen.
 pub view Body(children: view()) {
-  <div id="open-job" class="job-body" on.mount={Window.scroll_into_view("open-job")}>
+  <div
+    id="open-job"
+    class="job-body"
+    on.mount={if state.has_begun { Window.scroll_into_view("open-job") }}
+  >
     children()
   </div>
 }

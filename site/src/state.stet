@@ -39,6 +39,8 @@ pub live draft: Draft? = if @is_rolling {
   @chosen
 }
 
+pub live has_begun = @chosen is not none or not @saved.value.moves.is_empty()
+
 // Says why the last thing that the player tried didn't work.
 pub var complaint: Text? = none
 
