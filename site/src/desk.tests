@@ -1,12 +1,12 @@
-import test_tabs { open_tab, wait }
+import test_tabs { wait }
 import ./playing {
-  haul, next_hour, offered, ride, scoreboard, seated, spell, text_of, verdict, waiting,
+  haul, next_hour, offered, open_game, ride, scoreboard, seated, spell, text_of, verdict, waiting,
 }
 
 with test_tabs
 
 test "Undo takes back this hour's ride and haul, and stops at the start of the hour" {
-  tab = open_tab("/")
+  tab = open_game()
   expect tab.is_disabled("Undo")
   ride(tab, "Proofreaders", "BARK")
   haul(tab, "Harbor", "ST", "Market")
@@ -22,7 +22,7 @@ test "Undo takes back this hour's ride and haul, and stops at the start of the h
 }
 
 test "a hint lines up the best word, and Undo doesn't bring the fare back" {
-  tab = open_tab("/")
+  tab = open_game()
   tab.click("Detectives")
   tab.click("Hint (no fare)")
   expect verdict(tab) == "CHI rides for free, after a hint."
@@ -37,14 +37,14 @@ test "a hint lines up the best word, and Undo doesn't bring the fare back" {
 }
 
 test "there's no hint for a group that can't ride" {
-  tab = open_tab("/")
+  tab = open_game()
   next_hour(tab)
   tab.click("Fishmongers")
   expect tab.is_disabled("Hint (no fare)")
 }
 
 test "the player is told who walked, and why" {
-  tab = open_tab("/")
+  tab = open_game()
   next_hour(tab)
   expect text_of(tab, ".toast") == ""
   haul(tab, "Harbor", "ST", "College")
@@ -54,7 +54,7 @@ test "the player is told who walked, and why" {
 }
 
 test "an hour can be played with just the keys" {
-  tab = open_tab("/")
+  tab = open_game()
   tab.press("down")
   spell(tab, "HEM")
   tab.press("enter")

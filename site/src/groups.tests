@@ -1,10 +1,12 @@
-import test_tabs { css, open_tab }
-import ./playing { next_hour, offered, ride, scoreboard, seated, spell, text_of, verdict, waiting }
+import test_tabs { css }
+import ./playing {
+  next_hour, offered, open_game, ride, scoreboard, seated, spell, text_of, verdict, waiting,
+}
 
 with test_tabs
 
 test "the day opens with the first group ready to be spelled" {
-  tab = open_tab("/")
+  tab = open_game()
   expect scoreboard(tab) == "8 am|0 of 110|$0"
   expect text_of(tab, ".goal") == "★55|★72|★88"
   expect waiting(tab) == "Proofreaders|Detectives" and text_of(tab, ".groups .job-mark") == "4|3"
@@ -13,7 +15,7 @@ test "the day opens with the first group ready to be spelled" {
 }
 
 test "a typed word rides at Enter, earns its fare, and the next group opens" {
-  tab = open_tab("/")
+  tab = open_game()
   spell(tab, "BARK")
   expect verdict(tab) == "BARK earns $40: 4 riders at $10 each."
   tab.press("enter")
@@ -26,7 +28,7 @@ test "a typed word rides at Enter, earns its fare, and the next group opens" {
 }
 
 test "bikes can be clicked into a word, and put back" {
-  tab = open_tab("/")
+  tab = open_game()
   tab.click("Detectives")
   for label in ["Take H", "Take O", "Take E", "Put back O", "Take M"] { tab.click(label) }
 
@@ -36,7 +38,7 @@ test "bikes can be clicked into a word, and put back" {
 }
 
 test "each mistake in spelling is explained, and nobody rides" {
-  tab = open_tab("/")
+  tab = open_game()
   spell(tab, "Z")
   expect verdict(tab) == "There's no Z at the Summit."
   spell(tab, "VV")
@@ -55,7 +57,7 @@ test "each mistake in spelling is explained, and nobody rides" {
 }
 
 test "Shuffle reorders the bikes on offer, and keeps the word" {
-  tab = open_tab("/")
+  tab = open_game()
   spell(tab, "BA")
   tab.click("Shuffle")
   expect offered(tab) != "RKKEBRVALOE" and offered(tab).bytes.sorted() == "ABEEKKLORRV".bytes
@@ -63,7 +65,7 @@ test "Shuffle reorders the bikes on offer, and keeps the word" {
 }
 
 test "a word's letters can be used at its destination in the next hour" {
-  tab = open_tab("/")
+  tab = open_game()
   ride(tab, "Proofreaders", "BARK")
   expect offered(tab) == "HECIONDM"
   next_hour(tab)
@@ -71,7 +73,7 @@ test "a word's letters can be used at its destination in the next hour" {
 }
 
 test "a group waits for two hours, and a half-spelled word doesn't outlast its hour" {
-  tab = open_tab("/")
+  tab = open_game()
   expect text_of(tab, "#leaving") == "" and tab.count(css(".last-chance")) == 0
   spell(tab, "BA")
   next_hour(tab)
@@ -87,7 +89,7 @@ test "a group waits for two hours, and a half-spelled word doesn't outlast its h
 }
 
 test "a group with no word is impossible, and one with nowhere to park needs docks" {
-  tab = open_tab("/")
+  tab = open_game()
   ride(tab, "Proofreaders", "BARK")
   next_hour(tab)
   expect waiting(tab) == "Detectives|Fishmongers|Cheesemakers|Bridesmaids"
@@ -103,8 +105,8 @@ test "a group with no word is impossible, and one with nowhere to park needs doc
 }
 
 test "the game survives a reload, and another tab's move clears a word that it has spoiled" {
-  tab = open_tab("/")
-  other = open_tab("/")
+  tab = open_game()
+  other = open_game()
   spell(other, "LOVE")
   ride(tab, "Proofreaders", "BARK")
   expect waiting(other) == "Detectives" and seated(other) == ""

@@ -43,3 +43,20 @@ svg {
 @media (max-width: 56rem) and (orientation: portrait), (max-width: 36rem) {
   svg { width: 113%; height: auto; margin: -5% 0 -1.5% -5.5%; max-width: none; }
 }
+
+.fare text {
+  fill: #fff;
+  stroke: var(--ink);
+  stroke-width: 5;
+  stroke-linejoin: round;
+  paint-order: stroke;
+  font-size: 24px;
+  opacity: 0;
+  pointer-events: none;
+  animation: float-up 1.8s ease-out;
+}
+
+@keyframes float-up {
+  0%, 65% { opacity: 1; }
+  to { transform: translateY(-14px); }
+}

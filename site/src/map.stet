@@ -105,6 +105,11 @@ view Bike(id: Int) {
 view Riders() {
   for number, trip in state.day.fleet.trips key number {
     :group(group) = trip.carrier else continue
+    if state.day.groups[group].fate is :rode(_, fare, _) and fare > 0 {
+      <Placed class="fare" spot={seat(number, trip.bikes.size)}>
+        <text x="14" y="-22">"+${fare}"</text>
+      </Placed>
+    }
     for place in 0..trip.bikes.size {
       <Placed class="rider" spot={seat(number, place)}>
         <g transform="translate(-3 -45) scale(0.85)"><Person group={group} number={place}/></g>

@@ -1,5 +1,7 @@
-import test_tabs { BrowserTab, css, open_tab, wait }
-import ./playing { haul, next_hour, offered, ride, scoreboard, seated, spell, text_of, verdict }
+import test_tabs { BrowserTab, css, wait }
+import ./playing {
+  haul, next_hour, offered, open_game, ride, scoreboard, seated, spell, text_of, verdict,
+}
 
 with test_tabs
 
@@ -29,7 +31,7 @@ fn drawing(tab: BrowserTab) -> Text { rows(tab).join("/") }
 
 test "the town opens with all of its stations, docks and bikes" {
   set_time_limit(120s)
-  tab = open_tab("/")
+  tab = open_game()
   expect text_of(tab, ".sign") == "Summit|Abbey|College|Market|Mill|Harbor"
   expect tab.count(css(".dock")) == 75 and tab.count(css(".bike.vowel")) == 20
   expect drawing(tab) == "RKKEBRVALOE//UATORSTNI//HECIONDM//WPAGAEL//EADOFS//TYEISXU/"
@@ -38,7 +40,7 @@ test "the town opens with all of its stations, docks and bikes" {
 
 test "trips line up on the road, reserve their docks, and park in them when the hour ends" {
   set_time_limit(120s)
-  tab = open_tab("/")
+  tab = open_game()
   spell(tab, "BA")
   expect rows(tab)[..2] == ["RKKERVLOE", "BA"] and tab.count(css(".reserved")) == 0
   ride(tab, "Proofreaders", "RK")
@@ -46,6 +48,7 @@ test "trips line up on the road, reserve their docks, and park in them when the 
   expect drawing(tab) == "ERLOE/BARKVK/UATORSTNI//HECIONDM//WPAGAEL//EADOFS//TYEISXU/"
   expect text_of(tab, `.reserved[data-station="college"]`) == "B|A|R|K"
   expect text_of(tab, `.reserved[data-station="harbor"]`) == "V|K"
+  expect text_of(tab, ".fare") == "+$40"
   expect tab.count(css(".rider")) == 4 and tab.count(css(".flatbed")) == 2
 
   next_hour(tab)
@@ -54,7 +57,7 @@ test "trips line up on the road, reserve their docks, and park in them when the 
 }
 
 test "a group and its bikes can be chosen on the map, but not another station's bikes" {
-  tab = open_tab("/")
+  tab = open_game()
   tab.click(css(".crowd", text: "3 ↓ Market"))
   tab.click(css(".bike", text: "H"))
   expect offered(tab) == "HECIONDM" and seated(tab) == "H"
@@ -69,7 +72,7 @@ test "a group and its bikes can be chosen on the map, but not another station's 
 }
 
 test "the van can be loaded and aimed on the map" {
-  tab = open_tab("/")
+  tab = open_game()
   tab.click(css(".idle-van"))
   for letter in ["V", "X", "Y"] { tab.click(css(".bike", text: letter)) }
 
@@ -79,7 +82,7 @@ test "the van can be loaded and aimed on the map" {
 
 test "a word rides to its destination's road before it parks, and nothing can be started meanwhile" {
   set_time_limit(120s)
-  tab = open_tab("/")
+  tab = open_game()
   ride(tab, "Proofreaders", "BARK")
   tab.click("Next hour")
   wait(2400ms)
@@ -93,7 +96,7 @@ test "a word rides to its destination's road before it parks, and nothing can be
 
 test "a double click ends one hour, and a reload during the ride loses nothing" {
   set_time_limit(120s)
-  tab = open_tab("/")
+  tab = open_game()
   tab.double_click("Next hour")
   wait(4s)
   expect scoreboard(tab) == "9 am|0 of 110|$0"

@@ -1,6 +1,7 @@
 // The title and the toolbar, which sit in the sky.
 import icons { Icon }
 import widgets/tooltips
+import ./bell
 import ./fares
 import ./help { Help }
 import ./logbook { Logbook }
@@ -27,6 +28,11 @@ pub view Masthead() {
       <Tool label="How to play" icon={icons.circle_question_mark} on.press={@popup = :help}/>
       <Tool label="Logbook" icon={icons.book_open} on.press={@popup = :logbook}/>
       <Tool label="Start a day" icon={icons.sunrise} on.press={@popup = :new_day}/>
+      <Tool
+        label={if bell.is_muted { "Turn sound on" } else { "Turn sound off" }}
+        icon={if bell.is_muted { icons.bell_off } else { icons.bell }}
+        on.press={bell.toggle()}
+      />
     </nav>
   </header>
   match @popup {

@@ -1,10 +1,10 @@
-import test_tabs { css, open_tab, wait }
-import ./playing { haul, next_hour, offered, ride, scoreboard, seated, spell, text_of }
+import test_tabs { css, wait }
+import ./playing { haul, next_hour, offered, open_game, ride, scoreboard, seated, spell, text_of }
 
 with test_tabs
 
 test "keys that are pressed in a dialog don't play the game behind it" {
-  tab = open_tab("/")
+  tab = open_game()
   spell(tab, "B")
   tab.click("How to play")
   expect tab.has_text(css("dialog"), "Carry 50% of the day's riders for a star, 65% for two")
@@ -14,7 +14,7 @@ test "keys that are pressed in a dialog don't play the game behind it" {
 }
 
 test "the prompt follows the first hour, and then goes" {
-  tab = open_tab("/")
+  tab = open_game()
   expect text_of(tab, ".prompt").starts_with("The bikes are letters.")
   ride(tab, "Proofreaders", "BARK")
   ride(tab, "Detectives", "HEM")
@@ -26,7 +26,7 @@ test "the prompt follows the first hour, and then goes" {
 }
 
 test "starting a day warns of losing one that's under way, and Cancel keeps it" {
-  tab = open_tab("/")
+  tab = open_game()
   tab.click("Start a day")
   expect not tab.is_visible("The day that you're playing will be lost.")
   tab.click("Cancel")
@@ -38,7 +38,7 @@ test "starting a day warns of losing one that's under way, and Cancel keeps it" 
 }
 
 test "a practice day can be started while trips are still rolling, and today's is still there" {
-  tab = open_tab("/")
+  tab = open_game()
   ride(tab, "Proofreaders", "BARK")
   tab.click("Next hour")
   wait(1s)
@@ -54,7 +54,7 @@ test "a practice day can be started while trips are still rolling, and today's i
 }
 
 test "a game that's left overnight goes on, and the next date deals another" {
-  tab = open_tab("/")
+  tab = open_game()
   ride(tab, "Proofreaders", "BARK")
   wait(24h)
   tab.reload()
@@ -66,9 +66,18 @@ test "a game that's left overnight goes on, and the next date deals another" {
 }
 
 test "a saved game that can't be read gives way to a new one" {
-  tab = open_tab("/")
+  tab = open_game()
   tab.store(:local, "game", "KKV")
   tab.reload()
   ride(tab, "Proofreaders", "BARK")
   expect scoreboard(tab) == "8 am|4 of 110|$40"
+}
+
+test "a group rides with the sound on, and the choice of sound is remembered" {
+  set_time_limit(120s)
+  tab = open_game()
+  tab.click("Turn sound on")
+  tab.reload()
+  ride(tab, "Proofreaders", "BARK")
+  expect tab.is_visible("Turn sound off") and scoreboard(tab) == "8 am|4 of 110|$40"
 }

@@ -7,7 +7,14 @@
 //   Market   WPAGAEL        9 am  Cheesemakers  3  Harbor to College
 //   Mill     EADOFS         9 am  Bridesmaids   6  College to Mill
 //   Harbor   TYEISXU       10 am  Poets, Plumbers and Geologists
-import test_tabs { BrowserTab, css, wait }
+import test_tabs { BrowserTab, css, open_tab, wait }
+
+// The sound is off, since the simulated browser has no audio and Chromium is much slower.
+pub fn open_game() -> BrowserTab {
+  tab = open_tab("/")
+  tab.store(:local, "muted", "true")
+  tab
+}
 
 pub fn spell(tab: BrowserTab, word: Str) {
   for letter in word.lower_ascii().chars { tab.press("{letter}") }

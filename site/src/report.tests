@@ -1,11 +1,11 @@
-import test_tabs { BrowserTab, css, open_tab, wait }
-import ./playing { haul, next_hour, offered, ride, scoreboard, text_of }
+import test_tabs { BrowserTab, css, wait }
+import ./playing { haul, next_hour, offered, open_game, ride, scoreboard, text_of }
 
 with test_tabs
 
 // Serves three groups, one of them after a hint, and lets the rest of the day go by.
 fn play_a_lazy_day() -> BrowserTab {
-  tab = open_tab("/")
+  tab = open_game()
   tab.set_frame_rate(4)
   ride(tab, "Proofreaders", "LORE")
   tab.click("Hint (no fare)")

@@ -2,6 +2,7 @@
 import locale
 import storage
 import widgets/toasts
+import ./bell
 import ./day { Day, Move }
 import ./draft { Draft }
 import ./fleet { Carrier }
@@ -140,7 +141,11 @@ pub fn step_choice(step: Int) {
 pub fn send_draft() {
   ready = copy @draft else return
   @complaint = wording.obstacle(@day, ready)
-  if @complaint is none { play(ready.move()) }
+  if @complaint is not none { return }
+  play(ready.move())
+  if ready.carrier != :van {
+    bell.ring(ready.seats, town.descent(ready.from, ready.to) < 0)
+  }
 }
 
 // Even an hour with nothing to watch takes a moment to end, so that a double click ends only one.

@@ -1,10 +1,10 @@
-import test_tabs { css, open_tab }
-import ./playing { haul, next_hour, offered, ride, spell, text_of, verdict }
+import test_tabs { css }
+import ./playing { haul, next_hour, offered, open_game, ride, spell, text_of, verdict }
 
 with test_tabs
 
 test "the van brings an impossible group the letters that it needs, once an hour" {
-  tab = open_tab("/")
+  tab = open_game()
   haul(tab, "Harbor", "ST", "Market")
   expect text_of(tab, "#van-status") == "Hauling S, T from Harbor up to Market"
   expect tab.is_disabled("The van")
@@ -18,7 +18,7 @@ test "the van brings an impossible group the letters that it needs, once an hour
 }
 
 test "each station's bikes and free docks allow for the trips that are under way" {
-  tab = open_tab("/")
+  tab = open_game()
   ride(tab, "Proofreaders", "BARK")
   tab.click("The van")
   expect text_of(tab, `[aria-label="From"] span`)
@@ -27,7 +27,7 @@ test "each station's bikes and free docks allow for the trips that are under way
 }
 
 test "the van won't leave empty, overloaded, for where it is, or for too few docks" {
-  tab = open_tab("/")
+  tab = open_game()
   haul(tab, "Harbor", "", "Mill")
   expect verdict(tab) == "Choose up to 4 bikes to load."
   spell(tab, "SIXTY")
@@ -44,7 +44,7 @@ test "the van won't leave empty, overloaded, for where it is, or for too few doc
 }
 
 test "choosing another station to load from puts the bikes back" {
-  tab = open_tab("/")
+  tab = open_game()
   tab.click("The van")
   spell(tab, "VK")
   expect tab.count(css(`.rack [aria-pressed="true"]`)) == 2
@@ -53,14 +53,14 @@ test "choosing another station to load from puts the bikes back" {
 }
 
 test "the van opens when nobody is left to serve" {
-  tab = open_tab("/")
+  tab = open_game()
   ride(tab, "Proofreaders", "BARK")
   ride(tab, "Detectives", "HEM")
   expect tab.is_visible("Send the van")
 }
 
 test "the forecast lists the next hour's groups" {
-  tab = open_tab("/")
+  tab = open_game()
   expect text_of(tab, ".forecast h2") == "Coming at 9 am"
   expect tab.texts(css(".forecast li"))
     == ["6 at Market to Harbor", "3 at Harbor to College", "6 at College to Mill"]
