@@ -28,7 +28,7 @@ pub fn fullest_station(fleet: Fleet) -> Station {
 pub fn Draft.suggested(day: Day) -> Draft? {
   ready = day.waiting().first_where(id => day.prospect(day.groups[id].request) is :ready(_))
   if ready is some(id) { return Draft.for_group(day, id) }
-  if day.is_over() or day.fleet.is_van_out() { return none }
+  if day.fleet.is_van_out() { return none }
   Draft.for_van(day.fleet, fullest_station(day.fleet))
 }
 

@@ -32,6 +32,8 @@ pub type Fleet { pub readonly bikes: List<Bike>, pub readonly trips: List<Trip> 
         and @bikes[id].dock.station == trip.to
     }
   }
+  // No bike is ever added, lost or given another letter.
+  claim every method { are_same_letters(@bikes, old @bikes) }
   // There's only one van, and it's small.
   claim @trips.count(trip => trip.carrier == :van) <= 1
   claim every trip in @trips {

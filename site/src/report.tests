@@ -31,7 +31,9 @@ test "the report adds up the day" {
 
   tab.press("control+enter")
   tab.press("down")
+  tab.click(css(".idle-van"))
   wait(1s)
+  expect tab.count(css(".sign.destination")) == 0
   expect text_of(tab, "#time") == "6 pm" and tab.count(css(".crowd")) == 0
 }
 

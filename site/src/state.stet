@@ -32,7 +32,7 @@ pub live is_under_way = not @saved.value.moves.is_empty() and not @latest.is_ove
 var chosen: Draft? = none
 live suggested = Draft.suggested(@day)
 
-pub live draft: Draft? = if @is_rolling {
+pub live draft: Draft? = if @is_rolling or @day.is_over() {
   none
 } else if @chosen is none {
   @suggested
@@ -130,7 +130,7 @@ pub fn undo() {
 pub fn step_choice(step: Int) {
   var carriers: List<Carrier> = @day.waiting().map(id => :group(id))
   if not @day.fleet.is_van_out() { carriers.push(:van) }
-  if carriers.is_empty() or @day.is_over() { return }
+  if carriers.is_empty() { return }
   at = if @draft is some(open) { (carriers.find(open.carrier) else 0) + step } else { 0 }
   match carriers[at.floor_mod(carriers.size)] {
     :group(id) => choose_group(id)
