@@ -14,6 +14,7 @@ pub view Crowd(id: Int) {
 
   <g
     class="crowd"
+    role="presentation"
     class.chosen={state.draft?.carrier == :group(id)}
     class.no-room={@prospect == :no_room}
     class.impossible={@prospect == :impossible}

@@ -43,6 +43,7 @@ view Rack(station: Station) {
 
   <g
     class="sign"
+    role="presentation"
     class.destination={state.draft?.to == station}
     class.clickable={@is_van_open}
     transform="translate({@sign.x + 4.0} {@sign.y + 16.0})"
@@ -71,6 +72,7 @@ view Stand(dock: Dock) {
 
 view Placed(spot: Spot, children: view(), ...g) {
   <g
+    role="presentation"
     style.transform="translate({spot.x.round_to(1)}px, {spot.y.round_to(1)}px) scale({spot.scale.round_to(2)})"
     ...
   >
