@@ -1,5 +1,5 @@
 import test_tabs { BrowserTab, css, wait }
-import ./playing { haul, next_hour, offered, open_game, ride, scoreboard, text_of }
+import ./playing { haul, next_hour, offered, open_game, ride, scoreboard, seated, text_of }
 
 with test_tabs
 
@@ -54,4 +54,27 @@ test "another day can be played, or the same one again" {
   tab.click("Start this one over")
   expect scoreboard(tab) == "8 am|0 of 110|$0" and offered(tab) == "RKKEBRVALOE"
   expect tab.count(css("dialog")) == 0
+}
+
+test "every hint can be ridden, all day, and enough riders earn a star" {
+  set_time_limit(120s)
+  tab = open_game()
+  tab.set_frame_rate(4)
+  var carried = 0
+  for _ in 8..18 {
+    while tab.is_visible("Hint (no fare)") {
+      tab.click("Hint (no fare)")
+      carried += seated(tab).size
+      tab.click("Ride")
+      expect text_of(tab, "#carried") == "{carried} of 110"
+    }
+
+    tab.press("control+enter")
+    wait(4s)
+  }
+
+  expect 55 <= carried < 72 and text_of(tab, ".stars") == "★☆☆"
+  expect text_of(tab, ".goal.reached") == "★55"
+    and text_of(tab, ".report h2") == "The wheels kept turning"
+  expect tab.texts(css(".report dd"))[0] == "{110 - carried}"
 }
