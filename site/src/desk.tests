@@ -1,4 +1,4 @@
-import test_tabs { wait }
+import test_tabs { css, wait }
 import ./playing {
   haul, next_hour, offered, open_game, ride, scoreboard, seated, spell, text_of, verdict, waiting,
 }
@@ -68,4 +68,15 @@ test "an hour can be played with just the keys" {
   tab.press("control+enter")
   wait(4s)
   expect scoreboard(tab) == "9 am|7 of 110|$48"
+}
+
+test "the meter shows the share of riders who were carried, and of those who walked" {
+  set_time_limit(120s)
+  tab = open_game()
+  tab.set_frame_rate(4)
+  ride(tab, "Proofreaders", "BARK")
+  next_hour(tab)
+  next_hour(tab)
+  expect tab.attribute(css(".meter .carried"), "style") == "width: 3%;"
+  expect tab.attribute(css(".meter .walked"), "style") == "width: 2%;"
 }

@@ -12,6 +12,7 @@ test "the day opens with the first group ready to be spelled" {
   expect waiting(tab) == "Proofreaders|Detectives" and text_of(tab, ".groups .job-mark") == "4|3"
   expect text_of(tab, ".groups .job-words small") == "Summit down to College|College down to Market"
   expect offered(tab) == "RKKEBRVALOE" and verdict(tab) == "Choose 4 more bikes."
+  expect tab.texts(css(".rack sub")).join("") == "15513141111"
 }
 
 test "a typed word rides at Enter, earns its fare, and the next group opens" {

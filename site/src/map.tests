@@ -107,3 +107,17 @@ test "a double click ends one hour, and a reload during the ride loses nothing" 
   tab.reload()
   expect scoreboard(tab) == "10 am|4 of 110|$40" and rows(tab)[4] == "HECIONDMBARK"
 }
+
+test "each waiting group has its own place on the map, and shows how it stands" {
+  tab = open_game()
+  ride(tab, "Proofreaders", "BARK")
+  next_hour(tab)
+  expect text_of(tab, ".crowd") == "3 ↓ Market|6 ↓ Harbor|3 ↑ College|6 ↓ Mill"
+  expect text_of(tab, ".crowd.impossible") == "6 ↓ Harbor"
+  expect text_of(tab, ".crowd.no-room") == "3 ↑ College"
+  expect text_of(tab, ".crowd.restless.chosen") == "3 ↓ Market"
+
+  // Both of these are at the College.
+  expect tab.attribute(css(".crowd", text: "3 ↓ Market"), "transform")
+    != tab.attribute(css(".crowd", text: "6 ↓ Mill"), "transform")
+}
