@@ -14,7 +14,7 @@ pub const patience = 2
 // is reported as just that.
 pub type Prospect = ready(word: Text) | no_room | impossible
 
-pub type Fate = undecided | rode(word: Text, fare: Int, hour: Int) | walked(Prospect)
+pub type Fate = undecided | rode(word: Text, fare: Int) | walked(Prospect)
 
 // A group's id is its position in the day.
 pub data Group { request: Request, has_hint: Bool = false, fate: Fate = :undecided }
@@ -129,7 +129,7 @@ fn Day.ride(edit self, id: Int, bikes: [Int]) {
   proof lineups.rack_makes_any_lineup(@fleet, from, bikes)
   @fleet.start(Trip { carrier: :group(id), from, to, bikes })
   fare = if @groups[id].has_hint { 0 } else { fares.fare(letters) }
-  @groups[id].fate = :rode(letters.utf8_lossy(), fare, @hour)
+  @groups[id].fate = :rode(letters.utf8_lossy(), fare)
 }
 
 fn Day.end_hour(edit self) {

@@ -16,7 +16,7 @@ fn serve(edit day: Day, id: Int, word: Str) {
 test "a group rides off as a word, and leaves its letters at its destination" {
   var day = day_with([request(5, :summit, :mill)])
   serve(edit day, 0, "KAYAK")
-  expect day.groups[0].fate == :rode("KAYAK", 80, 8) and day.waiting().is_empty()
+  expect day.groups[0].fate == :rode("KAYAK", 80) and day.waiting().is_empty()
   day.play(:next_hour)
   expect day.fleet.rack(:summit) == "V".bytes
   expect day.fleet.letters_of(day.fleet.parked_at(:mill)) == "KAYAK".bytes
@@ -62,7 +62,7 @@ test "a ride that was hinted earns nothing" {
   var day = day_with([request(5, :summit, :mill)])
   day.play(:hint(0))
   serve(edit day, 0, "KAYAK")
-  expect day.groups[0].fate == :rode("KAYAK", 0, 8)
+  expect day.groups[0].fate == :rode("KAYAK", 0)
 }
 
 test "the van doesn't go out empty, or to where it already is" {

@@ -14,7 +14,7 @@ fn entry(group: Group) -> Entry? {
   request = group.request
   (outcome, fare) = match group.fate {
     :undecided => return none
-    :rode(word, fare, _) => (if group.has_hint { "{word} (hinted)" } else { word }, fare)
+    :rode(word, fare) => (if group.has_hint { "{word} (hinted)" } else { word }, fare)
     :walked(prospect) => ("Walked. {wording.why_walked(prospect)}", 0)
   }
 

@@ -107,7 +107,7 @@ view Bike(id: Int) {
 view Riders() {
   for number, trip in state.day.fleet.trips key number {
     :group(group) = trip.carrier else continue
-    if state.day.groups[group].fate is :rode(_, fare, _) and fare > 0 {
+    if state.day.groups[group].fate is :rode(_, fare) and fare > 0 {
       <Placed class="fare" spot={seat(number, trip.bikes.size)}>
         <text x="14" y="-22">"+${fare}"</text>
       </Placed>

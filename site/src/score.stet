@@ -13,7 +13,7 @@ pub fn Score.of(day: Day) -> Score {
     match group.fate {
       :undecided => {}
       :walked(_) => score.walked += group.request.size
-      :rode(_, fare, _) => {
+      :rode(_, fare) => {
         score.carried += group.request.size
         score.fares += fare
       }

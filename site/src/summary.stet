@@ -25,7 +25,7 @@ pub fn stars(count: Int) -> Text { "★".repeat(count) + "☆".repeat(3 - count)
 
 // The word that earned the most, and its fare. A hinted word earned nothing, so it doesn't count.
 pub fn best_ride(day: Day) -> (Text, Int)? {
-  rides = day.groups.filter_map(group => if group.fate is :rode(word, fare, _) and fare > 0 {
+  rides = day.groups.filter_map(group => if group.fate is :rode(word, fare) and fare > 0 {
     (word, fare)
   } else {
     none
@@ -53,5 +53,5 @@ pub fn to_share(deal: Deal, day: Day) -> Text {
 }
 
 fn square(group: Group) -> Text {
-  if group.fate is not :rode(_, _, _) { "⬜" } else if group.has_hint { "🟨" } else { "🟩" }
+  if group.fate is not :rode(_, _) { "⬜" } else if group.has_hint { "🟨" } else { "🟩" }
 }
