@@ -59,11 +59,7 @@ pub fn Fleet.new(racks: [Text]) -> Fleet {
 
   var bikes = List<Bike>()
   for station in Station.all {
-    invariant are_docked_apart(bikes) and every bike in bikes { bike.place == :parked }
-
     for letter in racks[Int(station)].bytes {
-      invariant are_docked_apart(bikes) and every bike in bikes { bike.place == :parked }
-
       dock = unheld_docks(bikes, station).first() else panic("a rack has more bikes than docks")
       bikes.push(Bike { letter, dock })
     }
@@ -171,16 +167,10 @@ fn reserve(edit bikes: List<Bike>, ids: [Int], station: Station, trip: Int) {
 
   docks = unheld_docks(bikes, station)
   for seat, id in ids {
-    invariant are_docked_apart(bikes) and are_same_letters(bikes, old bikes)
+    // The docks that haven't been handed out yet are still free.
     invariant every later in seat..docks.size {
       every bike in bikes { bike.dock != docks[later] }
     }
-
-    invariant every done in ids[..seat] {
-      bikes[done].place == :away(trip) and bikes[done].dock.station == station
-    }
-
-    invariant every other, bike in old bikes { ids[..seat].has(other) or bikes[other] == bike }
 
     bikes[id].dock = docks[seat]
     bikes[id].place = :away(trip)

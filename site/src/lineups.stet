@@ -39,7 +39,10 @@ proof fn chosen_are_no_more(bikes: [Bike], station: Station, ids: [Int], letter:
   if seen == 0 { return }
   before = seen - 1
   chosen_are_no_more(bikes, station, ids, letter, before)
+
+  // The bike that's looked at next was chosen once or not at all, so it adds at most one.
   if ids.find(before) is some(at) {
+    // It was chosen, so it counts on both sides if it has the letter.
     count_differs_at(
       ids,
       at,
@@ -47,6 +50,7 @@ proof fn chosen_are_no_more(bikes: [Bike], station: Station, ids: [Int], letter:
       id => id < before and bikes[id].letter == letter,
     )
   } else {
+    // It wasn't chosen, so the count of those that were stays the same.
     count_same(
       ids,
       id => id < seen and bikes[id].letter == letter,
