@@ -40,7 +40,7 @@ pub fn on_road(station: Station, x: F64) -> Spot {
 }
 
 // Where the van waits between hauls.
-pub const garage: Spot = on_road(:harbor, 1030.0)
+pub const garage: Spot = on_road(:harbor, 850.0)
 
 pub fn landmark(station: Station) -> Spot { on_terrace(station, tunnel_x(station) + 80.0) }
 

@@ -24,7 +24,7 @@ svg {
 .hauled .parts { display: none; }
 .rider { pointer-events: none; }
 
-.reserved rect { fill: #ffffff59; stroke: #2f5a2c; stroke-width: 1.5; stroke-dasharray: 4 3; }
+.reserved rect { fill: #cfe5bb; stroke: #2f5a2c; stroke-width: 1.5; stroke-dasharray: 4 3; }
 .reserved text { fill: #2f5a2c; font-size: 20px; }
 
 .paint { fill: #d94a38; stroke: var(--ink); stroke-width: 2; stroke-linejoin: round; }
