@@ -76,10 +76,29 @@ pub fn Day.prospect(self, request: Request) -> Prospect {
   if @fleet.room_at(request.to) < request.size { :no_room } else { :ready(best) }
 }
 
+// A waiting group may ride a listed word of its size, in bikes that are parked at its station, if
+// its destination has room.
+spec fn may_ride(day: Day, id: Int, bikes: [Int]) -> Bool {
+  if not day.is_waiting(id) { return false }
+  request = day.groups[id].request
+  bikes.size == request.size
+    and day.fleet.are_parked_at(bikes, request.from)
+    and words.is_listed(words.all, day.fleet.letters_of(bikes))
+    and request.size <= day.fleet.room_at(request.to)
+}
+
 // Whatever the player does goes through here.
 pub fn Day.play(edit self, move: Move) {
   claim fleet.are_same_letters(@fleet.bikes, old @fleet.bikes)
   claim if fails { identical(self, old self) }
+  claim if move is :ride(id, bikes) {
+    succeeds == (not (old self).is_over() and may_ride(old self, id, bikes))
+  }
+
+  // No group is called impossible while there's some choice of bikes that would serve it.
+  claim if succeeds and move is :ride(id, _) {
+    if (old self).prospect(old @groups[id].request) returns prospect { prospect != :impossible }
+  }
 
   if @is_over() { fail Refusal.closed }
   match move {
@@ -101,14 +120,7 @@ fn Day.ride(edit self, id: Int, bikes: [Int]) {
   claim fleet.are_same_letters(@fleet.bikes, old @fleet.bikes)
   claim if fails { identical(self, old self) }
 
-  // A group rides if, and only if, it's given a listed word of its size, in bikes that are parked
-  // at its station, and its destination has room.
-  claim succeeds
-    == ((old self).is_waiting(id)
-      and bikes.size == request.size
-      and (old @fleet).are_parked_at(bikes, request.from)
-      and words.is_listed(words.all, (old @fleet).letters_of(bikes))
-      and request.size <= (old @fleet).room_at(request.to))
+  claim succeeds == may_ride(old self, id, bikes)
   claim if succeeds {
     @fleet.trips
         == old @fleet.trips
@@ -116,7 +128,6 @@ fn Day.ride(edit self, id: Int, bikes: [Int]) {
       and not @is_waiting(id)
   }
 
-  // No group is called impossible while there's some choice of bikes that would serve it.
   claim if succeeds { (old self).prospect(request) != :impossible }
 
   if not @is_waiting(id) { fail Refusal.not_waiting }
