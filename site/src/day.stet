@@ -3,6 +3,7 @@ import json { Json }
 import ./fares
 import ./fleet { Fleet, Trip }
 import ./lineups
+import ./rules
 import ./schedule { Request, closing_hour, opening_hour }
 import ./town { Station }
 import ./words
@@ -32,6 +33,11 @@ pub type Day {
   pub readonly groups: List<Group>,
   pub readonly hour: Int = opening_hour,
 }
+  // Until the hour ends, a trip that has started stays under way. The fleet has room for one van
+  // trip, so the van hauls once an hour.
+  claim every method {
+    @hour == old @hour + 1 or (@hour == old @hour and @fleet.trips.starts_with(old @fleet.trips))
+  }
 
 pub fn Day.new(racks: [Text], requests: [Request]) -> Day {
   Day { fleet: Fleet(racks), groups: requests.map(request => Group { request }) }
@@ -76,24 +82,27 @@ pub fn Day.prospect(self, request: Request) -> Prospect {
   if @fleet.room_at(request.to) < request.size { :no_room } else { :ready(best) }
 }
 
-// A waiting group may ride a listed word of its size, in bikes that are parked at its station, if
-// its destination has room.
-spec fn may_ride(day: Day, id: Int, bikes: [Int]) -> Bool {
-  if not day.is_waiting(id) { return false }
-  request = day.groups[id].request
-  bikes.size == request.size
-    and day.fleet.are_parked_at(bikes, request.from)
-    and words.is_listed(words.all, day.fleet.letters_of(bikes))
-    and request.size <= day.fleet.room_at(request.to)
-}
-
 // Whatever the player does goes through here.
 pub fn Day.play(edit self, move: Move) {
   claim fleet.are_same_letters(@fleet.bikes, old @fleet.bikes)
+  claim succeeds == rules.allows(old self, move)
   claim if fails { identical(self, old self) }
-  claim if move is :ride(id, bikes) {
-    succeeds == (not (old self).is_over() and may_ride(old self, id, bikes))
+  claim if succeeds {
+    @hour == old @hour + if move == :next_hour { 1 } else { 0 }
   }
+
+  claim if succeeds and move is :ride(id, bikes) { rules.has_ridden(self, old self, id, bikes) }
+  claim if succeeds and move is :haul(from, to, bikes) {
+    rules.has_set_off(@fleet, old @fleet, Trip { carrier: :van, from, to, bikes })
+      and @groups == old @groups
+  }
+
+  claim if succeeds and move is :hint(id) {
+    identical(@fleet, old @fleet)
+      and rules.is_only_change(self, old self, id, Group { ..old @groups[id], has_hint: true })
+  }
+
+  claim if succeeds and move == :next_hour { rules.have_all_arrived(@fleet, old @fleet) }
 
   // No group is called impossible while there's some choice of bikes that would serve it.
   claim if succeeds and move is :ride(id, _) {
@@ -120,12 +129,9 @@ fn Day.ride(edit self, id: Int, bikes: [Int]) {
   claim fleet.are_same_letters(@fleet.bikes, old @fleet.bikes)
   claim if fails { identical(self, old self) }
 
-  claim succeeds == may_ride(old self, id, bikes)
+  claim succeeds == rules.may_ride(old self, id, bikes)
   claim if succeeds {
-    @fleet.trips
-        == old @fleet.trips
-          + [Trip { carrier: :group(id), from: request.from, to: request.to, bikes }]
-      and not @is_waiting(id)
+    rules.has_ridden(self, old self, id, bikes) and @hour == old @hour
   }
 
   claim if succeeds { (old self).prospect(request) != :impossible }
@@ -145,6 +151,7 @@ fn Day.ride(edit self, id: Int, bikes: [Int]) {
 
 fn Day.end_hour(edit self) {
   claim fleet.are_same_letters(@fleet.bikes, old @fleet.bikes)
+  claim rules.have_all_arrived(@fleet, old @fleet) and @hour == old @hour + 1
 
   // A group that gives up is judged by the letters that it saw, before this hour's trips arrive.
   @groups = @groups.map(group => {

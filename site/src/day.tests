@@ -79,3 +79,15 @@ test "at closing time everyone who's left walks, and nothing more can be done" {
   expect day.play(:next_hour) fails Refusal.closed
   expect day.play(:haul(:harbor, :mill, [13])) fails Refusal.closed
 }
+
+test "a hint or a ride doesn't bring the van back, or land its load" {
+  var day = day_with([request(5, :summit, :mill)])
+  day.play(:haul(:harbor, :abbey, [24]))
+  day.play(:hint(0))
+  serve(edit day, 0, "KAYAK")
+  expect day.play(:haul(:harbor, :abbey, [25])) fails fleet.Refusal.van_is_out
+  expect day.fleet.rack(:abbey) == "VKK".bytes and day.fleet.rack(:mill).is_empty()
+  day.play(:next_hour)
+  expect day.fleet.rack(:abbey) == "VKKA".bytes
+  day.play(:haul(:harbor, :abbey, [25]))
+}

@@ -1,0 +1,78 @@
+// The rules of play as README.md gives them, for claims to use. None of this is built. The numbers
+// are written out, and no method of Day is called, so that a slip in the code can't change these
+// too.
+import ./day { Day, Group, Move }
+import ./fares
+import ./fleet { Fleet, Trip }
+import ./town { Station }
+import ./words
+
+pub spec fn is_open(day: Day) -> Bool { day.hour < 18 }
+
+// The group has come, and has neither ridden nor walked.
+pub spec fn is_waiting(day: Day, id: Int) -> Bool {
+  0 <= id < day.groups.size
+    and day.groups[id].fate == :undecided
+    and day.groups[id].request.hour <= day.hour
+}
+
+// A waiting group may ride a listed word of its size, in bikes that are parked at its station, if
+// its destination has room.
+pub spec fn may_ride(day: Day, id: Int, bikes: [Int]) -> Bool {
+  if not is_waiting(day, id) { return false }
+  request = day.groups[id].request
+  bikes.size == request.size
+    and day.fleet.are_parked_at(bikes, request.from)
+    and words.is_listed(words.all, day.fleet.letters_of(bikes))
+    and request.size <= day.fleet.room_at(request.to)
+}
+
+// If the van is in, it may take up to four parked bikes to another station that has room.
+pub spec fn may_haul(fleet: Fleet, from: Station, to: Station, bikes: [Int]) -> Bool {
+  (every trip in fleet.trips { trip.carrier != :van })
+    and from != to
+    and 1 <= bikes.size <= 4
+    and fleet.are_parked_at(bikes, from)
+    and bikes.size <= fleet.room_at(to)
+}
+
+pub spec fn allows(day: Day, move: Move) -> Bool {
+  is_open(day) and match move {
+    :ride(id, bikes) => may_ride(day, id, bikes)
+    :haul(from, to, bikes) => may_haul(day.fleet, from, to, bikes)
+    :hint(id) => is_waiting(day, id)
+    :next_hour => true
+  }
+}
+
+// The group sets off for its own destination and pays for its word, unless it had a hint.
+pub spec fn has_ridden(now: Day, before: Day, id: Int, bikes: [Int]) -> Bool {
+  group = before.groups[id]
+  trip = Trip { carrier: :group(id), from: group.request.from, to: group.request.to, bikes }
+  letters = before.fleet.letters_of(bikes)
+  fare = if group.has_hint { 0 } else { fares.fare(letters) }
+  has_set_off(now.fleet, before.fleet, trip)
+    and is_only_change(now, before, id, Group { ..group, fate: :rode(letters.utf8_lossy(), fare) })
+}
+
+// There's one more trip under way, and no other bike has moved.
+pub spec fn has_set_off(now: Fleet, before: Fleet, trip: Trip) -> Bool {
+  now.trips == before.trips + [trip]
+    and every id, bike in before.bikes { trip.bikes.has(id) or now.bikes[id] == bike }
+}
+
+// No other group has changed.
+pub spec fn is_only_change(now: Day, before: Day, id: Int, changed: Group) -> Bool {
+  now.groups == before.groups.with_item_at(id, changed)
+}
+
+// Every bike is parked in the dock that it held, which for one on a trip is at its destination.
+pub spec fn have_all_arrived(now: Fleet, before: Fleet) -> Bool {
+  now.trips.is_empty()
+    and (every id, bike in before.bikes {
+      now.bikes[id].place == :parked and now.bikes[id].dock == bike.dock
+    })
+    and every trip in before.trips {
+      every id in trip.bikes { now.bikes[id].dock.station == trip.to }
+    }
+}
