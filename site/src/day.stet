@@ -33,6 +33,22 @@ pub type Day {
   pub readonly groups: List<Group>,
   pub readonly hour: Int = opening_hour,
 }
+  claim 8 <= @hour <= 18
+  // Nobody walks before they've waited two hours or the day has closed, and nobody waits longer.
+  claim every group in @groups {
+    is_out_of_time = @hour >= group.request.hour + 2 or @hour == 18
+    match group.fate {
+      :undecided => not is_out_of_time
+      :walked(_) => is_out_of_time
+      :rode(_, _) => @hour >= group.request.hour
+    }
+  }
+  // No group appears, vanishes or changes its plans, and one that has ridden or walked stays so.
+  claim every method {
+    @groups.size == old @groups.size and every id, group in old @groups {
+      @groups[id].request == group.request and (group.fate == :undecided or @groups[id] == group)
+    }
+  }
   // Until the hour ends, a trip that has started stays under way. The fleet has room for one van
   // trip, so the van hauls once an hour.
   claim every method {
@@ -40,16 +56,25 @@ pub type Day {
   }
 
 pub fn Day.new(racks: [Text], requests: [Request]) -> Day {
+  claim result.hour == 8 and result.fleet.trips.is_empty()
+  claim result.groups == requests.map(request => Group { request })
+
   Day { fleet: Fleet(racks), groups: requests.map(request => Group { request }) }
 }
 
-pub fn Day.is_over(self) -> Bool { @hour >= closing_hour }
+pub fn Day.is_over(self) -> Bool {
+  claim result == not rules.is_open(self)
+
+  @hour >= closing_hour
+}
 
 pub fn Day.is_waiting(self, id: Int) -> Bool {
   0 <= id < @groups.size and @groups[id].fate == :undecided and @groups[id].request.hour <= @hour
 }
 
 pub fn Day.waiting(self) -> List<Int> {
+  claim every id: Int { result.has(id) == rules.is_waiting(self, id) }
+
   List.filled_by(@groups.size, id => id).filter(id => @is_waiting(id))
 }
 
@@ -60,22 +85,20 @@ pub fn Day.expected(self) -> List<Request> {
 
 // Whether a group that's still waiting when this hour ends will walk.
 pub fn Day.is_last_chance(self, request: Request) -> Bool {
+  claim result == rules.is_last_hour(@hour, request)
+
   @hour + 1 >= min(request.hour + patience, closing_hour)
 }
 
 // If the group could ride, this has the word that would earn the most.
 pub fn Day.prospect(self, request: Request) -> Prospect {
-  spec rack = @fleet.rack(request.from)
-  claim (result == :impossible)
-    == not any word in words.all { word.size == request.size and words.can_make(word, rack) }
-  claim if result is :ready(word) {
-    words.all.has(word)
-      and word.size == request.size
-      and words.can_make(word, rack)
-      and request.size <= @fleet.room_at(request.to)
+  claim rules.is_true(result, @fleet, request)
+  claim (result == :impossible) == not rules.has_word(@fleet, request)
+  claim if result is :ready(best) {
+    every word in words.all {
+      if rules.fits(word, @fleet, request) { fares.fare(word) <= fares.fare(best) }
+    }
   }
-
-  claim if result == :no_room { @fleet.room_at(request.to) < request.size }
 
   choices = words.makeable(words.all, request.size, @fleet.rack(request.from))
   best = choices.max_by(word => fares.fare(word)) else return :impossible
@@ -102,7 +125,9 @@ pub fn Day.play(edit self, move: Move) {
       and rules.is_only_change(self, old self, id, Group { ..old @groups[id], has_hint: true })
   }
 
-  claim if succeeds and move == :next_hour { rules.have_all_arrived(@fleet, old @fleet) }
+  claim if succeeds and move == :next_hour {
+    rules.have_all_arrived(@fleet, old @fleet) and rules.have_walked_on_time(self, old self)
+  }
 
   // No group is called impossible while there's some choice of bikes that would serve it.
   claim if succeeds and move is :ride(id, _) {
@@ -150,8 +175,10 @@ fn Day.ride(edit self, id: Int, bikes: [Int]) {
 }
 
 fn Day.end_hour(edit self) {
+  proved require not @is_over()
   claim fleet.are_same_letters(@fleet.bikes, old @fleet.bikes)
   claim rules.have_all_arrived(@fleet, old @fleet) and @hour == old @hour + 1
+  claim rules.have_walked_on_time(self, old self)
 
   // A group that gives up is judged by the letters that it saw, before this hour's trips arrive.
   @groups = @groups.map(group => {

@@ -91,3 +91,28 @@ test "a hint or a ride doesn't bring the van back, or land its load" {
   expect day.fleet.rack(:abbey) == "VKKA".bytes
   day.play(:haul(:harbor, :abbey, [25]))
 }
+
+test "whenever a group comes, it waits for that hour and the next, or until closing" {
+  hour = each(8..=17)
+  var day = day_with([request(4, :college, :mill, hour: hour)])
+  var waited = List<Int>(), warned = List<Int>()
+  while not day.is_over() {
+    if day.is_waiting(0) {
+      waited.push(day.hour)
+      if day.is_last_chance(day.groups[0].request) { warned.push(day.hour) }
+    }
+
+    day.play(:next_hour)
+  }
+
+  expect waited == [hour, hour + 1].filter(it => it <= 17)
+  expect warned == [min(hour + 1, 17)]
+}
+
+test "a group that walks is called impossible if its letters have left, but not for want of docks" {
+  var day = day_with([request(4, :college, :harbor), request(5, :summit, :mill)])
+  day.play(:next_hour)
+  day.play(:haul(:summit, :abbey, [4]))
+  day.play(:next_hour)
+  expect day.groups.map(group => group.fate) == [:walked(:no_room), :walked(:impossible)]
+}

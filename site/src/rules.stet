@@ -1,9 +1,10 @@
 // The rules of play as README.md gives them, for claims to use. None of this is built. The numbers
 // are written out, and no method of Day is called, so that a slip in the code can't change these
 // too.
-import ./day { Day, Group, Move }
+import ./day { Day, Group, Move, Prospect }
 import ./fares
 import ./fleet { Fleet, Trip }
+import ./schedule { Request }
 import ./town { Station }
 import ./words
 
@@ -75,4 +76,39 @@ pub spec fn have_all_arrived(now: Fleet, before: Fleet) -> Bool {
     and every trip in before.trips {
       every id in trip.bikes { now.bikes[id].dock.station == trip.to }
     }
+}
+
+// A group waits for the hour that it comes in and the next, and the day's last hour starts at 5 pm.
+pub spec fn is_last_hour(hour: Int, request: Request) -> Bool { hour > request.hour or hour >= 17 }
+
+// A waiting group walks when its last hour ends, and is judged by the letters that it saw, before
+// that hour's trips arrived. Nothing happens to any other group.
+pub spec fn have_walked_on_time(now: Day, before: Day) -> Bool {
+  now.groups.size == before.groups.size and every id, group in before.groups {
+    fate = now.groups[id].fate
+    now.groups[id] == Group { ..group, fate }
+      and if is_waiting(before, id) and is_last_hour(before.hour, group.request) {
+        fate is :walked(prospect) and is_true(prospect, before.fleet, group.request)
+      } else {
+        fate == group.fate
+      }
+  }
+}
+
+// Whether this is what should be reported of a group.
+pub spec fn is_true(prospect: Prospect, fleet: Fleet, request: Request) -> Bool {
+  has_room = request.size <= fleet.room_at(request.to)
+  match prospect {
+    :ready(word) => words.all.has(word) and fits(word, fleet, request) and has_room
+    :no_room => has_word(fleet, request) and not has_room
+    :impossible => not has_word(fleet, request)
+  }
+}
+
+pub spec fn has_word(fleet: Fleet, request: Request) -> Bool {
+  any word in words.all { fits(word, fleet, request) }
+}
+
+pub spec fn fits(word: Text, fleet: Fleet, request: Request) -> Bool {
+  word.size == request.size and words.can_make(word, fleet.rack(request.from))
 }

@@ -8,6 +8,7 @@ pub const closing_hour = 18
 
 // A group comes to `from` at `hour`, and wants to ride to `to`.
 pub data Request { name: Text, size: Int, from: Station, to: Station, hour: Int }
+  where opening_hour <= hour < closing_hour
 
 const vowels = "AAAAAEEEEEEIIIOOOOUU"
 const consonants = "BCDDFGHLLMNNPRRRSSSTTTWY"
