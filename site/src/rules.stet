@@ -24,9 +24,11 @@ pub spec fn may_ride(day: Day, id: Int, bikes: [Int]) -> Bool {
   request = day.groups[id].request
   bikes.size == request.size
     and day.fleet.are_parked_at(bikes, request.from)
-    and words.is_listed(words.all, day.fleet.letters_of(bikes))
+    and (any word in words.all { word.bytes == spelling(day.fleet, bikes) })
     and request.size <= day.fleet.room_at(request.to)
 }
+
+pub spec fn spelling(fleet: Fleet, ids: [Int]) -> [u8] { ids.map(id => fleet.bikes[id].letter) }
 
 // If the van is in, it may take up to four parked bikes to another station that has room.
 pub spec fn may_haul(fleet: Fleet, from: Station, to: Station, bikes: [Int]) -> Bool {

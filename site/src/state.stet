@@ -7,6 +7,7 @@ import ./day { Day, Move }
 import ./draft { Draft }
 import ./fleet { Carrier }
 import ./game { Deal, Game }
+import ./rules
 import ./score { Score }
 import ./town { Station }
 import ./wording
@@ -139,6 +140,10 @@ pub fn step_choice(step: Int) {
 }
 
 pub fn send_draft() {
+  claim if old @draft is some(draft) and rules.allows(old @day, draft.move()) {
+    play(move: draft.move()) called
+  }
+
   ready = copy @draft else return
   @complaint = wording.obstacle(@day, ready)
   if @complaint is not none { return }
