@@ -105,6 +105,18 @@ pub fn Day.prospect(self, request: Request) -> Prospect {
   if @fleet.room_at(request.to) < request.size { :no_room } else { :ready(best) }
 }
 
+// A group that's said to be ready really can ride, in the bikes that a hint lines up for it.
+pub proof fn offered_word_can_be_ridden(day: Day, id: Int) {
+  require rules.is_waiting(day, id)
+
+  spec request = day.groups[id].request
+  claim if day.prospect(request) returns :ready(word) {
+    if day.fleet.spell(request.from, word) returns found {
+      found is some(bikes) and rules.may_ride(day, id, bikes)
+    }
+  }
+}
+
 // Whatever the player does goes through here.
 pub fn Day.play(edit self, move: Move) {
   claim fleet.are_same_letters(@fleet.bikes, old @fleet.bikes)

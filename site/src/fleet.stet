@@ -1,5 +1,8 @@
 // Where every bike is. Only this file can move one. A bike's id is its position in the fleet.
+import ./lineups
+import ./rules
 import ./town { Station }
+import ./words
 
 pub const van_capacity = 4
 
@@ -37,7 +40,7 @@ pub type Fleet { pub readonly bikes: List<Bike>, pub readonly trips: List<Trip> 
   // There's only one van, and it's small.
   claim @trips.count(trip => trip.carrier == :van) <= 1
   claim every trip in @trips {
-    if trip.carrier == :van { trip.bikes.size <= van_capacity }
+    if trip.carrier == :van { trip.bikes.size <= 4 }
   }
 
 spec fn are_docked_apart(bikes: [Bike]) -> Bool {
@@ -56,16 +59,31 @@ pub fn are_distinct(ids: [Int]) -> Bool {
 // Parks a bike for each letter. There's a rack for each station, from the summit down.
 pub fn Fleet.new(racks: [Text]) -> Fleet {
   claim result.trips.is_empty()
+  claim every station in Station.all { result.rack(station) == racks[Int(station)].bytes }
 
   var bikes = List<Bike>()
-  for station in Station.all {
-    for letter in racks[Int(station)].bytes {
+  for row, station in Station.all {
+    invariant every other in Station.all {
+      rack_of(bikes, other) == if Int(other) < row { racks[Int(other)].bytes } else { [] }
+    }
+
+    spec before = bikes
+    for at, letter in racks[Int(station)].bytes {
+      invariant every other in Station.all {
+        rack_of(bikes, other)
+          == if other == station { racks[row].bytes[..at] } else { rack_of(before, other) }
+      }
+
       dock = unheld_docks(bikes, station).first() else panic("a rack has more bikes than docks")
       bikes.push(Bike { letter, dock })
     }
   }
 
   Fleet { bikes }
+}
+
+spec fn rack_of(bikes: [Bike], station: Station) -> [u8] {
+  bikes.filter(bike => bike.is_parked_at(station)).map(bike => bike.letter)
 }
 
 fn unheld_docks(bikes: [Bike], station: Station) -> List<Dock> {
@@ -94,7 +112,12 @@ fn unheld_docks(bikes: [Bike], station: Station) -> List<Dock> {
 }
 
 // How many of a station's docks are neither taken nor reserved.
-pub fn Fleet.room_at(self, station: Station) -> Int { unheld_docks(@bikes, station).size }
+pub fn Fleet.room_at(self, station: Station) -> Int {
+  claim result == range_list(0, station.docks)
+    .count(number => every bike in @bikes { bike.dock != Dock { station, number } })
+
+  unheld_docks(@bikes, station).size
+}
 
 pub fn Bike.is_parked_at(self, station: Station) -> Bool {
   @place == :parked and @dock.station == station
@@ -102,30 +125,75 @@ pub fn Bike.is_parked_at(self, station: Station) -> Bool {
 
 // The letters that are parked at a station. Those that are still on their way don't count.
 pub fn Fleet.rack(self, station: Station) -> List<u8> {
+  claim every letter: u8 {
+    result.count(it => it == letter) == @bikes.count(
+      bike => bike.place == :parked and bike.dock.station == station and bike.letter == letter
+    )
+  }
+
   @bikes.filter(bike => bike.is_parked_at(station)).map(bike => bike.letter)
 }
 
 // Whether these are all different bikes, and are all parked at the station.
 pub fn Fleet.are_parked_at(self, ids: [Int], station: Station) -> Bool {
+  claim result == every seat, id in ids {
+    0 <= id < @bikes.size
+      and @bikes[id].place == :parked
+      and @bikes[id].dock.station == station
+      and not ids[..seat].has(id)
+  }
+
   are_distinct(ids) and ids.all(id => 0 <= id < @bikes.size and @bikes[id].is_parked_at(station))
 }
 
 // Returns a bike that's parked at the station, has this letter, and isn't one of those excluded.
 pub fn Fleet.find(self, station: Station, letter: u8, excluded: [Int]) -> Int? {
+  claim if result is some(id) {
+    is_spare(self, id, station, letter, excluded)
+  } else {
+    every id in 0..@bikes.size { not is_spare(self, id, station, letter, excluded) }
+  }
+
   @parked_at(station).first_where(id => @bikes[id].letter == letter and not excluded.has(id))
+}
+
+spec fn is_spare(fleet: Fleet, id: Int, station: Station, letter: u8, excluded: [Int]) -> Bool {
+  0 <= id < fleet.bikes.size
+    and fleet.bikes[id].is_parked_at(station)
+    and fleet.bikes[id].letter == letter
+    and not excluded.has(id)
 }
 
 // The bikes that are parked at a station, in the order of their docks.
 pub fn Fleet.parked_at(self, station: Station) -> List<Int> {
+  claim every id: Int {
+    result.has(id) == (0 <= id < @bikes.size and @bikes[id].is_parked_at(station))
+  }
+
   ids = List.filled_by(@bikes.size, id => id).filter(id => @bikes[id].is_parked_at(station))
   ids.sorted_by(id => @bikes[id].dock.number)
 }
 
 // Chooses bikes at the station that spell the word, or returns none if it lacks a letter.
 pub fn Fleet.spell(self, station: Station, word: [u8]) -> List<Int>? {
-  var ids = List<Int>()
-  for letter in word { ids.push(try @find(station, letter, ids)) }
+  claim (result is not none) == words.can_make(word, @rack(station))
+  claim if result is some(ids) {
+    @are_parked_at(ids, station) and rules.spelling(self, ids) == word
+  }
 
+  var ids = List<Int>()
+  for seat, letter in word {
+    invariant @are_parked_at(ids, station) and rules.spelling(self, ids) == word[..seat]
+
+    proof lineups.rack_has_enough_of(self, station, ids, letter)
+    prove word[..seat].count(it => it == letter) < word.count(it => it == letter) by {
+      count_join(word[..seat], word[seat..], it => it == letter)
+    }
+
+    ids.push(try @find(station, letter, ids))
+  }
+
+  proof lineups.rack_makes_any_lineup(self, station, ids)
   ids
 }
 
