@@ -149,18 +149,18 @@ pub fn Fleet.are_parked_at(self, ids: [Int], station: Station) -> Bool {
 // Returns a bike that's parked at the station, has this letter, and isn't one of those excluded.
 pub fn Fleet.find(self, station: Station, letter: u8, excluded: [Int]) -> Int? {
   claim if result is some(id) {
-    is_spare(self, id, station, letter, excluded)
+    @is_spare(id, station, letter, excluded)
   } else {
-    every id in 0..@bikes.size { not is_spare(self, id, station, letter, excluded) }
+    every id in 0..@bikes.size { not @is_spare(id, station, letter, excluded) }
   }
 
   @parked_at(station).first_where(id => @bikes[id].letter == letter and not excluded.has(id))
 }
 
-spec fn is_spare(fleet: Fleet, id: Int, station: Station, letter: u8, excluded: [Int]) -> Bool {
-  0 <= id < fleet.bikes.size
-    and fleet.bikes[id].is_parked_at(station)
-    and fleet.bikes[id].letter == letter
+pub spec fn Fleet.is_spare(self, id: Int, station: Station, letter: u8, excluded: [Int]) -> Bool {
+  0 <= id < @bikes.size
+    and @bikes[id].is_parked_at(station)
+    and @bikes[id].letter == letter
     and not excluded.has(id)
 }
 
