@@ -3,6 +3,7 @@
 import json { Json }
 import time
 import ./day { Day, Move }
+import ./rules
 import ./schedule
 
 // Everyone gets the same groups on the same date.
@@ -20,16 +21,36 @@ pub data Game is Json { deal: Deal, moves: List<Move> = [] }
 // A saved move is only refused if it was changed by hand, or its word has left the list since. The
 // game then goes on without it.
 pub fn Game.replay(self) -> Day {
+  spec opening = Day(schedule.racks(@deal.seed()), schedule.requests(@deal.seed()))
+  claim result == replayed(opening, @moves)
+
   var day = Day(schedule.racks(@deal.seed()), schedule.requests(@deal.seed()))
-  for move in @moves {
+  for done, move in @moves {
+    invariant day == replayed(opening, @moves[..done])
+
     day.play(move) catch _ { continue }
   }
 
   day
 }
 
+spec fn replayed(opening: Day, moves: [Move]) -> Day {
+  last = moves.last() else return opening
+  before = replayed(opening, moves[..moves.size - 1])
+  after(before, last) else before
+}
+
+// Only `replayed` calls this, so that replay has something other than itself to be compared with.
+fn after(take day: Day, move: Move) -> Day? {
+  day.play(move) catch _ { return none }
+  day
+}
+
 // Makes a move, or fails with the reason why it's refused.
 pub fn Game.play(edit self, move: Move) {
+  claim succeeds == rules.allows((old self).replay(), move)
+  claim @deal == old @deal and @moves == if fails { old @moves } else { old @moves + [move] }
+
   var day = @replay()
   day.play(move)
   @moves.push(move)
@@ -42,8 +63,25 @@ fn Game.undoable(self) -> Int? {
   if @moves[at] == :next_hour { none } else { at }
 }
 
-pub fn Game.can_undo(self) -> Bool { @undoable() is not none }
+// Whether this is a ride or a haul, and nothing but hints has come after it.
+spec fn is_latest_trip(moves: [Move], at: Int) -> Bool {
+  moves[at] is :ride(_, _) | :haul(_, _, _) and every later in moves[at + 1..] { later is :hint(_) }
+}
+
+pub fn Game.can_undo(self) -> Bool {
+  claim result == any at in 0..@moves.size { is_latest_trip(@moves, at) }
+
+  @undoable() is not none
+}
 
 pub fn Game.undo(edit self) {
+  spec before = old @moves
+  claim @deal == old @deal
+  claim every at in 0..before.size {
+    if is_latest_trip(before, at) { @moves == before[..at] + before[at + 1..] }
+  }
+
+  claim if not (old self).can_undo() { @moves == before }
+
   if @undoable() is some(at) { _ = @moves.remove(at) }
 }
