@@ -61,6 +61,8 @@ fn forget_draft() { choose(none) }
 // The controls only offer moves that the rules allow, so a refusal means that another tab has just
 // moved the game on. Its change is about to be shown.
 fn play(move: Move) {
+  claim Game.play(_, move) called
+
   @saved.change(game => game.play(move)) catch _ { @saved.read_again() }
   forget_draft()
 }
