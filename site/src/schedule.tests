@@ -14,9 +14,9 @@ test "each group has its own name, and goes somewhere else during the day" (seed
   }
 }
 
-test "most trips go downhill" (seed: Int) {
+test "19 of the 26 trips go downhill" (seed: Int) {
   found = requests(seed)
-  expect found.count(request => Int(request.to) > Int(request.from)) > found.size / 2
+  expect found.count(request => Int(request.to) > Int(request.from)) == 19
 }
 
 test "a seed always deals the same day, and another seed deals another" {
