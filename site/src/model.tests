@@ -1,0 +1,109 @@
+// A slow and plain version of the game, written from README.md. It has letters where the game has
+// bikes and docks, and shares only the deal and the word list with it.
+import ./schedule { Request }
+import ./town { Station }
+import ./words
+
+const docks = [11, 11, 12, 12, 13, 16]
+
+// The letters that are worth 1, 2 and so on.
+const values = ["AEILNORSTU", "DG", "BCMP", "FHVWY", "K", "", "", "JX", "", "QZ"]
+
+pub data Model {
+  requests: List<Request>,
+  parked: List<List<u8>>,
+  coming: List<List<u8>> = List.filled(6, List<u8>()),
+  gone: List<Int> = [],
+  hinted: List<Int> = [],
+  hour: Int = 8,
+  has_hauled: Bool = false,
+  carried: Int = 0,
+  fares: Int = 0,
+}
+
+pub fn Model.new(seed: Int) -> Model {
+  Model {
+    requests: schedule.requests(seed),
+    parked: schedule.racks(seed).map(rack => rack.bytes.sorted()),
+  }
+}
+
+pub fn fare(word: Str) -> Int {
+  word.size * word.bytes.sum(letter => 1 + (values.find_where(row => row.has(letter)) else panic("no value")))
+}
+
+// Crosses a word's letters off, one at a time.
+fn without(rack: [u8], word: [u8]) -> List<u8>? {
+  if not word.all(letter => rack.has(letter)) { return none }
+  var left: List<u8> = rack
+  for letter in word { _ = left.remove(try left.find(letter)) }
+
+  left
+}
+
+pub fn Model.waiting(self) -> List<Int> {
+  List.filled_by(26, id => id).filter(id => @requests[id].hour <= @hour and not @gone.has(id))
+}
+
+pub fn Model.leaving(self) -> List<Int> {
+  @waiting().filter(id => @requests[id].hour == @hour - 1 or @hour == 17)
+}
+
+pub fn Model.room(self, station: Station) -> Int {
+  docks[Int(station)] - @parked[Int(station)].size - @coming[Int(station)].size
+}
+
+pub fn Model.has_room(self, id: Int) -> Bool { @room(@requests[id].to) >= @requests[id].size }
+
+pub fn Model.words_for(self, id: Int) -> List<Text> {
+  (size, rack) = (@requests[id].size, @parked[Int(@requests[id].from)])
+  words.all.filter(word => word.size == size and without(rack, word) is not none)
+}
+
+// If several words pay the most, this is the first in the list.
+pub fn Model.best_word(self, id: Int) -> Text? {
+  @words_for(id).sorted_by(word => -fare(word)).first()
+}
+
+pub fn Model.outlook(self, id: Int) -> Text {
+  if @words_for(id).is_empty() { "Impossible" } else if @has_room(id) { "Can ride" } else { "Needs docks" }
+}
+
+pub fn Model.why_walked(self, id: Int) -> Text {
+  word = @best_word(id) else return "No word could be made."
+  if @has_room(id) { "{word} would have done." } else { "There was nowhere to park." }
+}
+
+fn Model.send(edit self, from: Station, to: Station, letters: [u8]) {
+  @parked[Int(from)] = without(@parked[Int(from)], letters) else panic("those letters aren't there")
+  @coming[Int(to)].extend(letters)
+}
+
+// Returns false if the ride is refused.
+pub fn Model.ride(edit self, id: Int, word: Str) -> Bool {
+  if not @has_room(id) or not @words_for(id).any(it => it == word) { return false }
+  @send(@requests[id].from, @requests[id].to, word)
+  @gone.push(id)
+  @carried += word.size
+  if not @hinted.has(id) { @fares += fare(word) }
+  true
+}
+
+// Returns false if the haul is refused.
+pub fn Model.haul(edit self, from: Station, to: Station, letters: [u8]) -> Bool {
+  if from == to or letters.is_empty() or letters.size > @room(to) { return false }
+  @send(from, to, letters)
+  @has_hauled = true
+  true
+}
+
+pub fn Model.end_hour(edit self) {
+  @gone += @leaving()
+  for row in 0..6 {
+    @parked[row] = (@parked[row] + @coming[row]).sorted()
+    @coming[row].clear()
+  }
+
+  @has_hauled = false
+  @hour += 1
+}

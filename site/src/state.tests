@@ -1,0 +1,126 @@
+// Whole days of random play, in which the page is compared with the model after every step.
+import json
+import random { Rng }
+import test_tabs { BrowserTab, css, wait }
+import ./model { Model }
+import ./playing { offered, open_game, scoreboard, seated, spell, text_of, verdict, waiting }
+
+with test_tabs
+
+// `earlier` has the model as it was before each of this hour's trips, for Undo to go back to.
+type Player { rng: Rng, model: Model, earlier: List<Model> = [] }
+
+fn expect_page_shows(tab: BrowserTab, model: Model) {
+  ids = model.waiting()
+  outlooks = ids.map(id => model.outlook(id))
+  expect waiting(tab) == ids.map(id => model.requests[id].name).join("|")
+  expect tab.texts(css(".groups .badge")) == outlooks
+  expect text_of(tab, ".outlook small")
+    == ids
+      .map(id => if model.leaving().has(id) { "Last chance" } else { "Will wait an hour" })
+      .join("|")
+  expect tab.count(css(".crowd.impossible")) == outlooks.count(it => it == "Impossible")
+  expect (text_of(tab, "#leaving").cut(' ').0.to_int() else 0) == model.leaving().size
+  expect text_of(tab, "#carried").cut(' ').0 == "{model.carried}"
+  expect text_of(tab, "#fares") == "${model.fares.with_commas()}"
+  expect tab.is_disabled("The van") == model.has_hauled
+  expect tab.count(css(".bike")) == 48
+  for station in Station.all {
+    expect tab.texts(css(".reserved[data-station='{station.name}']")).join("").bytes.sorted()
+      == model.coming[Int(station)].sorted()
+  }
+}
+
+// Tries a word that fits, a hint, or any letters at all.
+fn Player.try_a_ride(edit self, tab: BrowserTab) {
+  id = @rng.choice(@model.waiting()) else return
+  request = copy @model.requests[id]
+  rack = copy @model.parked[Int(request.from)]
+  tab.click(request.name)
+  tab.press("escape")
+  expect offered(tab).bytes.sorted() == rack
+  expect verdict(tab).starts_with("No listed") == @model.words_for(id).is_empty()
+  expect tab.is_disabled("Hint (no fare)") == (@model.outlook(id) != "Can ride")
+
+  if @model.outlook(id) == "Can ride" and @rng.chance(0.25) {
+    tab.click("Hint (no fare)")
+    @model.hinted.push(id)
+    expect seated(tab) == @model.best_word(id)
+  } else if @rng.choice(@model.words_for(id)) is some(word) and @rng.chance(0.8) {
+    spell(tab, word)
+    expect seated(tab) == word
+  } else {
+    spell(tab, @rng.sample(rack, request.size).utf8_lossy())
+  }
+
+  before = copy @model
+  if @model.ride(id, seated(tab)) { @earlier.push(before) }
+  tab.click("Ride")
+}
+
+fn Player.try_a_haul(edit self, tab: BrowserTab) {
+  if @model.has_hauled { return }
+  (from, to) = (Station.all[@rng.below(6)], Station.all[@rng.below(6)])
+  letters = @rng.sample(@model.parked[Int(from)], @rng.between(1, 4))
+  tab.click("The van")
+  tab.press("escape")
+  tab.click("From {from.label}")
+  tab.click("To {to.label}")
+  expect offered(tab).bytes.sorted() == @model.parked[Int(from)]
+  expect tab.texts(css(`[aria-label="To"] span`)) == Station.all.map(it => "{@model.room(it)} free")
+
+  spell(tab, letters.utf8_lossy())
+  before = copy @model
+  if @model.haul(from, to, letters) { @earlier.push(before) }
+  tab.click("Send the van")
+}
+
+fn Player.try_undo(edit self, tab: BrowserTab) {
+  expect tab.is_disabled("Undo") == @earlier.is_empty()
+  tab.press("control+z")
+  if @earlier.pop() is some(before) { @model = Model { ..before, hinted: @model.hinted } }
+}
+
+fn Player.end_hour(edit self, tab: BrowserTab) {
+  notices = @model.leaving()
+    .map(id => "The {@model.requests[id].name.lower_ascii()} walked. {@model.why_walked(id)}")
+  @model.end_hour()
+  @earlier.clear()
+  tab.click(if @model.hour == 18 { "Close for the day" } else { "Next hour" })
+  wait(4s)
+
+  // The newest toast comes first, and each ends with its close button.
+  if @model.hour < 18 {
+    expect tab.texts(css(".toast")) == notices.reversed().map(text => "{text} ×")
+  }
+
+  wait(10s)
+}
+
+test "all day long, the page accepts and shows just what a plain model does" {
+  set_time_limit(120s)
+  number = each(1..=4)
+  tab = open_game()
+  tab.set_frame_rate(4)
+  tab.store(:local, "game", json.encode(Game { deal: :practice(u16(number)) }))
+  var player = Player { rng: random.new(number), model: Model(number) }
+  for _ in 8..18 {
+    expect_page_shows(tab, player.model)
+    for _ in 0..player.rng.between(3, 8) {
+      match player.rng.below(12) {
+        0 => tab.reload()
+        1 => player.try_undo(tab)
+        2..=4 => player.try_a_haul(tab)
+        else => player.try_a_ride(tab)
+      }
+
+      expect_page_shows(tab, player.model)
+    }
+
+    player.end_hour(tab)
+  }
+
+  riders = player.model.requests.sum(request => request.size)
+  expect scoreboard(tab).starts_with("6 pm|{player.model.carried} of {riders}|")
+  expect tab.texts(css(".report dd"))[0] == "{riders - player.model.carried}"
+}
