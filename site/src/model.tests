@@ -29,7 +29,9 @@ pub fn Model.new(seed: Int) -> Model {
 }
 
 pub fn fare(word: Str) -> Int {
-  word.size * word.bytes.sum(letter => 1 + (values.find_where(row => row.has(letter)) else panic("no value")))
+  word.size * word.bytes.sum(
+    letter => 1 + (values.find_where(row => row.has(letter)) else panic("no value"))
+  )
 }
 
 // Crosses a word's letters off, one at a time.
@@ -66,7 +68,13 @@ pub fn Model.best_word(self, id: Int) -> Text? {
 }
 
 pub fn Model.outlook(self, id: Int) -> Text {
-  if @words_for(id).is_empty() { "Impossible" } else if @has_room(id) { "Can ride" } else { "Needs docks" }
+  if @words_for(id).is_empty() {
+    "Impossible"
+  } else if @has_room(id) {
+    "Can ride"
+  } else {
+    "Needs docks"
+  }
 }
 
 pub fn Model.why_walked(self, id: Int) -> Text {

@@ -1,0 +1,36 @@
+import json
+import test_tabs { css }
+import time
+import ./game { Game }
+import ./model { Model }
+import ./playing { open_game }
+
+with test_tabs
+
+test "the logbook says that no word could be made just where the model finds none" {
+  set_time_limit(120s)
+
+  // The van fills the College in the first hour, and nobody is served all day.
+  var model = Model(20270301)
+  expect model.haul(:summit, :college, "RKKE")
+  var game = Game {
+    deal: :daily(time.Date.of(2027, 3, 1) else panic("no such date")),
+    moves: [:haul(:summit, :college, [0, 1, 2, 3])],
+  }
+
+  var outcomes = List<Text>.filled(26, "")
+  for _ in 8..18 {
+    for id in model.leaving() { outcomes[id] = "Walked. {model.why_walked(id)}" }
+
+    model.end_hour()
+    game.play(:next_hour)
+  }
+
+  expect outcomes.has("Walked. No word could be made.")
+  expect outcomes.has("Walked. There was nowhere to park.")
+  tab = open_game()
+  tab.store(:local, "game", json.encode(game))
+  tab.resize(1200, 2400)
+  tab.click("Logbook")
+  expect tab.texts(css("dialog td.wrap")) == outcomes
+}
