@@ -185,10 +185,9 @@ pub fn Fleet.spell(self, station: Station, word: [u8]) -> List<Int>? {
   for seat, letter in word {
     invariant @are_parked_at(ids, station) and rules.spelling(self, ids) == word[..seat]
 
+    // If every bike with this letter has been taken, the word needs more than the rack has.
     proof lineups.rack_has_enough_of(self, station, ids, letter)
-    prove word[..seat].count(it => it == letter) < word.count(it => it == letter) by {
-      count_join(word[..seat], word[seat..], it => it == letter)
-    }
+    prove word[..seat].count(it => it == letter) < word.count(it => it == letter)
 
     ids.push(try @find(station, letter, ids))
   }

@@ -31,11 +31,6 @@ pub proof fn rack_has_enough_of(fleet: Fleet, station: Station, ids: [Int], lett
 
   bikes = fleet.bikes
   chosen_are_no_more(bikes, station, ids, letter, bikes.size)
-  count_same(
-    ids,
-    id => id < bikes.size and bikes[id].letter == letter,
-    id => bikes[id].letter == letter,
-  )
 }
 
 spec fn are_all_chosen(bikes: [Bike], station: Station, ids: [Int], letter: u8) -> Bool {

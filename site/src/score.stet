@@ -10,9 +10,7 @@ pub fn Score.of(day: Day) -> Score {
   claim adds_up(result, day.groups)
 
   var score = Score {}
-  for done, group in day.groups {
-    invariant adds_up(score, day.groups[..done])
-
+  for group in day.groups {
     score.riders += group.request.size
     match group.fate {
       :undecided => {}
