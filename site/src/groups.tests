@@ -115,3 +115,17 @@ test "the game survives a reload, and another tab's move clears a word that it h
   tab.reload()
   expect scoreboard(tab) == "8 am|7 of 110|$64" and tab.is_visible("Nobody is waiting.")
 }
+
+test "every letter of the alphabet can be typed" {
+  tab = open_game()
+  for letter in "ABCDEFGHIJKLMNOPQRSTUVWXYZ".chars {
+    spell(tab, "{letter}")
+    if "RKKEBRVALOE".contains("{letter}") {
+      expect seated(tab) == "{letter}"
+    } else {
+      expect verdict(tab) == "There's no {letter} at the Summit."
+    }
+
+    tab.press("escape")
+  }
+}

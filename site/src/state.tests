@@ -26,6 +26,10 @@ fn expect_page_shows(tab: BrowserTab, model: Model) {
   expect text_of(tab, "#carried").cut(' ').0 == "{model.carried}"
   expect text_of(tab, "#fares") == "${model.fares.with_commas()}"
   expect tab.is_disabled("The van") == model.has_hauled
+  expect tab.texts(css(".forecast li"))
+    == model.requests
+      .filter(it => it.hour == model.hour + 1)
+      .map(it => "{it.size} at {it.from.label} to {it.to.label}")
   expect tab.count(css(".bike")) == 48
   for station in Station.all {
     expect tab.texts(css(".reserved[data-station='{station.name}']")).join("").bytes.sorted()
