@@ -12,7 +12,7 @@ It's written in Stet, whose pages are experimental. This one has been tried only
 
 Choose a group, type or tap its word, and press Enter or Ride. Load the van if you like, and press Next hour to watch everything go. There's no timer. The ? button has the rules and the keys.
 
-- A day runs from 8 am to 6 pm and brings 26 groups of two to six, of which 19 go downhill. A group waits for the hour that it comes in and the next, or until closing, and then walks.
+- A day runs from 8 am to 6 pm and brings 26 groups of two to six, of which 19 go downhill. A group waits for the hour that it comes in and the next, or until closing, and then walks. The reason that's given goes by its station as that last hour ends, before the hour's trips arrive.
 - Every trip arrives when its hour ends. It reserves its docks as it leaves, and the docks that it leaves are free at once, so the order in which you send trips matters.
 - The van takes up to four bikes from any station to any other, once an hour. It needs docks too.
 - Carrying 50%, 65% and 80% of the riders earns one, two and three stars. Nothing checks that a given day allows all three.
@@ -24,20 +24,36 @@ The 15,000 or so words in site/src/words.txt were compiled for this game, and we
 
 ## The rules that it keeps
 
-These are proved, for every state of the town and every move.
+### Proved
+
+These hold for every state of the town and every move. The first three are the spec's.
 
 1. **Every bike is at one station, on one trip or in the van.** It's never in two of those, or on a trip twice. No move adds a bike, loses one or changes its letter. The van has one load at a time, of at most four bikes.
 2. **A trip starts only if its destination has room reserved for it.** Each bike on a trip holds a real dock at the destination, which no other bike holds, and it parks in that dock when it arrives.
-3. **A group is called impossible only when no listed word can be made at its station,** and always when none can. A full destination is reported separately. The same rule is proved from the player's side: if any choice of bikes would be accepted for a group, that group isn't called impossible.
+3. **A group is called impossible only when no listed word can be made at its station,** and always when none can. That goes for a waiting group, and for the reason that's recorded when one walks. A full destination is reported separately. From the player's side, a group that some choice of bikes would serve isn't called impossible, and one that's said to be ready can ride the word that a hint offers, which pays the most.
+4. **A move is accepted exactly when the rules allow it,** and one that's refused changes nothing. The day has to be open. A ride needs a waiting group, a listed word of its size in bikes that are parked at its station, and room at its destination. A haul needs the van to be in, one to four parked bikes, and another station with room. A hint needs a waiting group.
+5. **The page accepts a ride or a haul exactly when the rules do.** Its own check finds an obstacle just when rule 4 refuses the trip, and a trip that's allowed is passed on to the saved game. While a trip has a seat left, it takes any bike that's still at its station.
+6. **The van hauls once an hour, and trips arrive only as the hour ends.** A ride or a haul starts its own trip and moves no other bike. A hint only marks its group. The end of an hour lands every trip, and moves the clock on by one.
+7. **A group waits for the hour that it comes in and the next,** or until closing. It never walks sooner or stays longer, and once it has ridden or walked, that stands.
+8. **The score adds up.** Each rider pays the sum of the word's letters, or nothing after a hint. The totals are the sums over the groups, and the stars come at 50%, 65% and 80%.
+9. **A save is the deal and the moves that were accepted,** which are replayed in order through these rules. Undo removes this hour's latest ride or haul, and never a hint or the end of an hour.
 
-It's also proved that, while the day is open, a waiting group's ride is accepted exactly when its bikes are parked at its station, spell a listed word of its size, and have room at its destination. A move that's refused changes nothing. The proofs are about calls that return, and don't rule out a panic.
+### Where the proofs stop
 
-These are only tested:
+- They're about calls that return, and don't rule out a panic.
+- They stop short of the screen. The wordings "Impossible", "No listed 4-letter word can be made…" and "No word could be made." are proved to be chosen only under rule 3. That each card, crowd, toast and logbook row shows its own group's is only tested.
+- Rule 5 starts at `state.send_draft` and at a draft's methods, and rests on Stet's experimental model of a page. The compiler checks that only `send_draft`, `hint` and `end_hour` make moves. That the buttons and keys reach them, and that they make no extra move, is only tested.
+- They take the word list, the deal, each station's number of docks and each letter's value as given.
 
-- That the page draws what the rules say, including the "Impossible" label, and that its controls make the moves that they name. Page tests read back the bikes on the map, the reserved docks, the score, the forecast, the report and the logbook.
-- The deal, the fares, the stars, when a group walks, and that trips arrive only as an hour ends, which is what limits the van to one haul an hour.
-- That the word that a hint offers can be lined up and ridden.
-- Undo, saving, and playing in two tabs. A save has just the deal and the moves, which are replayed through the proved rules.
+### Checked as it runs
+
+A deal's letters have to fit their stations, and its groups have to come during the day. Otherwise the page panics.
+
+### Only tested
+
+- That the page draws what the rules say, and that its controls make the moves that they name. Four whole days of random rides, hauls, hints, Undos and reloads are compared, after each step, with a plain model that shares only the deal and the word list with the game. Other tests read back the bikes on the map, the report and the logbook.
+- The deal, the letters' values and the form of the word list.
+- That the browser keeps the save, that play goes on when its storage is full, and playing in two tabs. If two tabs save within a few milliseconds, one move may be lost, and no test covers that.
 
 The bell is only tested not to break the page. Nobody has listened to it.
 
@@ -48,13 +64,14 @@ It's all in site/src. These files have no vars or views:
 | File | What it has |
 |-|-|
 | fleet.stet | Where each bike is, and rules 1 and 2 |
-| day.stet | Groups, moves and hours, and rule 3 |
-| words.stet, lineups.stet | What a rack can spell, and the proof that counting its letters misses no word |
-| town.stet, schedule.stet, fares.stet, score.stet | The stations, the deal and the scoring |
-| game.stet, draft.stet | The saved game with its Undo, and a trip that's being put together |
-| layout.stet, wording.stet, summary.stet | Where things are drawn, and what's said about them |
+| day.stet | Groups, moves and hours, and rules 3, 4, 6 and 7 |
+| rules.stet | The rules of play once more, for claims to compare the code with. Never merge it with that code |
+| words.stet, lineups.stet | What a rack can spell, and the proofs that counting its letters finds just those words |
+| town.stet, schedule.stet, fares.stet, score.stet | The stations, the deal and the scoring, and rule 8 |
+| game.stet, draft.stet | The saved game with its Undo, and a trip that's being put together, and rule 9 |
+| layout.stet, wording.stet, summary.stet | Where things are drawn, and what's said about them, and the page's check in rule 5 |
 
-state.stet holds the game and the draft. map.stet draws the town, desk.stet the controls beside it, and masthead.stet the toolbar, each with the help of the views that it imports.
+state.stet holds the game and the draft. map.stet draws the town, desk.stet the controls beside it, and masthead.stet the toolbar, each with the help of the views that it imports. model.tests has the plain model, and state.tests plays the page against it.
 
 The page uses Stet's look, icons, dialogs, toasts, tooltips, shortcuts and data table. It leaves out three parts that might have fitted:
 
