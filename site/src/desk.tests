@@ -53,6 +53,17 @@ test "the player is told who walked, and why" {
   expect tab.is_visible("The detectives walked. CHI would have done.")
 }
 
+test "a group isn't reported as having no word once the van has brought it one" {
+  tab = open_game()
+  for _ in 8..10 { next_hour(tab) }
+
+  // With these the Market has PLATES, but they arrive as the fishmongers' last hour ends.
+  haul(tab, "Harbor", "ST", "Market")
+  next_hour(tab)
+  expect tab.is_visible("The cheesemakers walked. No word could be made.")
+  expect tab.is_visible("The fishmongers walked. Their letters came too late.")
+}
+
 test "an hour can be played with just the keys" {
   tab = open_game()
   tab.press("down")
