@@ -146,6 +146,13 @@ pub fn Day.play(edit self, move: Move) {
     if (old self).prospect(old @groups[id].request) returns prospect { prospect != :impossible }
   }
 
+  // Nor is one reported as having walked for want of a word while its station can make one.
+  claim every id, group in @groups {
+    if group.fate == :walked(:impossible) and group != old @groups[id] {
+      not rules.has_word(@fleet, group.request)
+    }
+  }
+
   if @is_over() { fail Refusal.closed }
   match move {
     :ride(group, bikes) => @ride(group, bikes)
