@@ -12,7 +12,7 @@ It's written in Stet, whose pages are experimental. This one has been tried only
 
 Choose a group, type or tap its word, and press Enter or Ride. Load the van if you like, and press Next hour to watch everything go. There's no timer. The ? button has the rules and the keys.
 
-- A day runs from 8 am to 6 pm and brings 26 groups of two to six, of which 19 go downhill. A group waits for the hour that it comes in and the next, or until closing, and then walks. The reason that's given goes by its station as that last hour ends, before the hour's trips arrive.
+- A day runs from 8 am to 6 pm and brings 26 groups of two to six, of which 19 go downhill. A group waits for the hour that it comes in and the next, or until closing, and then walks. It can't use letters that arrive as that last hour ends. If only those would have made a word, the reason that's given is "Their letters came too late."
 - Every trip arrives when its hour ends. It reserves its docks as it leaves, and the docks that it leaves are free at once, so the order in which you send trips matters.
 - The van takes up to four bikes from any station to any other, once an hour. It needs docks too.
 - Carrying 50%, 65% and 80% of the riders earns one, two and three stars. Nothing checks that a given day allows all three.
@@ -30,7 +30,7 @@ These hold for every state of the town and every move. The first three are the s
 
 1. **Every bike is at one station, on one trip or in the van.** It's never in two of those, or on a trip twice. No move adds a bike, loses one or changes its letter. The van has one load at a time, of at most four bikes.
 2. **A trip starts only if its destination has room reserved for it.** Each bike on a trip holds a real dock at the destination, which no other bike holds, and it parks in that dock when it arrives.
-3. **A group is called impossible only when no listed word can be made at its station,** and always when none can. That goes for a waiting group, and for the reason that's recorded when one walks. A full destination is reported separately. From the player's side, a group that some choice of bikes would serve isn't called impossible, and one that's said to be ready can ride the word that a hint offers, which pays the most.
+3. **A group is called impossible only when no listed word can be made at its station,** and a waiting group always is when none can. One that walks is called so just when none could be made either before or after its last hour's trips arrived. A full destination is reported separately. From the player's side, a group that some choice of bikes would serve isn't called impossible, and one that's said to be ready can ride the word that a hint offers, which pays the most.
 4. **A move is accepted exactly when the rules allow it,** and one that's refused changes nothing. The day has to be open. A ride needs a waiting group, a listed word of its size in bikes that are parked at its station, and room at its destination. A haul needs the van to be in, one to four parked bikes, and another station with room. A hint needs a waiting group.
 5. **The page accepts a ride or a haul exactly when the rules do.** Its own check finds an obstacle just when rule 4 refuses the trip, and a trip that's allowed is passed on to the saved game. While a trip has a seat left, it takes any bike that's still at its station.
 6. **The van hauls once an hour, and trips arrive only as the hour ends.** A ride or a haul starts its own trip and moves no other bike. A hint only marks its group. The end of an hour lands every trip, and moves the clock on by one.

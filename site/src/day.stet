@@ -15,7 +15,11 @@ pub const patience = 2
 // is reported as just that.
 pub type Prospect = ready(word: Text) | no_room | impossible
 
-pub type Fate = undecided | rode(word: Text, fare: Int) | walked(Prospect)
+// Why a group walked. It's `too_late` if its station could make no word until the last hour's trips
+// had arrived.
+pub type Reason = overlooked(word: Text) | no_room | too_late | impossible
+
+pub type Fate = undecided | rode(word: Text, fare: Int) | walked(Reason)
 
 // A group's id is its position in the day.
 pub data Group { request: Request, has_hint: Bool = false, fate: Fate = :undecided }
@@ -199,13 +203,32 @@ fn Day.end_hour(edit self) {
   claim rules.have_all_arrived(@fleet, old @fleet) and @hour == old @hour + 1
   claim rules.have_walked_on_time(self, old self)
 
-  // A group that gives up is judged by the letters that it saw, before this hour's trips arrive.
+  var arrived = copy @fleet
+  arrived.arrive()
   @groups = @groups.map(group => {
     gives_up =
       group.fate == :undecided and group.request.hour <= @hour and @is_last_chance(group.request)
-    if gives_up { Group { ..group, fate: :walked(@prospect(group.request)) } } else { group }
+    if gives_up {
+      Group { ..group, fate: :walked(@reason(group.request, arrived)) }
+    } else {
+      group
+    }
   })
 
-  @fleet.arrive()
+  @fleet = arrived
   @hour += 1
+}
+
+// Why a group walks as this hour ends. `arrived` is the fleet once this hour's trips have parked.
+fn Day.reason(self, request: Request, arrived: Fleet) -> Reason {
+  claim rules.is_true_reason(result, arrived, @fleet, request)
+
+  match @prospect(request) {
+    :ready(word) => :overlooked(word)
+    :no_room => :no_room
+    :impossible => {
+      choices = words.makeable(words.all, request.size, arrived.rack(request.from))
+      if choices.is_empty() { :impossible } else { :too_late }
+    }
+  }
 }

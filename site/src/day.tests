@@ -55,7 +55,15 @@ test "a group walks after two hours, and what it could have ridden is kept" {
   expect day.waiting() == [0, 1]
   day.play(:haul(:harbor, :abbey, [24, 25]))
   day.play(:next_hour)
-  expect day.groups.map(group => group.fate) == [:walked(:ready("KAYAK")), :walked(:impossible)]
+  expect day.groups.map(group => group.fate) == [:walked(:overlooked("KAYAK")), :walked(:too_late)]
+}
+
+test "letters that arrive as a group walks are too late only if they make a word of its size" {
+  var day = day_with([request(3, :abbey, :mill), request(5, :abbey, :mill)])
+  day.play(:next_hour)
+  day.play(:haul(:harbor, :abbey, [24, 25]))
+  day.play(:next_hour)
+  expect day.groups.map(group => group.fate) == [:walked(:too_late), :walked(:impossible)]
 }
 
 test "a ride that was hinted earns nothing" {

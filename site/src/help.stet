@@ -39,7 +39,7 @@ pub view Help(on.close) {
         </li>
         <li>
           <b>"Impossible means impossible. "</b>
-          "A group is only marked so when none of the {words.all.size.with_commas()} listed words can be made at its station. The van may still save it."
+          "A group is only marked so when none of the {words.all.size.with_commas()} listed words can be made at its station. Unless this is its last chance, the van may still save it."
         </li>
       </ul>
       <h3>"Keys"</h3>

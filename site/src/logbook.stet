@@ -15,7 +15,7 @@ fn entry(group: Group) -> Entry? {
   (outcome, fare) = match group.fate {
     :undecided => return none
     :rode(word, fare) => (if group.has_hint { "{word} (hinted)" } else { word }, fare)
-    :walked(prospect) => ("Walked. {wording.why_walked(prospect)}", 0)
+    :walked(reason) => ("Walked. {wording.why_walked(reason)}", 0)
   }
 
   Entry {

@@ -78,7 +78,13 @@ pub fn Model.outlook(self, id: Int) -> Text {
 }
 
 pub fn Model.why_walked(self, id: Int) -> Text {
-  word = @best_word(id) else return "No word could be made."
+  word = @best_word(id) else {
+    var later = copy self
+    later.end_hour()
+    if later.words_for(id).is_empty() { return "No word could be made." }
+    return "Their letters came too late."
+  }
+
   if @has_room(id) { "{word} would have done." } else { "There was nowhere to park." }
 }
 

@@ -1,7 +1,7 @@
 // The rules of play as README.md gives them, for claims to use. None of this is built. The numbers
 // are written out, and no method of Day is called, so that a slip in the code can't change these
 // too.
-import ./day { Day, Group, Move, Prospect }
+import ./day { Day, Group, Move, Prospect, Reason }
 import ./fares
 import ./fleet { Fleet, Trip }
 import ./schedule { Request }
@@ -83,21 +83,31 @@ pub spec fn have_all_arrived(now: Fleet, before: Fleet) -> Bool {
 // A group waits for the hour that it comes in and the next, and the day's last hour starts at 5 pm.
 pub spec fn is_last_hour(hour: Int, request: Request) -> Bool { hour > request.hour or hour >= 17 }
 
-// A waiting group walks when its last hour ends, and is judged by the letters that it saw, before
-// that hour's trips arrived. Nothing happens to any other group.
+// A waiting group walks when its last hour ends. Nothing happens to any other group.
 pub spec fn have_walked_on_time(now: Day, before: Day) -> Bool {
   now.groups.size == before.groups.size and every id, group in before.groups {
     fate = now.groups[id].fate
     now.groups[id] == Group { ..group, fate }
       and if is_waiting(before, id) and is_last_hour(before.hour, group.request) {
-        fate is :walked(prospect) and is_true(prospect, before.fleet, group.request)
+        fate is :walked(reason) and is_true_reason(reason, now.fleet, before.fleet, group.request)
       } else {
         fate == group.fate
       }
   }
 }
 
-// Whether this is what should be reported of a group.
+// A group that walks could use only the letters that were there before its last hour's trips
+// arrived. But it's reported after they have, so it's impossible only if there's still no word.
+pub spec fn is_true_reason(reason: Reason, now: Fleet, before: Fleet, request: Request) -> Bool {
+  match reason {
+    :overlooked(word) => is_true(:ready(word), before, request)
+    :no_room => is_true(:no_room, before, request)
+    :too_late => not has_word(before, request) and has_word(now, request)
+    :impossible => not has_word(before, request) and not has_word(now, request)
+  }
+}
+
+// Whether this is what should be reported of a waiting group.
 pub spec fn is_true(prospect: Prospect, fleet: Fleet, request: Request) -> Bool {
   has_room = request.size <= fleet.room_at(request.to)
   match prospect {

@@ -177,8 +177,8 @@ pub action end_hour() {
 
 fn report_if_walked(id: Int) {
   group = @day.groups[id]
-  if group.fate is :walked(prospect) and not @day.is_over() {
-    toasts.show("The {group.request.name.lower_ascii()} walked. {wording.why_walked(prospect)}")
+  if group.fate is :walked(reason) and not @day.is_over() {
+    toasts.show("The {group.request.name.lower_ascii()} walked. {wording.why_walked(reason)}")
   }
 }
 

@@ -1,5 +1,5 @@
 // The sentences that explain the state of play.
-import ./day { Day, Prospect }
+import ./day { Day, Prospect, Reason }
 import ./draft { Draft, Slip }
 import ./fares
 import ./fleet { Fleet, van_capacity }
@@ -109,12 +109,13 @@ fn not_parked_at(station: Station) -> Text {
   "Those bikes aren't all parked at the {station.label}."
 }
 
-pub fn why_walked(prospect: Prospect) -> Text {
-  claim (result == "No word could be made.") == (prospect == :impossible)
+pub fn why_walked(reason: Reason) -> Text {
+  claim (result == "No word could be made.") == (reason == :impossible)
 
-  match prospect {
-    :ready(word) => "{word} would have done."
+  match reason {
+    :overlooked(word) => "{word} would have done."
     :no_room => "There was nowhere to park."
+    :too_late => "Their letters came too late."
     :impossible => "No word could be made."
   }
 }
