@@ -17,6 +17,23 @@ test "the van brings an impossible group the letters that it needs, once an hour
   expect verdict(tab) == "PLATES earns $48: 6 riders at $8 each."
 }
 
+test "Next hour doesn't throw away a van that's loaded and ready" {
+  tab = open_game()
+  tab.click("The van")
+  tab.click("From Harbor")
+  spell(tab, "ST")
+  tab.click("To Market")
+  expect verdict(tab) == "S, T will go from Harbor up to Market."
+  next_hour(tab)
+  expect text_of(tab, "#time") == "8 am"
+  expect verdict(tab) == "Before the hour ends, send these bikes off or put them back."
+
+  tab.press("enter")
+  next_hour(tab)
+  tab.click("Fishmongers")
+  expect offered(tab) == "WPAGAELST"
+}
+
 test "each station's bikes and free docks allow for the trips that are under way" {
   tab = open_game()
   ride(tab, "Proofreaders", "BARK")
