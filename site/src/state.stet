@@ -61,6 +61,11 @@ fn forget_draft() { choose(none) }
 // The controls only offer moves that the rules allow, so a refusal means that another tab has just
 // moved the game on. Its change is about to be shown.
 fn play(move: Move) {
+  // An hour can't be taken back, so it never ends with a trip that could have gone still unsent.
+  proved require if move == :next_hour and @chosen is some(unsent) {
+    not rules.allows(@day, unsent.move())
+  }
+
   claim Game.play(_, move) called
 
   @saved.change(game => game.play(move)) catch _ { @saved.read_again() }
