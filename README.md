@@ -10,11 +10,12 @@ It's written in Stet, whose pages are experimental. This one has been tried only
 
 ## How to play
 
-Choose a group, type or tap its word, and press Enter or Ride. Load the van if you like, and press Next hour to watch everything go. There's no timer. The ? button has the rules and the keys.
+Choose a group, type or tap its word, and press Enter or Ride. Load and send the van if you like, and press Next hour to watch everything go. There's no timer. The ? button has the rules and the keys.
 
 - A day runs from 8 am to 6 pm and brings 26 groups of two to six, of which 19 go downhill. A group waits for the hour that it comes in and the next, or until closing, and then walks. It can't use letters that arrive as that last hour ends. If only those would have made a word, the reason that's given is "Their letters came too late."
 - Every trip arrives when its hour ends. It reserves its docks as it leaves, and the docks that it leaves are free at once, so the order in which you send trips matters.
 - The van takes up to four bikes from any station to any other, once an hour. It needs docks too.
+- Next hour waits if the open card has a trip that could go: send it, or put its bikes back. One that's unfinished, or couldn't go, is put back for you. So is any trip when you open another card, reload, or make a move in another tab.
 - Carrying 50%, 65% and 80% of the riders earns one, two and three stars. Nothing checks that a given day allows all three.
 - Every rider pays the sum of the word's letters. A hint lines up the best-paying word, but that group then rides for free, even after an Undo.
 - Undo goes back to the start of the hour. A word can be used any number of times.
@@ -32,7 +33,7 @@ These hold for every state of the town and every move. The first three are the s
 2. **A trip starts only if its destination has room reserved for it.** Each bike on a trip holds a real dock at the destination, which no other bike holds, and it parks in that dock when it arrives.
 3. **A group is called impossible only when no listed word can be made at its station,** and a waiting group always is when none can. One that walks is called so just when none could be made either before or after its last hour's trips arrived. A full destination is reported separately. From the player's side, a group that some choice of bikes would serve isn't called impossible, and one that's said to be ready can ride the word that a hint offers, which pays the most.
 4. **A move is accepted exactly when the rules allow it,** and one that's refused changes nothing. The day has to be open. A ride needs a waiting group, a listed word of its size in bikes that are parked at its station, and room at its destination. A haul needs the van to be in, one to four parked bikes, and another station with room. A hint needs a waiting group.
-5. **The page accepts a ride or a haul exactly when the rules do.** Its own check finds an obstacle just when rule 4 refuses the trip, and a trip that's allowed is passed on to the saved game. While a trip has a seat left, it takes any bike that's still at its station.
+5. **The page accepts a ride or a haul exactly when the rules do.** Its own check finds an obstacle just when rule 4 refuses the trip, and a trip that's allowed is passed on to the saved game. While a trip has a seat left, it takes any bike that's still at its station. No hour ends while the open card has a trip that could go.
 6. **The van hauls once an hour, and trips arrive only as the hour ends.** A ride or a haul starts its own trip and moves no other bike. A hint only marks its group. The end of an hour lands every trip, and moves the clock on by one.
 7. **A group waits for the hour that it comes in and the next,** or until closing. It never walks sooner or stays longer, and once it has ridden or walked, that stands.
 8. **The score adds up.** Each rider pays the sum of the word's letters, or nothing after a hint. The totals are the sums over the groups, and the stars come at 50%, 65% and 80%.

@@ -3,6 +3,7 @@
 import icons { Icon }
 import ./groups { WaitingGroups }
 import ./help { Prompt }
+import ./picker
 import ./report { Report }
 import ./schedule { closing_hour }
 import ./score { star_percents }
@@ -57,6 +58,12 @@ view Scoreboard() {
   </header>
 }
 
+// The hour doesn't end while a trip is ready and unsent. Its card then says so.
+fn end_hour() {
+  state.end_hour()
+  picker.focus_send_button()
+}
+
 view HourControls() {
   live leaving =
     state.day.waiting().count(id => state.day.is_last_chance(state.day.groups[id].request))
@@ -68,11 +75,7 @@ view HourControls() {
     <small id="leaving">
       if @leaving > 0 { "{@leaving.with_noun("group", "groups")} will walk" }
     </small>
-    <button
-      class.primary={state.draft is none}
-      aria-busy={state.is_rolling}
-      on.click={state.end_hour()}
-    >
+    <button class.primary={state.draft is none} aria-busy={state.is_rolling} on.click={end_hour()}>
       if state.day.hour + 1 == closing_hour { "Close for the day" } else { "Next hour" }
     </button>
   </footer>

@@ -1,4 +1,4 @@
-import test_tabs { css }
+import test_tabs { css, wait }
 import ./playing {
   next_hour, offered, open_game, ride, scoreboard, seated, spell, text_of, verdict, waiting,
 }
@@ -87,6 +87,18 @@ test "a group waits for two hours, and a half-spelled word doesn't outlast its h
   expect scoreboard(tab) == "9 am|0 of 110|$0"
   next_hour(tab)
   expect waiting(tab) == "Fishmongers|Cheesemakers|Bridesmaids|Poets|Plumbers|Geologists"
+}
+
+test "a word that could ride holds the hour until it's put back, and any other doesn't" {
+  tab = open_game()
+  spell(tab, "BARK")
+  tab.press("control+enter")
+  wait(4s)
+  expect text_of(tab, "#time") == "8 am" and seated(tab) == "BARK"
+  tab.press("backspace")
+  spell(tab, "V")
+  next_hour(tab)
+  expect scoreboard(tab) == "9 am|0 of 110|$0"
 }
 
 test "a group with no word is impossible, and one with nowhere to park needs docks" {

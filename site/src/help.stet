@@ -55,7 +55,7 @@ pub view Prompt() {
       if state.day.fleet.is_van_out() and state.day.waiting().is_empty() {
         "That's all for now. Press Next hour, and watch them go."
       } else if state.draft?.carrier == :van {
-        "The van can take bikes to where the next groups will need them. Load it if you like, and then press Next hour."
+        "The van can take bikes to where the next groups will need them. Load it and send it if you like, and then press Next hour."
       } else {
         "The bikes are letters. Type or tap a word for each group, and they'll ride it to their destination."
       }

@@ -25,7 +25,7 @@ pub fn press(event: KeyEvent) {
   }
 
   // Enter should now send these bikes off, and not press whichever button was clicked last.
-  if state.draft is not none { Window.focus(picker.send_button) }
+  picker.focus_send_button()
 }
 
 fn run(shortcut: Shortcut) {

@@ -165,9 +165,14 @@ pub action end_hour() {
   skip if running
 
   if @day.is_over() { return }
+  if @chosen is some(unsent) and wording.obstacle(@day, unsent) is none {
+    @complaint = "Before the hour ends, send these bikes off or put them back."
+    return
+  }
 
-  @ending = @day
+  this_hour = copy @day
   play(:next_hour)
+  @ending = this_hour
   if @day.fleet.trips.is_empty() or Window.matches_media("(prefers-reduced-motion: reduce)") {
     await sleep(500ms)
   } else {
