@@ -1,4 +1,4 @@
-import test_tabs { wait }
+import test_tabs { BrowserTab, wait }
 import ./playing { open_game, ride, spell, text_of }
 
 with test_tabs
@@ -22,6 +22,47 @@ test "the Enter after a word that was typed during the ride doesn't end another 
   wait(2s)
   spell(tab, "HEM")
   wait(1s)
+  tab.press("enter")
+  wait(4s)
+  expect text_of(tab, "#time") == "9 am"
+}
+
+type Way = click | enter_on_the_button | shortcut
+
+// Leaves any keys held down.
+fn ask_for_next_hour(tab: BrowserTab, way: Way) {
+  match way {
+    :click => tab.click("Next hour")
+    :enter_on_the_button => {
+      tab.focus("Next hour")
+      tab.key_down("enter")
+    }
+    :shortcut => {
+      tab.key_down("control")
+      tab.key_down("enter")
+    }
+  }
+}
+
+test "asking once ends one hour, however long the keys are held and whenever the next word is begun" {
+  (way, has_ride) = (each(Way.all), each(false, true))
+  (is_held, first_key) = (each(false, true), each("h", "backspace", "down"))
+  tab = open_game()
+  tab.set_frame_rate(4)
+  if has_ride { ride(tab, "Proofreaders", "BARK") }
+  ask_for_next_hour(tab, way)
+  if way != :click {
+    for _ in 0..if is_held { 8 } else { 0 } {
+      wait(400ms)
+      tab.key_repeat("enter")
+    }
+
+    tab.key_up("enter")
+  }
+
+  if way == :shortcut { tab.key_up("control") }
+  tab.press(first_key)
+  wait(4s)
   tab.press("enter")
   wait(4s)
   expect text_of(tab, "#time") == "9 am"
