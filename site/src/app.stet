@@ -12,7 +12,7 @@ claim never uses game.Game.play except [state.play]
 claim never uses game.Game.undo except [state.undo]
 
 view Page() {
-  <main class="game" on.keydown={keys.press(event)}>
+  <main id={keys.page_id} class="game" on.keydown={keys.press(event)}>
     <div class="stage">
       <Masthead/>
       <TownMap/>

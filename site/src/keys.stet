@@ -14,18 +14,24 @@ pub const commands: List<Command<Shortcut>> = [
   Command { id: :next_hour, label: "Next hour", keys: "mod+enter" },
 ]
 
+// The id of the element that hears the keys.
+pub const page_id = "game"
+
 var listener = shortcuts.Listener()
 
 pub fn press(event: KeyEvent) {
   if @listener.press(event, commands) is some(shortcut) {
+    // An hour can't be taken back, so holding the keys down ends only one.
+    if shortcut == :next_hour and event.repeat { return }
     run(shortcut)
   } else {
     state.add_letter(typed_letter(event) else return)
     event.prevent_default()
   }
 
-  // Enter should now send these bikes off, and not press whichever button was clicked last.
-  picker.focus_send_button()
+  // Enter should now send these bikes off, and not press whichever button was clicked last. While
+  // trips are rolling there's nothing to send, and that button is likely to be Next hour.
+  if state.is_rolling { Window.focus(page_id) } else { picker.focus_send_button() }
 }
 
 fn run(shortcut: Shortcut) {

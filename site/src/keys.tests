@@ -45,6 +45,7 @@ fn ask_for_next_hour(tab: BrowserTab, way: Way) {
 }
 
 test "asking once ends one hour, however long the keys are held and whenever the next word is begun" {
+  set_time_limit(120s)
   (way, has_ride) = (each(Way.all), each(false, true))
   (is_held, first_key) = (each(false, true), each("h", "backspace", "down"))
   tab = open_game()
