@@ -2,7 +2,7 @@
 import json
 import test_tabs { BrowserTab, wait }
 import ./game { Game }
-import ./playing { next_hour, open_game, ride, scoreboard, text_of }
+import ./playing { haul, next_hour, open_game, ride, scoreboard, text_of }
 
 with test_tabs
 
@@ -29,4 +29,57 @@ test "Undo in a tab that's still showing the last hour doesn't take back another
   tab.press("control+z")
   wait(3s)
   expect scoreboard(other) == "9 am|7 of 110|$61"
+}
+
+// Every control that changes the saved game.
+type Control = ride | haul | hint | undo | next_hour | start
+
+fn use_control(tab: BrowserTab, control: Control) {
+  match control {
+    :ride => ride(tab, "Detectives", "HEM")
+    :haul => haul(tab, "Harbor", "ST", "Market")
+    :hint => tab.click("Hint (no fare)")
+    :undo => tab.click("Undo")
+    :next_hour => next_hour(tab)
+    :start => {
+      tab.click("Start a day")
+      tab.click("Start this one over")
+    }
+  }
+}
+
+fn saved_game(tab: BrowserTab) -> Game {
+  json.try_decode<Game>(tab.stored(:local, "game") else "") else panic("no game is saved")
+}
+
+test "a control in a tab that's behind changes nothing, and brings the tab up to date" {
+  set_time_limit(120s)
+  control = each(Control.all)
+  tab = open_game()
+  tab.set_frame_rate(4)
+  ride(tab, "Proofreaders", "BARK")
+  var newer = saved_game(tab)
+  match each("a hint", "an Undo", "an hour", "another day") {
+    "a hint" => newer.play(:hint(1))
+    "an Undo" => newer.undo()
+    "an hour" => newer.play(:next_hour)
+    else => newer = Game { deal: :practice(5), moves: [:haul(:summit, :harbor, [0])] }
+  }
+
+  save_unheard(tab, newer)
+  use_control(tab, control)
+  expect saved_game(tab) == newer
+  expect tab.is_visible("The game had moved on in another tab. This is how it stands now.")
+  shown = text_of(tab, ".desk")
+  tab.reload()
+  expect text_of(tab, ".desk") == shown
+}
+
+test "each of those controls does change the game in a tab that's up to date" {
+  tab = open_game()
+  tab.set_frame_rate(4)
+  ride(tab, "Proofreaders", "BARK")
+  before = saved_game(tab)
+  use_control(tab, each(Control.all))
+  expect saved_game(tab) != before and text_of(tab, ".toast") == ""
 }
