@@ -19,7 +19,7 @@ Choose a group, type or tap its word, and press Enter or Ride. Load and send the
 - Carrying 50%, 65% and 80% of the riders earns one, two and three stars. Nothing checks that a given day allows all three.
 - Every rider pays the sum of the word's letters. A hint lines up the best-paying word, but that group then rides for free, even after an Undo.
 - Undo goes back to the start of the hour. A word can be used any number of times.
-- Everyone gets the same day on the same date, and there are random practice days. The browser keeps one game, which all of its tabs share.
+- Everyone gets the same day on the same date, and there are random practice days. The browser keeps one game, which all of its tabs share. In a tab that has missed another's moves, the next move only brings it up to date.
 
 The 15,000 or so words in site/src/words.txt were compiled for this game, and weren't checked against a dictionary. Some real words are missing, and "impossible" always means by this list.
 
@@ -33,7 +33,7 @@ These hold for every state of the town and every move. The first three are the s
 2. **A trip starts only if its destination has room reserved for it.** Each bike on a trip holds a real dock at the destination, which no other bike holds, and it parks in that dock when it arrives.
 3. **A group is called impossible only when no listed word can be made at its station,** and a waiting group always is when none can. One that walks is called so just when none could be made either before or after its last hour's trips arrived. A full destination is reported separately. From the player's side, a group that some choice of bikes would serve isn't called impossible, and one that's said to be ready can ride the word that a hint offers, which pays the most.
 4. **A move is accepted exactly when the rules allow it,** and one that's refused changes nothing. The day has to be open. A ride needs a waiting group, a listed word of its size in bikes that are parked at its station, and room at its destination. A haul needs the van to be in, one to four parked bikes, and another station with room. A hint needs a waiting group.
-5. **The page accepts a ride or a haul exactly when the rules do.** Its own check finds an obstacle just when rule 4 refuses the trip, and a trip that's allowed is passed on to the saved game. While a trip has a seat left, it takes any bike that's still at its station. No hour ends while the open card has a trip that could go.
+5. **The page accepts a ride or a haul exactly when the rules do.** Its own check finds an obstacle just when rule 4 refuses the trip, and a trip that's allowed is passed on to be saved. While a trip has a seat left, it takes any bike that's still at its station. No hour ends while the open card has a trip that could go.
 6. **The van hauls once an hour, and trips arrive only as the hour ends.** A ride or a haul starts its own trip and moves no other bike. A hint only marks its group. The end of an hour lands every trip, and moves the clock on by one.
 7. **A group waits for the hour that it comes in and the next,** or until closing. It never walks sooner or stays longer, and once it has ridden or walked, that stands.
 8. **The score adds up.** Each rider pays the sum of the word's letters, or nothing after a hint. The totals are the sums over the groups, and the stars come at 50%, 65% and 80%.
@@ -43,7 +43,7 @@ These hold for every state of the town and every move. The first three are the s
 
 - They're about calls that return, and don't rule out a panic.
 - They stop short of the screen. The wordings "Impossible", "No listed 4-letter word can be made…" and "No word could be made." are proved to be chosen only under rule 3. That each card, crowd, toast and logbook row shows its own group's is only tested.
-- Rule 5 starts at `state.send_draft` and at a draft's methods, and rests on Stet's experimental model of a page. The compiler checks that only `send_draft`, `hint` and `end_hour` make moves. That the buttons and keys reach them, and that they make no extra move, is only tested.
+- Rule 5 starts at `state.send_draft` and at a draft's methods, and rests on Stet's experimental model of a page. The compiler checks that only `send_draft`, `hint` and `end_hour` make moves. That the buttons and keys reach them, that they make no extra move, and that a move is saved unless its tab has fallen behind, is only tested.
 - They take the word list, the deal, each station's number of docks and each letter's value as given.
 
 ### Checked as it runs

@@ -58,25 +58,44 @@ fn choose(draft: Draft?) {
 // A draft's bikes may have left, so it never outlasts a change to the game.
 fn forget_draft() { choose(none) }
 
-// The controls only offer moves that the rules allow, so a refusal means that another tab has just
-// moved the game on. Its change is about to be shown.
-fn play(move: Move) {
+type FallenBehind {}
+
+// Every change to the saved game goes through here. A tab that was frozen may have missed another's
+// saves, and the player chose this change by looking at an older game. So that tab only catches up,
+// and this returns false.
+fn change_game(change: pure fn(edit Game)) -> ignorable Bool {
+  known = copy @saved.value
+  forget_draft()
+  @saved.change(game => {
+    if game != known { fail FallenBehind {} }
+    change(edit game)
+  }) catch _ {
+    @saved.read_again()
+    toasts.show("The game had moved on in another tab. This is how it stands now.")
+    return false
+  }
+
+  true
+}
+
+// Returns false if this tab had fallen behind, in which case the move isn't made.
+fn play(move: Move) -> Bool {
   // An hour can't be taken back, so it never ends with a trip that could have gone still unsent.
   proved require if move == :next_hour and @chosen is some(unsent) {
     not rules.allows(@day, unsent.move())
   }
 
-  claim Game.play(_, move) called
+  claim if result { Game.play(_, move) returned _ }
 
-  @saved.change(game => game.play(move)) catch _ { @saved.read_again() }
-  forget_draft()
+  change_game((edit game) => {
+    game.play(move) catch _ { panic("a control offered a move that the rules refuse") }
+  })
 }
 
 pub fn start(deal: Deal) {
   end_hour.stop()
   (@ending, @progress) = (none, 0.0)
-  @saved.set(Game { deal })
-  forget_draft()
+  change_game((edit game) => game = Game { deal })
 }
 
 pub fn choose_group(id: Int) {
@@ -118,20 +137,17 @@ pub fn point_at_bike(id: Int) {
 pub fn hint() {
   some(:group(id)) = @draft?.carrier else return
   :ready(word) = @day.prospect(@day.groups[id].request) else return
-  if not @day.groups[id].has_hint { play(:hint(id)) }
+  if not @day.groups[id].has_hint and not play(:hint(id)) { return }
   var hinted = Draft.for_group(@day, id)
-
-  // The letters are only missing if another tab has just taken them.
-  hinted.bikes = @day.fleet.spell(hinted.from, word) else return
+  hinted.bikes = @day.fleet.spell(hinted.from, word) else panic("the offered word can't be made")
   choose(hinted)
 }
 
-pub live can_undo = @saved.value.can_undo()
+// While the last hour is being played out, any trip that there is to undo hasn't been shown yet.
+pub live can_undo = not @is_rolling and @saved.value.can_undo()
 
 pub fn undo() {
-  if not @can_undo { return }
-  @saved.change(game => game.undo())
-  forget_draft()
+  if @can_undo { change_game((edit game) => game.undo()) }
 }
 
 // Opens the next or the previous card on the desk, going round at the ends.
@@ -154,8 +170,7 @@ pub fn send_draft() {
   ready = copy @draft else return
   @complaint = wording.obstacle(@day, ready)
   if @complaint is not none { return }
-  play(ready.move())
-  if ready.carrier != :van {
+  if play(ready.move()) and ready.carrier != :van {
     bell.ring(ready.seats, town.descent(ready.from, ready.to) < 0)
   }
 }
@@ -171,7 +186,7 @@ pub action end_hour() {
   }
 
   this_hour = copy @day
-  play(:next_hour)
+  if not play(:next_hour) { return }
   @ending = this_hour
   if @day.fleet.trips.is_empty() or Window.matches_media("(prefers-reduced-motion: reduce)") {
     await sleep(500ms)
