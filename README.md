@@ -43,7 +43,7 @@ These hold for every state of the town and every move. The first three are the s
 
 - They're about calls that return, and don't rule out a panic.
 - They stop short of the screen. The wordings "Impossible", "No listed 4-letter word can be made…" and "No word could be made." are proved to be chosen only under rule 3. That each card, crowd, toast and logbook row shows its own group's is only tested.
-- Rule 5 starts at `state.send_draft` and at a draft's methods, and rests on Stet's experimental model of a page. The compiler checks that only `send_draft`, `hint` and `end_hour` make moves. That the buttons and keys reach them, that they make no extra move, and that a move is saved unless its tab has fallen behind, is only tested.
+- Rule 5 starts at `state.send_draft` and at a draft's methods, and rests on Stet's experimental model of a page. The compiler checks that only `send_draft`, `hint` and `end_hour` make moves, and that nothing else but `undo` and `start` writes to the saved game. That the buttons and keys reach them, that they make no extra move, and that a move is saved unless its tab has fallen behind, is only tested.
 - They take the word list, the deal, each station's number of docks and each letter's value as given.
 
 ### Checked as it runs

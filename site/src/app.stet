@@ -1,4 +1,5 @@
 import widgets/toasts
+import ./bell
 import ./desk { Desk }
 import ./game
 import ./keys
@@ -10,6 +11,10 @@ import ./state
 claim never uses state.play except [state.send_draft, state.hint, state.end_hour]
 claim never uses game.Game.play except [state.play]
 claim never uses game.Game.undo except [state.undo]
+
+// Nor does one write to the saved game by another way. The bell's setting has a slot of its own.
+claim never uses state.change_game except [state.play, state.undo, state.start]
+claim never uses Storage.set except [state.change_game, bell.toggle]
 
 view Page() {
   <main id={keys.page_id} class="game" on.keydown={keys.press(event)}>

@@ -61,6 +61,7 @@ pub type Day {
 
 pub fn Day.new(racks: [Text], requests: [Request]) -> Day {
   claim result.hour == 8 and result.fleet.trips.is_empty()
+  claim every station in Station.all { result.fleet.rack(station) == racks[Int(station)].bytes }
   claim result.groups == requests.map(request => Group { request })
 
   Day { fleet: Fleet(racks), groups: requests.map(request => Group { request }) }

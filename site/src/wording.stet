@@ -21,6 +21,7 @@ pub fn free_docks(room: Int) -> Text {
 
 pub fn prospect(prospect: Prospect) -> Str {
   claim (result == "Impossible") == (prospect == :impossible)
+  claim (result == "Needs docks") == (prospect == :no_room)
 
   match prospect {
     :ready(_) => "Can ride"
@@ -111,6 +112,7 @@ fn not_parked_at(station: Station) -> Text {
 
 pub fn why_walked(reason: Reason) -> Text {
   claim (result == "No word could be made.") == (reason == :impossible)
+  claim (result == "There was nowhere to park.") == (reason == :no_room)
 
   match reason {
     :overlooked(word) => "{word} would have done."
