@@ -155,7 +155,12 @@ pub fn step_choice(step: Int) {
   var carriers: List<Carrier> = @day.waiting().map(id => :group(id))
   if not @day.fleet.is_van_out() { carriers.push(:van) }
   if carriers.is_empty() { return }
-  at = if @draft is some(open) { (carriers.find(open.carrier) else 0) + step } else { 0 }
+  at = if @draft is some(open) {
+    (carriers.find(open.carrier) else panic("the open card isn't on the desk")) + step
+  } else {
+    0
+  }
+
   match carriers[at.floor_mod(carriers.size)] {
     :group(id) => choose_group(id)
     :van => choose_van()
