@@ -83,3 +83,15 @@ test "each of those controls does change the game in a tab that's up to date" {
   use_control(tab, each(Control.all))
   expect saved_game(tab) != before and text_of(tab, ".toast") == ""
 }
+
+test "a tab whose moves couldn't be saved isn't taken to be behind" {
+  tab = open_game()
+  ride(tab, "Proofreaders", "BARK")
+  tab.set_storage_full(true)
+  ride(tab, "Detectives", "HEM")
+  haul(tab, "Harbor", "ST", "Market")
+  tab.set_storage_full(false)
+  next_hour(tab)
+  tab.reload()
+  expect scoreboard(tab) == "9 am|7 of 110|$64" and saved_game(tab).moves.size == 4
+}
