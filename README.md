@@ -8,6 +8,16 @@ A word game in a web page. You run a bike share whose bikes are letters, in a to
 
 It's written in Stet, whose pages are experimental. This one has been tried only in Chromium.
 
+## Open questions for the owner
+
+The spec doesn't settle these.
+
+1. **Should Next hour send a trip that's ready?** It waits, and asks the player to send the bikes or put them back. Sending them would save a press, but couldn't be undone.
+2. **Is one slot of local storage enough for the save?** If a tab saves before it has heard of another's save, the earlier move is lost, and both then show the same legal game. That takes two presses at nearly the same moment, or a tab that's busy. A browser that's killed can also lose the last minute. Stet's `storage.records` or its `:unsent` area would help, but saved games would have to be moved there.
+3. **Should a finished day be kept?** Starting another replaces its report and logbook, and only a day that's still under way gets a warning. The alternative is a list of past results.
+4. **Should the words come from a dictionary?** DUN, VENDS and FELTS are among those that are missing, so a group can be "impossible" when a player sees a word. Adding words is safe. Removing one, or changing the deal, makes a saved game silently skip the moves that no longer fit.
+5. **Must every day allow three stars?** Nothing checks that. A search that knew all of a day's groups in advance reached 83% or more on each of 336 dates in 2027.
+
 ## How to play
 
 Choose a group, type or tap its word, and press Enter or Ride. Load and send the van if you like, and press Next hour to watch everything go. There's no timer. The ? button has the rules and the keys.
@@ -16,12 +26,12 @@ Choose a group, type or tap its word, and press Enter or Ride. Load and send the
 - Every trip arrives when its hour ends. It reserves its docks as it leaves, and the docks that it leaves are free at once, so the order in which you send trips matters.
 - The van takes up to four bikes from any station to any other, once an hour. It needs docks too.
 - Next hour waits if the open card has a trip that could go: send it, or put its bikes back. One that's unfinished, or couldn't go, is put back for you. So is any trip when you open another card, reload, or make a move in another tab.
-- Carrying 50%, 65% and 80% of the riders earns one, two and three stars. Nothing checks that a given day allows all three.
+- Carrying 50%, 65% and 80% of the riders earns one, two and three stars.
 - Every rider pays the sum of the word's letters. A hint lines up the best-paying word, but that group then rides for free, even after an Undo.
 - Undo goes back to the start of the hour. A word can be used any number of times.
 - Everyone gets the same day on the same date, and there are random practice days. The browser keeps one game, which all of its tabs share. In a tab that has missed another's moves, the next move only brings it up to date.
 
-The 15,000 or so words in site/src/words.txt were compiled for this game, and weren't checked against a dictionary. Some real words are missing, and "impossible" always means by this list.
+The 15,000 or so words in site/src/words.txt were compiled for this game, and weren't checked against a dictionary. "Impossible" always means by this list.
 
 ## The rules that it keeps
 
@@ -31,7 +41,7 @@ These hold for every state of the town and every move. The first three are the s
 
 1. **Every bike is at one station, on one trip or in the van.** It's never in two of those, or on a trip twice. No move adds a bike, loses one or changes its letter. The van has one load at a time, of at most four bikes.
 2. **A trip starts only if its destination has room reserved for it.** Each bike on a trip holds a real dock at the destination, which no other bike holds, and it parks in that dock when it arrives.
-3. **A group is called impossible only when no listed word can be made at its station,** and a waiting group always is when none can. One that walks is called so just when none could be made either before or after its last hour's trips arrived. A full destination is reported separately. From the player's side, a group that some choice of bikes would serve isn't called impossible, and one that's said to be ready can ride the word that a hint offers, which pays the most.
+3. **A group is called impossible only when no listed word can be made at its station,** and a waiting group always is when none can. One that walks is called so just when none could be made either before or after its last hour's trips arrived. A full destination is reported separately, and just when there's a word but no room. From the player's side, a group that some choice of bikes would serve isn't called impossible, and one that's said to be ready can ride the word that a hint offers, which pays the most.
 4. **A move is accepted exactly when the rules allow it,** and one that's refused changes nothing. The day has to be open. A ride needs a waiting group, a listed word of its size in bikes that are parked at its station, and room at its destination. A haul needs the van to be in, one to four parked bikes, and another station with room. A hint needs a waiting group.
 5. **The page accepts a ride or a haul exactly when the rules do.** Its own check finds an obstacle just when rule 4 refuses the trip, and a trip that's allowed is passed on to be saved. While a trip has a seat left, it takes any bike that's still at its station. No hour ends while the open card has a trip that could go.
 6. **The van hauls once an hour, and trips arrive only as the hour ends.** A ride or a haul starts its own trip and moves no other bike. A hint only marks its group. The end of an hour lands every trip, and moves the clock on by one.
@@ -54,9 +64,10 @@ A deal's letters have to fit their stations, and its groups have to come during 
 
 - That the page draws what the rules say, and that its controls make the moves that they name. Four whole days of random rides, hauls, hints, Undos and reloads are compared, after each step, with a plain model that shares only the deal and the word list with the game. Other tests read back the bikes on the map, the report and the logbook.
 - The deal, the letters' values and the form of the word list.
-- That the browser keeps the save, that play goes on when its storage is full, and playing in two tabs. If two tabs save within a few milliseconds, one move may be lost, and no test covers that.
+- That one press of Next hour ends one hour, even if it's doubled or held.
+- That the browser keeps the save, that play goes on when its storage is full, and playing in two tabs, including one that has fallen behind. No test covers the lost move in question 2.
 
-The bell is only tested not to break the page. Nobody has listened to it.
+The bell is only tested not to break the page. Its notes and their level have been measured in Chromium, but nobody has listened to it.
 
 ## The code
 
