@@ -8,16 +8,6 @@ A word game in a web page. You run a bike share whose bikes are letters, in a to
 
 It's written in Stet, whose pages are experimental. This one has been tried only in Chromium.
 
-## Open questions for the owner
-
-The spec doesn't settle these.
-
-1. **Should Next hour send a trip that's ready?** It waits, and asks the player to send the bikes or put them back. Sending them would save a press, but couldn't be undone.
-2. **Is one slot of local storage enough for the save?** If a tab saves before it has heard of another's save, the earlier move is lost, and both then show the same legal game. That takes two presses at nearly the same moment, or a tab that's busy. A browser that's killed can also lose the last minute. Stet's `storage.records` or its `:unsent` area would help, but saved games would have to be moved there.
-3. **Should a finished day be kept?** Starting another replaces its report and logbook, and only a day that's still under way gets a warning. The alternative is a list of past results.
-4. **Should the words come from a dictionary?** DUN, VENDS and FELTS are among those that are missing, so a group can be "impossible" when a player sees a word. Adding words is safe. Removing one, or changing the deal, makes a saved game silently skip the moves that no longer fit.
-5. **Must every day allow three stars?** Nothing checks that. A search that knew all of a day's groups in advance reached 83% or more on each of 336 dates in 2027.
-
 ## How to play
 
 Choose a group, type or tap its word, and press Enter or Ride. Load and send the van if you like, and press Next hour to watch everything go. There's no timer. The ? button has the rules and the keys.
@@ -32,6 +22,23 @@ Choose a group, type or tap its word, and press Enter or Ride. Load and send the
 - Everyone gets the same day on the same date, and there are random practice days. The browser keeps one game, which all of its tabs share. In a tab that has missed another's moves, the next move only brings it up to date.
 
 The 15,000 or so words in site/src/words.txt were compiled for this game, and weren't checked against a dictionary. "Impossible" always means by this list.
+
+### The outlook
+
+- The outlook lists every group that would be waiting if the hour ended now, in order of coming. Each is marked Ready, No docks (a word, but too little room) or No word, judged alone once this hour's trips have arrived. Next hour's newcomers also stand on the map. Nothing is shown of later hours, and the 5 pm hour has no outlook.
+- While the open card has a trip that could go, the outlook is shown as if it had been sent, and the card names each group whose mark would change. The waiting cards' badges still describe the present.
+- While the van is in, each group in the outlook that isn't Ready by the trips already sent has Suggest a load. It puts back any unsent trip, and loads the van with a haul that makes the group Ready. That's the one with the fewest bikes; then one that leaves every other Ready group Ready, if there is one; then from the lowest station; then to the highest; and then the one whose sorted letters come first in the alphabet.
+- A suggestion is a hint, so its group rides for free whether or not the load is sent. A hint may be for a group that comes next hour, but no later.
+- If no haul would do, the group's row says "No van load can get them ready." until the game next changes. That costs nothing, and leaves the open card as it was.
+- On a phone, the notices of groups that walked hide no bike or control.
+
+## Limits
+
+1. **Next hour waits for a ready trip.** It doesn't send it, since that couldn't be undone.
+2. **Two tabs saving at once, or a killed browser, may lose moves.** If a tab saves before it has heard of another's save, the earlier move is lost, and both then show the same legal game. A browser that's killed can lose the last minute.
+3. **A new day replaces a finished one,** with its report and logbook. Only a day that's still under way gets a warning.
+4. **The word list stays as it is.** DUN, VENDS and FELTS are among the words that it lacks, so a group can be "impossible" when a player sees a word. Removing a word, or changing the deal, would make a saved game silently skip the moves that no longer fit.
+5. **Three stars aren't promised.** Nothing checks that a day allows them.
 
 ## The rules that it keeps
 
@@ -65,7 +72,7 @@ A deal's letters have to fit their stations, and its groups have to come during 
 - That the page draws what the rules say, and that its controls make the moves that they name. Four whole days of random rides, hauls, hints, Undos and reloads are compared, after each step, with a plain model that shares only the deal and the word list with the game. Other tests read back the bikes on the map, the report and the logbook.
 - The deal, the letters' values and the form of the word list.
 - That one press of Next hour ends one hour, even if it's doubled or held.
-- That the browser keeps the save, that play goes on when its storage is full, and playing in two tabs, including one that has fallen behind. No test covers the lost move in question 2.
+- That the browser keeps the save, that play goes on when its storage is full, and playing in two tabs, including one that has fallen behind. No test covers the lost move in limit 2.
 
 The bell is only tested not to break the page. Its notes and their level have been measured in Chromium, but nobody has listened to it.
 
