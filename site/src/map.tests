@@ -77,7 +77,7 @@ test "the van can be loaded and aimed on the map" {
   for letter in ["V", "X", "Y"] { tab.click(css(".bike", text: letter)) }
 
   tab.click(css(".sign", text: "Market"))
-  expect verdict(tab) == "X, Y will go from Harbor up to Market."
+  expect verdict(tab) == "The van will take X, Y from Harbor up to Market."
 }
 
 test "a word rides to its destination's road before it parks, and nothing can be started meanwhile" {

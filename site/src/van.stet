@@ -57,7 +57,7 @@ view Loader(draft: Draft) {
     <picker.Verdict
       text={
         @obstacle
-          else "{wording.listed(@fleet.letters_of(draft.bikes))} will go from {wording.route(draft.from, draft.to)}."
+          else "The van will take {wording.listed(@fleet.letters_of(draft.bikes))} from {wording.route(draft.from, draft.to)}."
       }
       is_good={@obstacle is none}
     />

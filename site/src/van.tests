@@ -23,7 +23,7 @@ test "Next hour doesn't throw away a van that's loaded and ready" {
   tab.click("From Harbor")
   spell(tab, "ST")
   tab.click("To Market")
-  expect verdict(tab) == "S, T will go from Harbor up to Market."
+  expect verdict(tab) == "The van will take S, T from Harbor up to Market."
   next_hour(tab)
   expect text_of(tab, "#time") == "8 am"
   expect verdict(tab) == "Before the hour ends, send these bikes off or put them back."
@@ -57,7 +57,16 @@ test "the van won't leave empty, overloaded, for where it is, or for too few doc
 
   tab.click("Take X")
   tab.click("Take T")
-  expect verdict(tab) == "S, I will go from Harbor up to Abbey."
+  expect verdict(tab) == "The van will take S, I from Harbor up to Abbey."
+}
+
+test "a load of one I doesn't read as if the van were speaking" {
+  tab = open_game()
+  tab.click("The van")
+  tab.click("From College")
+  spell(tab, "I")
+  tab.click("To Harbor")
+  expect verdict(tab) == "The van will take I from College down to Harbor."
 }
 
 test "choosing another station to load from puts the bikes back" {
