@@ -83,6 +83,19 @@ pub fn Day.waiting(self) -> List<Int> {
   List.filled_by(@groups.size, id => id).filter(id => @is_waiting(id))
 }
 
+// Whether the group is waiting, or will come when this hour ends.
+pub fn Day.is_in_sight(self, id: Int) -> Bool {
+  0 <= id < @groups.size
+    and @groups[id].fate == :undecided
+    and @groups[id].request.hour <= @hour + 1
+}
+
+// The groups that would be waiting if the hour ended now.
+pub fn Day.waiting_next_hour(self) -> List<Int> {
+  List.filled_by(@groups.size, id => id)
+    .filter(id => @is_in_sight(id) and not @is_last_chance(@groups[id].request))
+}
+
 // The groups that will come when this hour ends.
 pub fn Day.expected(self) -> List<Request> {
   @groups.map(group => group.request).filter(request => request.hour == @hour + 1)

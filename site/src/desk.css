@@ -48,7 +48,7 @@ dd small { font: 400 0.85rem var(--font-sans); }
   .work { padding: 0.5rem; overflow: visible; }
 }
 
-/* A short window has no room to keep the score and the forecast in place. */
+/* A short window has no room to keep the score and the outlook in place. */
 @media (max-height: 36rem) and (min-width: 36rem) {
   .desk { overflow-y: auto; }
   .work { flex: 1 0 auto; overflow: visible; }

@@ -3,12 +3,13 @@
 import icons { Icon }
 import ./groups { WaitingGroups }
 import ./help { Prompt }
+import ./outlook_panel { OutlookPanel }
 import ./picker
 import ./report { Report }
 import ./schedule { closing_hour }
 import ./score { star_percents }
 import ./state
-import ./van { Forecast, VanCard }
+import ./van { VanCard }
 import ./wording
 
 pub view Desk() {
@@ -24,7 +25,7 @@ pub view Desk() {
       }
     </div>
     if not state.day.is_over() {
-      <Forecast/>
+      <OutlookPanel/>
       <HourControls/>
     }
   </aside>

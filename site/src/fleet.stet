@@ -134,6 +134,11 @@ pub fn Fleet.rack(self, station: Station) -> List<u8> {
   @bikes.filter(bike => bike.is_parked_at(station)).map(bike => bike.letter)
 }
 
+// The letters that a station will have once every trip has arrived.
+pub fn Fleet.stock(self, station: Station) -> List<u8> {
+  @bikes.filter(bike => bike.dock.station == station).map(bike => bike.letter)
+}
+
 // Whether these are all different bikes, and are all parked at the station.
 pub fn Fleet.are_parked_at(self, ids: [Int], station: Station) -> Bool {
   claim result == every seat, id in ids {

@@ -2,6 +2,6 @@
 .groups:empty { display: none; }
 .all-clear { margin: 0; padding: 0.5rem; color: var(--muted-foreground); text-align: center; }
 
-.outlook { display: grid; gap: 2px; justify-items: end; }
+.standing { display: grid; gap: 2px; justify-items: end; }
 .last-chance { color: var(--destructive); font-weight: 600; }
 .row { --gap: 0; flex-wrap: nowrap; }

@@ -24,7 +24,7 @@ view GroupCard(id: Int) {
     <button
       class="plain job-title"
       aria-label={@request.name}
-      aria-describedby="route-{id} outlook-{id}"
+      aria-describedby="route-{id} standing-{id}"
       aria-expanded={@is_open}
       on.click={state.choose_group(id)}
     >
@@ -33,7 +33,7 @@ view GroupCard(id: Int) {
         <strong>{@request.name}</strong>
         <small id="route-{id}">{wording.route(@request.from, @request.to)}</small>
       </span>
-      <span class="outlook" id="outlook-{id}">
+      <span class="standing" id="standing-{id}">
         <span
           class="badge"
           class.success={@prospect is :ready(_)}

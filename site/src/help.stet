@@ -31,7 +31,7 @@ pub view Help(on.close) {
         </li>
         <li>
           <b>"Most trips go downhill. "</b>
-          "Once an hour, the van can haul up to {van_capacity} bikes from one station to another. The forecast says where they'll be needed."
+          "Once an hour, the van can haul up to {van_capacity} bikes from one station to another. The outlook says where they'll be needed."
         </li>
         <li>
           <b>"Awkward letters pay best. "</b>

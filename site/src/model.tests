@@ -67,7 +67,7 @@ pub fn Model.best_word(self, id: Int) -> Text? {
   @words_for(id).sorted_by(word => -fare(word)).first()
 }
 
-pub fn Model.outlook(self, id: Int) -> Text {
+pub fn Model.badge(self, id: Int) -> Text {
   if @words_for(id).is_empty() {
     "Impossible"
   } else if @has_room(id) {
@@ -120,4 +120,17 @@ pub fn Model.end_hour(edit self) {
 
   @has_hauled = false
   @hour += 1
+}
+
+// Ends the hour on a copy, and returns each group that's waiting then, with its mark.
+pub fn Model.outlook(self) -> List<(Int, Text)> {
+  var later = copy self
+  later.end_hour()
+  later.waiting().map(id => (id, mark_for(later.badge(id))))
+}
+
+table mark_for(badge: Str) -> Str {
+  "Can ride"    => "Ready"
+  "Needs docks" => "No docks"
+  else          => "No word"
 }

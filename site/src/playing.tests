@@ -37,6 +37,12 @@ pub fn offered(tab: BrowserTab) -> Text { tab.texts(css(".rack b")).join("") }
 pub fn verdict(tab: BrowserTab) -> Text { text_of(tab, ".verdict") }
 pub fn waiting(tab: BrowserTab) -> Text { text_of(tab, ".groups strong") }
 
+// Each name in the outlook, with its mark.
+pub fn marks(tab: BrowserTab) -> Text {
+  (names, badges) = (tab.texts(css(".outlook strong")), tab.texts(css(".outlook li .badge")))
+  List.filled_by(names.size, row => "{names[row]} {badges[row]}").join("|")
+}
+
 // The time, the riders carried and the fares.
 pub fn scoreboard(tab: BrowserTab) -> Text { text_of(tab, ".desk dd") }
 

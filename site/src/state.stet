@@ -7,6 +7,7 @@ import ./day { Day, Move }
 import ./draft { Draft }
 import ./fleet { Carrier }
 import ./game { Deal, Game }
+import ./outlook
 import ./rules
 import ./score { Score }
 import ./town { Station }
@@ -40,6 +41,9 @@ pub live draft: Draft? = if @is_rolling or @day.is_over() {
 } else {
   @chosen
 }
+
+// The outlook by the trips that have been sent.
+pub live sent_outlook = outlook.of(@day)
 
 pub live has_begun = @chosen is not none or not @saved.value.moves.is_empty()
 

@@ -4,7 +4,8 @@ import random { Rng }
 import test_tabs { BrowserTab, css, wait }
 import ./model { Model }
 import ./playing {
-  haul, next_hour, offered, open_game, ride, scoreboard, seated, spell, text_of, verdict, waiting,
+  haul, marks, next_hour, offered, open_game, ride, scoreboard, seated, spell, text_of, verdict,
+  waiting,
 }
 
 with test_tabs
@@ -12,24 +13,28 @@ with test_tabs
 // `earlier` has the model as it was before each of this hour's trips, for Undo to go back to.
 type Player { rng: Rng, model: Model, earlier: List<Model> = [] }
 
+fn expect_outlook_shows(tab: BrowserTab, model: Model) {
+  rows = model.outlook().map(((id, mark)) => (model.requests[id], mark))
+  expect marks(tab) == rows.map(((it, mark)) => "{it.name} {mark}").join("|")
+  expect tab.texts(css(".outlook .size")) == rows.map(((it, _)) => "{it.size}")
+  expect tab.texts(css(".outlook li small")) == rows.map(((it, _)) => wording.route(it.from, it.to))
+}
+
 fn expect_page_shows(tab: BrowserTab, model: Model) {
   ids = model.waiting()
-  outlooks = ids.map(id => model.outlook(id))
+  badges = ids.map(id => model.badge(id))
   expect waiting(tab) == ids.map(id => model.requests[id].name).join("|")
-  expect tab.texts(css(".groups .badge")) == outlooks
-  expect text_of(tab, ".outlook small")
+  expect tab.texts(css(".groups .badge")) == badges
+  expect text_of(tab, ".standing small")
     == ids
       .map(id => if model.leaving().has(id) { "Last chance" } else { "Will wait an hour" })
       .join("|")
-  expect tab.count(css(".crowd.impossible")) == outlooks.count(it => it == "Impossible")
+  expect tab.count(css(".crowd.impossible")) == badges.count(it => it == "Impossible")
   expect (text_of(tab, "#leaving").cut(' ').0.to_int() else 0) == model.leaving().size
   expect text_of(tab, "#carried").cut(' ').0 == "{model.carried}"
   expect text_of(tab, "#fares") == "${model.fares.with_commas()}"
   expect tab.is_disabled("The van") == model.has_hauled
-  expect tab.texts(css(".forecast li"))
-    == model.requests
-      .filter(it => it.hour == model.hour + 1)
-      .map(it => "{it.size} at {it.from.label} to {it.to.label}")
+  expect_outlook_shows(tab, model)
   expect tab.count(css(".bike")) == 48
   for station in Station.all {
     expect tab.texts(css(".reserved[data-station='{station.name}']")).join("").bytes.sorted()
@@ -46,9 +51,9 @@ fn Player.try_a_ride(edit self, tab: BrowserTab) {
   tab.press("escape")
   expect offered(tab).bytes.sorted() == rack
   expect verdict(tab).starts_with("No listed") == @model.words_for(id).is_empty()
-  expect tab.is_disabled("Hint (no fare)") == (@model.outlook(id) != "Can ride")
+  expect tab.is_disabled("Hint (no fare)") == (@model.badge(id) != "Can ride")
 
-  if @model.outlook(id) == "Can ride" and @rng.chance(0.25) {
+  if @model.badge(id) == "Can ride" and @rng.chance(0.25) {
     tab.click("Hint (no fare)")
     @model.hinted.push(id)
     expect seated(tab) == @model.best_word(id)

@@ -1,4 +1,4 @@
-// The van's card on the desk, and the forecast that helps to decide where to send it.
+// The van's card on the desk.
 import icons { Icon }
 import ./draft { Draft }
 import ./fleet { van_capacity }
@@ -84,19 +84,4 @@ view StationChoice(label: Str, chosen: Station, notes: [Text], on.choose: Statio
       </button>
     }
   </div>
-}
-
-pub view Forecast() {
-  live expected = state.day.expected()
-
-  if not @expected.is_empty() {
-    <section class="forecast">
-      <h2>"Coming at {wording.clock(state.day.hour + 1)}"</h2>
-      <ul>
-        for request in @expected key request.name {
-          <li><b>"{request.size} at {request.from.label}"</b> " to {request.to.label}"</li>
-        }
-      </ul>
-    </section>
-  }
 }

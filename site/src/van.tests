@@ -84,10 +84,3 @@ test "the van opens when nobody is left to serve" {
   ride(tab, "Detectives", "HEM")
   expect tab.is_visible("Send the van")
 }
-
-test "the forecast lists the next hour's groups" {
-  tab = open_game()
-  expect text_of(tab, ".forecast h2") == "Coming at 9 am"
-  expect tab.texts(css(".forecast li"))
-    == ["6 at Market to Harbor", "3 at Harbor to College", "6 at College to Mill"]
-}

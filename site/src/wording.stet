@@ -4,6 +4,7 @@ import ./draft { Draft, Slip }
 import ./fares
 import ./fleet { Fleet, van_capacity }
 import ./lineups
+import ./outlook { Mark }
 import ./rules
 import ./schedule { Request }
 import ./town { Station }
@@ -28,6 +29,12 @@ pub fn prospect(prospect: Prospect) -> Str {
     :no_room => "Needs docks"
     :impossible => "Impossible"
   }
+}
+
+pub table mark(mark: Mark) -> Str {
+  :ready    => "Ready"
+  :no_docks => "No docks"
+  :no_word  => "No word"
 }
 
 pub fn slip(slip: Slip, draft: Draft) -> Text {

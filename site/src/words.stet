@@ -31,3 +31,10 @@ pub fn makeable(list: [Text], length: Int, rack: [u8]) -> List<Text> {
 
   list.filter(word => word.size == length and can_make(word, rack))
 }
+
+// Whether the rack can make any word of this length.
+pub fn has_makeable(list: [Text], length: Int, rack: [u8]) -> Bool {
+  claim result == any word in list { word.size == length and can_make(word, rack) }
+
+  list.any(word => word.size == length and can_make(word, rack))
+}

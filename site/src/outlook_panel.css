@@ -1,0 +1,8 @@
+.outlook { flex: none; padding: 0.4rem 0.75rem; border-top: 1px solid var(--border); font-size: 0.8rem; line-height: 1.3; }
+h2 { margin: 0 0 0.2rem; color: var(--muted-foreground); font: 400 0.75rem var(--font-sans); }
+
+ul { display: grid; grid-template-columns: auto auto 1fr auto; gap: 2px 0.4rem; margin: 0; padding: 0; list-style: none; }
+li { display: grid; grid-column: 1 / -1; grid-template-columns: subgrid; align-items: center; margin: 0; }
+.size { width: 1.2rem; border-radius: 50%; background: var(--secondary); font: 700 0.8rem / 1.2rem var(--font-letters); text-align: center; }
+small { font-size: 0.75rem; }
+.badge { justify-self: end; }
