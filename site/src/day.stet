@@ -97,8 +97,8 @@ pub fn Day.waiting_next_hour(self) -> List<Int> {
 }
 
 // The groups that will come when this hour ends.
-pub fn Day.expected(self) -> List<Request> {
-  @groups.map(group => group.request).filter(request => request.hour == @hour + 1)
+pub fn Day.expected(self) -> List<Int> {
+  @waiting_next_hour().filter(id => not @is_waiting(id))
 }
 
 // Whether a group that's still waiting when this hour ends will walk.

@@ -20,8 +20,9 @@ fn serve_everyone(edit day: Day) {
 // Hauls vowels and then other letters from the fullest station to the emptiest one that has a
 // group.
 fn haul_uphill(edit day: Day) {
-  needs = day.expected()
-    + day.waiting().map(id => day.groups[id].request).filter(it => not day.is_last_chance(it))
+  needs = (day.expected() + day.waiting())
+    .map(id => day.groups[id].request)
+    .filter(it => not day.is_last_chance(it))
   stock = Station.all.map(station => station.docks - day.fleet.room_at(station))
   to = needs.min_by(request => stock[Int(request.from)] - request.size)?.from else return
   from = Station.all.filter(it => it != to).max_by(it => day.fleet.rack(it).size) else return

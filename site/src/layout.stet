@@ -46,6 +46,8 @@ pub fn landmark(station: Station) -> Spot { on_terrace(station, tunnel_x(station
 
 fn rack_x(station: Station) -> F64 { tunnel_x(station) + 166.0 }
 
+fn rack_end(station: Station) -> F64 { rack_x(station) + dock_spacing * F64(station.docks) }
+
 pub fn dock(dock: Dock) -> Spot {
   on_terrace(dock.station, rack_x(dock.station) + dock_spacing * F64(dock.number))
 }
@@ -53,9 +55,11 @@ pub fn dock(dock: Dock) -> Spot {
 // Where a group waits, past the end of the rack. A station gets at most one group in an hour, and
 // none stays for more than two, so the hour at which it came gives it a place of its own.
 pub fn queue(station: Station, hour: Int) -> Spot {
-  rack_end = rack_x(station) + dock_spacing * F64(station.docks)
-  on_terrace(station, rack_end + 32.0 + 92.0 * F64(hour % 2))
+  on_terrace(station, rack_end(station) + 32.0 + 92.0 * F64(hour % 2))
 }
+
+// Next hour's group is still out on the road, since both places in the queue may be taken.
+pub fn approach(station: Station) -> Spot { on_road(station, rack_end(station) + 130.0) }
 
 pub fn is_uphill(trip: Trip) -> Bool { town.descent(trip.from, trip.to) < 0 }
 

@@ -1,6 +1,6 @@
 // The picture of the town, with every dock and every bike. All that can be clicked here can also be
 // done from the desk.
-import ./crowds { Crowd, Person }
+import ./crowds { Crowd, Newcomers, Person }
 import ./fares
 import ./fleet { Dock, Trip }
 import ./layout { Spot }
@@ -30,6 +30,7 @@ pub view TownMap() {
   >
     <Scenery hour={state.day.hour}/>
     for station in Station.all { <Rack station={station}/> }
+    for id in state.day.expected() { <Newcomers id={id}/> }
     for id in state.day.waiting() { <Crowd id={id}/> }
     <Van/>
     for id in 0..state.day.fleet.bikes.size { <Bike id={id}/> }

@@ -35,7 +35,8 @@ test "the town opens with all of its stations, docks and bikes" {
   expect text_of(tab, ".sign") == "Summit|Abbey|College|Market|Mill|Harbor"
   expect tab.count(css(".dock")) == 75 and tab.count(css(".bike.vowel")) == 20
   expect drawing(tab) == "RKKEBRVALOE//UATORSTNI//HECIONDM//WPAGAEL//EADOFS//TYEISXU/"
-  expect text_of(tab, ".crowd") == "4 ↓ College|3 ↓ Market" and tab.count(css(".person")) == 7
+  expect text_of(tab, ".crowd") == "4 ↓ College|3 ↓ Market"
+  expect tab.count(css(".crowd .person")) == 7
 }
 
 test "trips line up on the road, reserve their docks, and park in them when the hour ends" {
@@ -120,4 +121,14 @@ test "each waiting group has its own place on the map, and shows how it stands" 
   // Both of these are at the College.
   expect tab.attribute(css(".crowd", text: "3 ↓ Market"), "transform")
     != tab.attribute(css(".crowd", text: "6 ↓ Mill"), "transform")
+}
+
+test "next hour's groups stand on the map, and join the queue when they come" {
+  tab = open_game()
+  expect text_of(tab, ".newcomers .caption") == "6 ↓ Harbor|3 ↑ College|6 ↓ Mill"
+  expect text_of(tab, ".newcomers .due") == "at 9 am|at 9 am|at 9 am"
+  expect tab.count(css(".newcomers .person")) == 15
+  next_hour(tab)
+  expect text_of(tab, ".crowd").ends_with("6 ↓ Harbor|3 ↑ College|6 ↓ Mill")
+  expect text_of(tab, ".newcomers .due") == "at 10 am|at 10 am|at 10 am"
 }

@@ -68,7 +68,8 @@ pub fn Model.best_word(self, id: Int) -> Text? {
 }
 
 pub fn Model.badge(self, id: Int) -> Text {
-  if @words_for(id).is_empty() {
+  (size, rack) = (@requests[id].size, @parked[Int(@requests[id].from)])
+  if not words.all.any(word => word.size == size and without(rack, word) is not none) {
     "Impossible"
   } else if @has_room(id) {
     "Can ride"

@@ -35,6 +35,7 @@ fn expect_page_shows(tab: BrowserTab, model: Model) {
   expect text_of(tab, "#fares") == "${model.fares.with_commas()}"
   expect tab.is_disabled("The van") == model.has_hauled
   expect_outlook_shows(tab, model)
+  expect tab.count(css(".newcomers")) == model.requests.count(it => it.hour == model.hour + 1)
   expect tab.count(css(".bike")) == 48
   for station in Station.all {
     expect tab.texts(css(".reserved[data-station='{station.name}']")).join("").bytes.sorted()
