@@ -2,6 +2,7 @@
 import icons { Icon }
 import random
 import ./draft { Draft }
+import ./outlook_panel { Changes }
 import ./picker
 import ./state
 import ./wording
@@ -71,6 +72,7 @@ view Speller(draft: Draft, has_hint: Bool, can_ride: Bool) {
       is_good={@obstacle is none}
     />
     <picker.Rack draft={draft} ids={@rack}/>
+    <Changes/>
     <div class="row">
       <button class="ghost small" on.click={@shuffles += 1}>
         <Icon name={icons.shuffle}/>"Shuffle"

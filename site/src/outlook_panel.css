@@ -1,8 +1,16 @@
 .outlook { flex: none; padding: 0.4rem 0.75rem; border-top: 1px solid var(--border); font-size: 0.8rem; line-height: 1.3; }
 h2 { margin: 0 0 0.2rem; color: var(--muted-foreground); font: 400 0.75rem var(--font-sans); }
+h2 b { color: var(--primary-text); }
+.previewing { background: var(--card); box-shadow: inset 3px 0 var(--primary); }
 
 ul { display: grid; grid-template-columns: auto auto 1fr auto; gap: 2px 0.4rem; margin: 0; padding: 0; list-style: none; }
 li { display: grid; grid-column: 1 / -1; grid-template-columns: subgrid; align-items: center; margin: 0; }
 .size { width: 1.2rem; border-radius: 50%; background: var(--secondary); font: 700 0.8rem / 1.2rem var(--font-letters); text-align: center; }
 small { font-size: 0.75rem; }
 .badge { justify-self: end; }
+
+.changes { font-size: 0.875rem; text-align: center; }
+.changes p { margin: 0; }
+
+/* It takes no room while it's empty, but stays where a screen reader can hear it fill. */
+.changes:empty { margin-top: calc(-1 * var(--job-gap)); }

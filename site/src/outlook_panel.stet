@@ -4,11 +4,20 @@ import ./state
 import ./wording
 
 pub view OutlookPanel() {
-  if not state.sent_outlook.is_empty() {
-    <section class="outlook" aria-label="Outlook">
-      <h2>"Outlook for {wording.clock(state.day.hour + 1)}"</h2>
+  live entries = state.preview else state.sent_outlook
+
+  if not @entries.is_empty() {
+    <section class="outlook" class.previewing={state.preview is not none} aria-label="Outlook">
+      <h2>
+        "Outlook for {wording.clock(state.day.hour + 1)}"
+        if state.preview is not none {
+          <b>
+            ", as if this {if state.draft?.carrier == :van { "load" } else { "ride" }} had been sent"
+          </b>
+        }
+      </h2>
       <ul>
-        for entry in state.sent_outlook { <Row entry={entry}/> }
+        for entry in @entries { <Row entry={entry}/> }
       </ul>
     </section>
   }
@@ -30,4 +39,18 @@ view Row(entry: Entry) {
       {wording.mark(entry.mark)}
     </span>
   </li>
+}
+
+// For the open card: each group whose mark its trip would change.
+pub view Changes() {
+  live changes = outlook.changes(state.sent_outlook, state.preview else state.sent_outlook)
+
+  <div class="changes" role="status">
+    for change in @changes {
+      name = state.day.groups[change.id].request.name
+      <p class.success={change.to == :ready} class.danger={change.from == :ready}>
+        "{name}: {wording.mark(change.from)} → {wording.mark(change.to)}"
+      </p>
+    }
+  </div>
 }

@@ -43,13 +43,19 @@ pub fn marks(tab: BrowserTab) -> Text {
   List.filled_by(names.size, row => "{names[row]} {badges[row]}").join("|")
 }
 
+pub fn changes(tab: BrowserTab) -> Text { text_of(tab, ".job.open .changes p") }
+
 // The time, the riders carried and the fares.
 pub fn scoreboard(tab: BrowserTab) -> Text { text_of(tab, ".desk dd") }
 
-pub fn haul(tab: BrowserTab, from: Str, letters: Str, to: Str) {
+pub fn load(tab: BrowserTab, from: Str, letters: Str, to: Str) {
   tab.click("The van")
   tab.click("From {from}")
   spell(tab, letters)
   tab.click("To {to}")
+}
+
+pub fn haul(tab: BrowserTab, from: Str, letters: Str, to: Str) {
+  load(tab, from, letters, to)
   tab.click("Send the van")
 }

@@ -45,6 +45,9 @@ pub live draft: Draft? = if @is_rolling or @day.is_over() {
 // The outlook by the trips that have been sent.
 pub live sent_outlook = outlook.of(@day)
 
+// The outlook as if the open card's trip had been sent too, while that could go.
+pub live preview = if @draft is some(draft) { outlook.preview(@day, draft.move()) } else { none }
+
 pub live has_begun = @chosen is not none or not @saved.value.moves.is_empty()
 
 // Says why the last thing that the player tried didn't work.

@@ -4,8 +4,8 @@ import random { Rng }
 import test_tabs { BrowserTab, css, wait }
 import ./model { Model }
 import ./playing {
-  haul, marks, next_hour, offered, open_game, ride, scoreboard, seated, spell, text_of, verdict,
-  waiting,
+  changes, haul, marks, next_hour, offered, open_game, ride, scoreboard, seated, spell, text_of,
+  verdict, waiting,
 }
 
 with test_tabs
@@ -13,8 +13,20 @@ with test_tabs
 // `earlier` has the model as it was before each of this hour's trips, for Undo to go back to.
 type Player { rng: Rng, model: Model, earlier: List<Model> = [] }
 
-fn expect_outlook_shows(tab: BrowserTab, model: Model) {
-  rows = model.outlook().map(((id, mark)) => (model.requests[id], mark))
+// `previewed` is the model after the open card's trip, or is the same as `sent` if that couldn't
+// go.
+fn expect_outlook_shows(tab: BrowserTab, sent: Model, previewed: Model) {
+  (before, after) = (sent.outlook(), previewed.outlook())
+  var changed = List<Text>()
+  for (id, mark) in after {
+    for (other, was) in before {
+      if other == id and was != mark { changed.push("{sent.requests[id].name}: {was} → {mark}") }
+    }
+  }
+
+  expect changes(tab) == changed.join("|")
+  expect text_of(tab, ".outlook h2").contains("as if") == (previewed != sent and sent.hour < 17)
+  rows = after.map(((id, mark)) => (sent.requests[id], mark))
   expect marks(tab) == rows.map(((it, mark)) => "{it.name} {mark}").join("|")
   expect tab.texts(css(".outlook .size")) == rows.map(((it, _)) => "{it.size}")
   expect tab.texts(css(".outlook li small")) == rows.map(((it, _)) => wording.route(it.from, it.to))
@@ -34,7 +46,7 @@ fn expect_page_shows(tab: BrowserTab, model: Model) {
   expect text_of(tab, "#carried").cut(' ').0 == "{model.carried}"
   expect text_of(tab, "#fares") == "${model.fares.with_commas()}"
   expect tab.is_disabled("The van") == model.has_hauled
-  expect_outlook_shows(tab, model)
+  expect_outlook_shows(tab, model, model)
   expect tab.count(css(".newcomers")) == model.requests.count(it => it.hour == model.hour + 1)
   expect tab.count(css(".bike")) == 48
   for station in Station.all {
@@ -67,6 +79,7 @@ fn Player.try_a_ride(edit self, tab: BrowserTab) {
 
   before = copy @model
   if @model.ride(id, seated(tab)) { @earlier.push(before) }
+  expect_outlook_shows(tab, before, @model)
   tab.click("Ride")
 }
 
@@ -84,6 +97,7 @@ fn Player.try_a_haul(edit self, tab: BrowserTab) {
   spell(tab, letters.utf8_lossy())
   before = copy @model
   if @model.haul(from, to, letters) { @earlier.push(before) }
+  expect_outlook_shows(tab, before, @model)
   tab.click("Send the van")
 }
 

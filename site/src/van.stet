@@ -2,6 +2,7 @@
 import icons { Icon }
 import ./draft { Draft }
 import ./fleet { van_capacity }
+import ./outlook_panel { Changes }
 import ./picker
 import ./state
 import ./town { Station }
@@ -61,6 +62,7 @@ view Loader(draft: Draft) {
       }
       is_good={@obstacle is none}
     />
+    <Changes/>
     <button id={picker.send_button} class.primary={@obstacle is none} on.click={state.send_draft()}>
       <Icon name={icons.truck}/>
       "Send the van"
