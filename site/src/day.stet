@@ -92,14 +92,13 @@ pub fn Day.is_in_sight(self, id: Int) -> Bool {
 
 // The groups that would be waiting if the hour ended now.
 pub fn Day.waiting_next_hour(self) -> List<Int> {
-  List.filled_by(@groups.size, id => id)
+  List
+    .filled_by(@groups.size, id => id)
     .filter(id => @is_in_sight(id) and not @is_last_chance(@groups[id].request))
 }
 
 // The groups that will come when this hour ends.
-pub fn Day.expected(self) -> List<Int> {
-  @waiting_next_hour().filter(id => not @is_waiting(id))
-}
+pub fn Day.expected(self) -> List<Int> { @waiting_next_hour().filter(id => not @is_waiting(id)) }
 
 // Whether a group that's still waiting when this hour ends will walk.
 pub fn Day.is_last_chance(self, request: Request) -> Bool {
@@ -179,7 +178,7 @@ pub fn Day.play(edit self, move: Move) {
       @fleet.start(Trip { carrier: :van, from, to, bikes })
     }
     :hint(group) => {
-      if not @is_waiting(group) { fail Refusal.not_waiting }
+      if not @is_in_sight(group) { fail Refusal.not_waiting }
       @groups[group].has_hint = true
     }
     :next_hour => @end_hour()

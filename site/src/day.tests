@@ -73,6 +73,19 @@ test "a ride that was hinted earns nothing" {
   expect day.groups[0].fate == :rode("KAYAK", 0)
 }
 
+test "a hint can be for a group that comes next hour, but not a later one or one that's gone" {
+  var day = day_with([8, 9, 10].map(hour => request(3, :college, :mill, hour: hour)))
+  day.play(:hint(1))
+  expect day.play(:hint(2)) fails Refusal.not_waiting
+  expect day.groups.map(group => group.has_hint) == [false, true, false]
+  day.play(:next_hour)
+  serve(edit day, 1, "RAT")
+  expect day.groups[1].fate == :rode("RAT", 0)
+  expect day.play(:hint(1)) fails Refusal.not_waiting
+  day.play(:next_hour)
+  expect day.play(:hint(0)) fails Refusal.not_waiting
+}
+
 test "the van doesn't go out empty, or to where it already is" {
   var day = day_with([])
   expect day.play(:haul(:harbor, :mill, [])) fails Refusal.pointless_haul

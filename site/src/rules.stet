@@ -17,6 +17,10 @@ pub spec fn is_waiting(day: Day, id: Int) -> Bool {
     and day.groups[id].request.hour <= day.hour
 }
 
+pub spec fn comes_next_hour(day: Day, id: Int) -> Bool {
+  0 <= id < day.groups.size and day.groups[id].request.hour == day.hour + 1
+}
+
 // A waiting group may ride a listed word of its size, in bikes that are parked at its station, if
 // its destination has room.
 pub spec fn may_ride(day: Day, id: Int, bikes: [Int]) -> Bool {
@@ -43,7 +47,7 @@ pub spec fn allows(day: Day, move: Move) -> Bool {
   is_open(day) and match move {
     :ride(id, bikes) => may_ride(day, id, bikes)
     :haul(from, to, bikes) => may_haul(day.fleet, from, to, bikes)
-    :hint(id) => is_waiting(day, id)
+    :hint(id) => is_waiting(day, id) or comes_next_hour(day, id)
     :next_hour => true
   }
 }
