@@ -135,3 +135,43 @@ table mark_for(badge: Str) -> Str {
   "Needs docks" => "No docks"
   else          => "No word"
 }
+
+// Every way to pick this many of the letters, keeping their order.
+fn picks(letters: [u8], count: Int) -> List<List<u8>> {
+  if count == 0 { return [[]] }
+  if letters.size < count { return [] }
+  picks(letters[1..], count - 1).map(rest => [letters[0]] + rest) + picks(letters[1..], count)
+}
+
+// The same racks come up again and again, so `seen` keeps whether each had a word.
+fn Model.can_ride(self, id: Int, edit seen: Map<(Int, List<u8>), Bool>) -> Bool {
+  if not @has_room(id) { return false }
+  key = (id, @parked[Int(@requests[id].from)])
+  if not seen.has(key) { seen[key] = @badge(id) == "Can ride" }
+  seen[key]
+}
+
+// Makes every haul on a copy, in the order of preference, and ends the hour to see what it did.
+pub fn Model.suggestion(self, id: Int) -> (Station, Station, List<u8>)? {
+  ready = @outlook().filter(row => row.1 == "Ready").map(row => row.0)
+  var seen = Map<(Int, List<u8>), Bool>()
+  for count in 1..=4 {
+    var first: (Station, Station, List<u8>)? = none
+    for from in Station.all.reversed() {
+      for to in Station.all {
+        for letters in picks(@parked[Int(from)], count).sorted() {
+          var later = copy self
+          if not later.haul(from, to, letters) { continue }
+          later.end_hour()
+          if not later.can_ride(id, edit seen) { continue }
+          if ready.all(other => later.can_ride(other, edit seen)) { return (from, to, letters) }
+          if first is none { first = (from, to, letters) }
+        }
+      }
+    }
+
+    if first is not none { return first }
+  }
+
+  none
+}
