@@ -136,6 +136,12 @@ table mark_for(badge: Str) -> Str {
   else          => "No word"
 }
 
+// The groups that a load can be asked for.
+pub fn Model.in_need(self) -> List<Int> {
+  if @has_hauled { return [] }
+  @outlook().filter(row => row.1 != "Ready").map(row => row.0)
+}
+
 // Every way to pick this many of the letters, keeping their order.
 fn picks(letters: [u8], count: Int) -> List<List<u8>> {
   if count == 0 { return [[]] }

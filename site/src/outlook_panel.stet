@@ -1,5 +1,7 @@
 // The outlook, as it's shown on the desk.
+import icons { Icon }
 import ./outlook { Entry }
+import ./picker
 import ./state
 import ./wording
 
@@ -38,6 +40,19 @@ view Row(entry: Entry) {
     >
       {wording.mark(entry.mark)}
     </span>
+    if state.can_suggest_load(entry.id) {
+      <button
+        class="ghost small"
+        aria-label="Suggest a load (no fare) for the {@request.name}"
+        disabled={state.is_rolling}
+        on.click={if state.suggest_load(entry.id) { picker.focus_send_button() }}
+      >
+        <Icon name={icons.lightbulb}/>"Suggest a load (no fare)"
+      </button>
+      <p class="answer danger" role="status">
+        if state.beyond_help.has(entry.id) { "No van load can get them ready." }
+      </p>
+    }
   </li>
 }
 

@@ -45,6 +45,11 @@ pub fn marks(tab: BrowserTab) -> Text {
 
 pub fn changes(tab: BrowserTab) -> Text { text_of(tab, ".job.open .changes p") }
 
+pub fn suggest(tab: BrowserTab, group: Str) { tab.click("Suggest a load (no fare) for the {group}") }
+
+// The names in the outlook that have that button.
+pub fn offered_a_load(tab: BrowserTab) -> Text { text_of(tab, ".outlook li:has(button) strong") }
+
 // The time, the riders carried and the fares.
 pub fn scoreboard(tab: BrowserTab) -> Text { text_of(tab, ".desk dd") }
 

@@ -10,6 +10,7 @@ import ./game { Deal, Game }
 import ./outlook
 import ./rules
 import ./score { Score }
+import ./suggestion
 import ./town { Station }
 import ./wording
 
@@ -53,6 +54,9 @@ pub live has_begun = @chosen is not none or not @saved.value.moves.is_empty()
 // Says why the last thing that the player tried didn't work.
 pub var complaint: Text? = none
 
+// The groups that a load was asked for in vain, since the game last changed.
+pub var beyond_help: List<Int> = []
+
 pub fn todays_deal() -> Deal {
   :daily(locale.local_date(Clock.now()) else panic("the clock is past the end of the calendar"))
 }
@@ -62,8 +66,12 @@ fn choose(draft: Draft?) {
   @complaint = none
 }
 
-// A draft's bikes may have left, so it never outlasts a change to the game.
-fn forget_draft() { choose(none) }
+// A draft's bikes may have left, so it never outlasts a change to the game. Nor does the answer
+// that no load would do.
+fn forget_draft() {
+  choose(none)
+  @beyond_help.clear()
+}
 
 type FallenBehind {}
 
@@ -148,6 +156,25 @@ pub fn hint() {
   var hinted = Draft.for_group(@day, id)
   hinted.bikes = @day.fleet.spell(hinted.from, word) else panic("the offered word can't be made")
   choose(hinted)
+}
+
+// This goes by the trips that have been sent, since a suggestion puts back any other.
+pub fn can_suggest_load(id: Int) -> Bool {
+  not @day.fleet.is_van_out()
+    and @sent_outlook.any(entry => entry.id == id and entry.mark != :ready)
+}
+
+// Loads the van for a group, whose ride is then free. Returns false if it hasn't.
+pub fn suggest_load(id: Int) -> Bool {
+  if @is_rolling or not can_suggest_load(id) { return false }
+  haul = suggestion.for_group(@day, id) else {
+    if not @beyond_help.has(id) { @beyond_help.push(id) }
+    return false
+  }
+
+  if not @day.groups[id].has_hint and not play(:hint(id)) { return false }
+  choose(Draft { ..Draft.for_van(@day.fleet, haul.from), to: haul.to, bikes: haul.bikes })
+  true
 }
 
 // While the last hour is being played out, any trip that there is to undo hasn't been shown yet.

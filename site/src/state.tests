@@ -4,8 +4,8 @@ import random { Rng }
 import test_tabs { BrowserTab, css, wait }
 import ./model { Model }
 import ./playing {
-  changes, haul, marks, next_hour, offered, open_game, ride, scoreboard, seated, spell, text_of,
-  verdict, waiting,
+  changes, offered_a_load, suggest, haul, marks, next_hour, offered, open_game, ride, scoreboard,
+  seated, spell, text_of, verdict, waiting,
 }
 
 with test_tabs
@@ -24,6 +24,7 @@ fn expect_outlook_shows(tab: BrowserTab, sent: Model, previewed: Model) {
     }
   }
 
+  expect offered_a_load(tab) == sent.in_need().map(id => sent.requests[id].name).join("|")
   expect changes(tab) == changed.join("|")
   expect text_of(tab, ".outlook h2").contains("as if") == (previewed != sent and sent.hour < 17)
   rows = after.map(((id, mark)) => (sent.requests[id], mark))
@@ -101,6 +102,24 @@ fn Player.try_a_haul(edit self, tab: BrowserTab) {
   tab.click("Send the van")
 }
 
+// Asks for a load, and then sends it or puts it back.
+fn Player.try_a_suggestion(edit self, tab: BrowserTab) {
+  id = @rng.choice(@model.in_need()) else return
+  suggest(tab, @model.requests[id].name)
+  (from, to, letters) = @model.suggestion(id) else {
+    expect tab.is_visible("No van load can get them ready.")
+    return
+  }
+
+  expect verdict(tab)
+    == "The van will take {wording.listed(letters)} from {wording.route(from, to)}."
+  @model.hinted.push(id)
+  if @rng.chance(0.3) { return tab.press("escape") }
+  @earlier.push(@model)
+  expect @model.haul(from, to, letters)
+  tab.click("Send the van")
+}
+
 fn Player.try_undo(edit self, tab: BrowserTab) {
   expect tab.is_disabled("Undo") == @earlier.is_empty()
   tab.press("control+z")
@@ -133,10 +152,11 @@ test "all day long, the page accepts and shows just what a plain model does" {
   for _ in 8..18 {
     expect_page_shows(tab, player.model)
     for _ in 0..player.rng.between(3, 8) {
-      match player.rng.below(12) {
+      match player.rng.below(14) {
         0 => tab.reload()
         1 => player.try_undo(tab)
         2..=4 => player.try_a_haul(tab)
+        5 | 6 => player.try_a_suggestion(tab)
         else => player.try_a_ride(tab)
       }
 

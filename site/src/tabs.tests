@@ -2,7 +2,7 @@
 import json
 import test_tabs { BrowserTab, wait }
 import ./game { Game }
-import ./playing { haul, next_hour, open_game, ride, scoreboard, text_of }
+import ./playing { haul, next_hour, open_game, ride, scoreboard, suggest, text_of }
 
 with test_tabs
 
@@ -32,13 +32,14 @@ test "Undo in a tab that's still showing the last hour doesn't take back another
 }
 
 // Every control that changes the saved game.
-type Control = ride | haul | hint | undo | next_hour | start
+type Control = ride | haul | hint | suggest | undo | next_hour | start
 
 fn use_control(tab: BrowserTab, control: Control) {
   match control {
     :ride => ride(tab, "Detectives", "HEM")
     :haul => haul(tab, "Harbor", "ST", "Market")
     :hint => tab.click("Hint (no fare)")
+    :suggest => suggest(tab, "Fishmongers")
     :undo => tab.click("Undo")
     :next_hour => next_hour(tab)
     :start => {
