@@ -22,7 +22,8 @@
 .job.open { border-color: var(--primary); box-shadow: 0 0 0 1px var(--primary), 0 4px 14px #0002; }
 .job-title { display: flex; gap: 0.65rem; align-items: center; width: 100%; padding: 0.5rem 0.7rem; border-radius: inherit; text-align: start; }
 .job-words { display: grid; flex: 1; }
-.job-body { --job-gap: 0.6rem; display: grid; scroll-margin: 4rem 0; gap: var(--job-gap); padding: 0.25rem 0.7rem 0.7rem; }
+#send { scroll-margin-bottom: 3.25rem; }
+.job-body { display: grid; scroll-margin: 4rem 0 2.75rem; gap: 0.6rem; padding: 0.25rem 0.7rem 0.7rem; }
 
 .job-mark {
   display: grid;

@@ -8,7 +8,13 @@ import ./masthead { Masthead }
 import ./state
 
 // No other handler makes a move or takes one back, including any that's added later.
-claim never uses state.play except [state.send_draft, state.hint, state.suggest_load, state.end_hour]
+claim never uses state.play except [
+  state.send_draft,
+  state.hint,
+  state.suggest_load,
+  state.end_hour,
+]
+
 claim never uses game.Game.play except [state.play]
 claim never uses game.Game.undo except [state.undo]
 

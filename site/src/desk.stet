@@ -3,6 +3,7 @@
 import icons { Icon }
 import ./groups { WaitingGroups }
 import ./help { Prompt }
+import ./notices { Notices }
 import ./outlook_panel { OutlookPanel }
 import ./picker
 import ./report { Report }
@@ -15,6 +16,7 @@ import ./wording
 pub view Desk() {
   <aside class="desk" aria-label="Dispatcher's desk">
     <Scoreboard/>
+    <Notices/>
     <div class="work" inert={state.is_rolling}>
       if state.day.is_over() {
         <Report/>

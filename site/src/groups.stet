@@ -2,7 +2,7 @@
 import icons { Icon }
 import random
 import ./draft { Draft }
-import ./outlook_panel { Changes }
+import ./outlook_panel { SendOff }
 import ./picker
 import ./state
 import ./wording
@@ -72,25 +72,26 @@ view Speller(draft: Draft, has_hint: Bool, can_ride: Bool) {
       is_good={@obstacle is none}
     />
     <picker.Rack draft={draft} ids={@rack}/>
-    <Changes/>
-    <div class="row">
-      <button class="ghost small" on.click={@shuffles += 1}>
-        <Icon name={icons.shuffle}/>"Shuffle"
-      </button>
-      <button class="ghost small" disabled={not can_ride} on.click={state.hint()}>
-        <Icon name={icons.lightbulb}/>
-        "Hint (no fare)"
-      </button>
-      <button
-        id={picker.send_button}
-        class="end"
-        class.primary={@obstacle is none}
-        autofocus={draft.is_full()}
-        on.click={state.send_draft()}
-      >
-        <Icon name={icons.bike}/>"Ride"
-      </button>
-    </div>
+    <SendOff>
+      <div class="row">
+        <button class="ghost small" on.click={@shuffles += 1}>
+          <Icon name={icons.shuffle}/>"Shuffle"
+        </button>
+        <button class="ghost small" disabled={not can_ride} on.click={state.hint()}>
+          <Icon name={icons.lightbulb}/>
+          "Hint (no fare)"
+        </button>
+        <button
+          id={picker.send_button}
+          class="end"
+          class.primary={@obstacle is none}
+          autofocus={draft.is_full()}
+          on.click={state.send_draft()}
+        >
+          <Icon name={icons.bike}/>"Ride"
+        </button>
+      </div>
+    </SendOff>
   </picker.Body>
 }
 

@@ -41,7 +41,7 @@ svg {
 
 /* On a narrow screen the edges are cut off, so that the letters can be larger. */
 @media (max-width: 56rem) and (orientation: portrait), (max-width: 36rem) {
-  svg { width: 113%; height: auto; margin: -5% 0 -1.5% -5.5%; max-width: none; }
+  svg { width: 113%; height: auto; margin: -5% 0 -1.5% -5.5%; max-width: none; scroll-margin-top: 3rem; }
 }
 
 .fare text {

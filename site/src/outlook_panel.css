@@ -1,4 +1,4 @@
-.outlook { flex: none; padding: 0.4rem 0.75rem; border-top: 1px solid var(--border); font-size: 0.8rem; line-height: 1.3; }
+.outlook { flex: none; max-height: 35dvh; overflow-y: auto; padding: 0.4rem 0.75rem; border-top: 1px solid var(--border); font-size: 0.8rem; line-height: 1.3; }
 h2 { margin: 0 0 0.2rem; color: var(--muted-foreground); font: 400 0.75rem var(--font-sans); }
 h2 b { color: var(--primary-text); }
 .previewing { background: var(--card); box-shadow: inset 3px 0 var(--primary); }
@@ -12,8 +12,14 @@ li button, .answer { grid-column: 2 / -1; justify-self: start; margin: 0; }
 li button { height: auto; min-height: 1.6rem; padding: 0 0.4rem; border: 1px solid var(--input); color: var(--primary-text); font-size: 0.75rem; }
 .answer { font-weight: 600; }
 
+.send-off { display: grid; }
 .changes { font-size: 0.875rem; text-align: center; }
 .changes p { margin: 0; }
+.changes:not(:empty) { margin-bottom: 0.6rem; }
 
-/* It takes no room while it's empty, but stays where a screen reader can hear it fill. */
-.changes:empty { margin-top: calc(-1 * var(--job-gap)); }
+/* On these screens it isn't pinned under the cards, so it needn't leave them room. */
+@media (max-width: 56rem) and (orientation: portrait), (max-width: 36rem), (max-height: 36rem) {
+  .outlook { max-height: none; }
+  li button { min-height: 2rem; }
+  .answer { scroll-margin-bottom: 3.25rem; }
+}

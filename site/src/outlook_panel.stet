@@ -28,6 +28,11 @@ pub view OutlookPanel() {
 view Row(entry: Entry) {
   live request = state.day.groups[entry.id].request
 
+  fn suggest_load() {
+    if state.suggest_load(entry.id) { return picker.focus_send_button() }
+    Window.scroll_into_view("answer-{entry.id}")
+  }
+
   <li>
     <span class="size">"{@request.size}"</span>
     <strong>{@request.name}</strong>
@@ -45,27 +50,37 @@ view Row(entry: Entry) {
         class="ghost small"
         aria-label="Suggest a load (no fare) for the {@request.name}"
         disabled={state.is_rolling}
-        on.click={if state.suggest_load(entry.id) { picker.focus_send_button() }}
+        on.click={suggest_load()}
       >
         <Icon name={icons.lightbulb}/>"Suggest a load (no fare)"
       </button>
-      <p class="answer danger" role="status">
+      <p id="answer-{entry.id}" class="answer danger" role="status">
         if state.beyond_help.has(entry.id) { "No van load can get them ready." }
       </p>
     }
   </li>
 }
 
-// For the open card: each group whose mark its trip would change.
-pub view Changes() {
+// The foot of the open card: each group whose mark its trip would change, and then its buttons.
+pub view SendOff(children: view()) {
   live changes = outlook.changes(state.sent_outlook, state.preview else state.sent_outlook)
 
-  <div class="changes" role="status">
-    for change in @changes {
-      name = state.day.groups[change.id].request.name
-      <p class.success={change.to == :ready} class.danger={change.from == :ready}>
-        "{name}: {wording.mark(change.from)} → {wording.mark(change.to)}"
-      </p>
-    }
+  // The changes push the buttons down. While there are bikes left to tap, nothing should move.
+  task keep_in_view {
+    run while state.draft?.is_full() == true
+
+    Window.scroll_into_view(picker.send_button)
+  }
+
+  <div class="send-off">
+    <div class="changes" role="status">
+      for change in @changes {
+        name = state.day.groups[change.id].request.name
+        <p class.success={change.to == :ready} class.danger={change.from == :ready}>
+          "{name}: {wording.mark(change.from)} → {wording.mark(change.to)}"
+        </p>
+      }
+    </div>
+    children()
   </div>
 }

@@ -8,7 +8,9 @@ pub const send_button = "send"
 
 // This also brings the open card's verdict into view.
 pub fn focus_send_button() {
-  if state.draft is not none { Window.focus(send_button) }
+  if state.draft is none { return }
+  Window.focus(send_button)
+  Window.scroll_into_view(send_button)
 }
 
 // The part of a card that opens. It may have been opened from the map or by a key, so it brings

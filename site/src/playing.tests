@@ -45,7 +45,9 @@ pub fn marks(tab: BrowserTab) -> Text {
 
 pub fn changes(tab: BrowserTab) -> Text { text_of(tab, ".job.open .changes p") }
 
-pub fn suggest(tab: BrowserTab, group: Str) { tab.click("Suggest a load (no fare) for the {group}") }
+pub fn suggest(tab: BrowserTab, group: Str) {
+  tab.click("Suggest a load (no fare) for the {group}")
+}
 
 // The names in the outlook that have that button.
 pub fn offered_a_load(tab: BrowserTab) -> Text { text_of(tab, ".outlook li:has(button) strong") }

@@ -16,6 +16,10 @@ import ./wording
 
 const rolling_ms = 2600.0
 
+// A phone, either way up, has no sky to spare for toasts.
+const phone_screen =
+  "(max-width: 56rem) and (orientation: portrait), (max-width: 36rem), (max-height: 36rem)"
+
 var first_game = Game { deal: todays_deal() }
 live saved = storage.slot("game", @first_game, on.outside_change: forget_draft())
 
@@ -48,6 +52,11 @@ pub live sent_outlook = outlook.of(@day)
 
 // The outlook as if the open card's trip had been sent too, while that could go.
 pub live preview = if @draft is some(draft) { outlook.preview(@day, draft.move()) } else { none }
+
+pub live walking_notices = wording.walking_notices(@day)
+
+// This is looked at as each hour ends, to choose where the notices go.
+pub var is_phone = false
 
 pub live has_begun = @chosen is not none or not @saved.value.moves.is_empty()
 
@@ -233,16 +242,11 @@ pub action end_hour() {
     await roll()
   }
 
-  were_waiting = @day.waiting()
   (@ending, @progress) = (none, 0.0)
   forget_draft()
-  for id in were_waiting { report_if_walked(id) }
-}
-
-fn report_if_walked(id: Int) {
-  group = @day.groups[id]
-  if group.fate is :walked(reason) and not @day.is_over() {
-    toasts.show("The {group.request.name.lower_ascii()} walked. {wording.why_walked(reason)}")
+  @is_phone = Window.matches_media(phone_screen)
+  if not @is_phone {
+    for notice in @walking_notices { toasts.show(notice) }
   }
 }
 

@@ -2,7 +2,7 @@
 import icons { Icon }
 import ./draft { Draft }
 import ./fleet { van_capacity }
-import ./outlook_panel { Changes }
+import ./outlook_panel { SendOff }
 import ./picker
 import ./state
 import ./town { Station }
@@ -62,11 +62,16 @@ view Loader(draft: Draft) {
       }
       is_good={@obstacle is none}
     />
-    <Changes/>
-    <button id={picker.send_button} class.primary={@obstacle is none} on.click={state.send_draft()}>
-      <Icon name={icons.truck}/>
-      "Send the van"
-    </button>
+    <SendOff>
+      <button
+        id={picker.send_button}
+        class.primary={@obstacle is none}
+        on.click={state.send_draft()}
+      >
+        <Icon name={icons.truck}/>
+        "Send the van"
+      </button>
+    </SendOff>
   </picker.Body>
 }
 

@@ -1,5 +1,5 @@
 // The sentences that explain the state of play.
-import ./day { Day, Prospect, Reason }
+import ./day { Day, Prospect, Reason, patience }
 import ./draft { Draft, Slip }
 import ./fares
 import ./fleet { Fleet, van_capacity }
@@ -127,6 +127,15 @@ pub fn why_walked(reason: Reason) -> Text {
     :too_late => "Their letters came too late."
     :impossible => "No word could be made."
   }
+}
+
+// A notice for each group that walked as the last hour ended. At closing, the report takes over.
+pub fn walking_notices(day: Day) -> List<Text> {
+  if day.is_over() { return [] }
+  day.groups.filter(group => group.request.hour + patience == day.hour).filter_map(group => {
+    :walked(reason) = group.fate else return none
+    "The {group.request.name.lower_ascii()} walked. {why_walked(reason)}"
+  })
 }
 
 pub fn quote(letters: [u8], has_hint: Bool) -> Text {
