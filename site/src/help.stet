@@ -34,6 +34,18 @@ pub view Help(on.close) {
           "Once an hour, the van can haul up to {van_capacity} bikes from one station to another. The outlook says where they'll be needed."
         </li>
         <li>
+          <b>"The outlook shows next hour. "</b>
+          "It lists who would be waiting if the hour ended now, and the newcomers also stand faintly on the map's roads. Once this hour's trips have arrived, each group is Ready, or has a word but No docks at its destination, or has No word. Each is judged alone, so two that are Ready may want the same bikes or docks. The last hour has no outlook."
+        </li>
+        <li>
+          <b>"Look before you send. "</b>
+          "While the open card has a trip that could go, the outlook is a preview, as if it had been sent, and the card names each group whose mark would change. The badges on the waiting cards are still about now."
+        </li>
+        <li>
+          <b>"Suggest a load is a hint. "</b>
+          "While the van is in, you can ask for a load for any group that isn't Ready by the trips that you've sent. That puts back an unsent trip, and loads the van with the fewest bikes that would bring the letters or clear the docks, sparing the other Ready groups if so few can. The group then rides for free, even if you undo the load or never send it. If no load would do, asking costs nothing."
+        </li>
+        <li>
           <b>"Awkward letters pay best. "</b>
           "Every rider pays the sum of the word's letters, so KAYAK earns $80 and TEA earns $9. After a hint, the group rides for free."
         </li>

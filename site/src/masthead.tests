@@ -13,6 +13,14 @@ test "keys that are pressed in a dialog don't play the game behind it" {
   expect tab.count(css("dialog")) == 0 and seated(tab) == "B"
 }
 
+test "the help explains the outlook, the preview and what a suggestion costs" {
+  tab = open_game()
+  tab.click("How to play")
+  for phrase in ["No docks", "No word", "as if it had been sent", "even if you undo the load"] {
+    expect tab.has_text(css("dialog"), phrase)
+  }
+}
+
 test "the prompt follows the first hour, and then goes" {
   tab = open_game()
   expect text_of(tab, ".prompt").starts_with("The bikes are letters.")
