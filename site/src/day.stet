@@ -73,6 +73,12 @@ pub fn Day.is_over(self) -> Bool {
   @hour >= closing_hour
 }
 
+pub fn Day.ids(self) -> List<Int> {
+  claim result == range_list(0, @groups.size)
+
+  List.filled_by(@groups.size, id => id)
+}
+
 pub fn Day.is_waiting(self, id: Int) -> Bool {
   0 <= id < @groups.size and @groups[id].fate == :undecided and @groups[id].request.hour <= @hour
 }
@@ -80,7 +86,7 @@ pub fn Day.is_waiting(self, id: Int) -> Bool {
 pub fn Day.waiting(self) -> List<Int> {
   claim every id: Int { result.has(id) == rules.is_waiting(self, id) }
 
-  List.filled_by(@groups.size, id => id).filter(id => @is_waiting(id))
+  @ids().filter(id => @is_waiting(id))
 }
 
 // Whether the group is waiting, or will come when this hour ends.

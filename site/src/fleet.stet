@@ -43,7 +43,7 @@ pub type Fleet { pub readonly bikes: List<Bike>, pub readonly trips: List<Trip> 
     if trip.carrier == :van { trip.bikes.size <= 4 }
   }
 
-spec fn are_docked_apart(bikes: [Bike]) -> Bool {
+pub spec fn are_docked_apart(bikes: [Bike]) -> Bool {
   (every bike in bikes { 0 <= bike.dock.number < bike.dock.station.docks })
     and every later in 0..bikes.size {
       every earlier in 0..later { bikes[earlier].dock != bikes[later].dock }
@@ -136,6 +136,11 @@ pub fn Fleet.rack(self, station: Station) -> List<u8> {
 
 // The letters that a station will have once every trip has arrived.
 pub fn Fleet.stock(self, station: Station) -> List<u8> {
+  claim every letter: u8 {
+    result.count(it => it == letter)
+      == @bikes.count(bike => bike.dock.station == station and bike.letter == letter)
+  }
+
   @bikes.filter(bike => bike.dock.station == station).map(bike => bike.letter)
 }
 

@@ -40,8 +40,8 @@ spec fn replayed(opening: Day, moves: [Move]) -> Day {
   after(before, last) else before
 }
 
-// Only `replayed` calls this, so that replay has something other than itself to be compared with.
-fn after(take day: Day, move: Move) -> Day? {
+// Only claims call this, so that the code has something other than itself to be compared with.
+pub fn after(take day: Day, move: Move) -> Day? {
   day.play(move) catch _ { return none }
   day
 }

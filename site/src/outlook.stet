@@ -1,6 +1,9 @@
 // Who would be waiting if the hour ended now, and how each of those groups would stand.
-import ./day { Day, Move }
+import ./arrivals
+import ./day { Day, Move, Prospect }
 import ./fleet { Fleet }
+import ./game
+import ./rules
 import ./schedule { Request }
 import ./words
 
@@ -14,6 +17,68 @@ pub fn of(day: Day) -> List<Entry> {
   day.waiting_next_hour().map(id => Entry { id, mark: mark(day.fleet, day.groups[id].request) })
 }
 
+// Once the hour has ended, just the groups that were listed are waiting, and each stands as marked.
+pub proof fn comes_true(day: Day) {
+  claim if game.after(day, :next_hour) returns some(next) {
+    of(day).map(entry => entry.id) == next.waiting()
+  }
+
+  claim if game.after(day, :next_hour) returns some(next) {
+    every entry in of(day) {
+      if next.prospect(next.groups[entry.id].request) returns prospect {
+        entry.mark == mark_of(prospect)
+      }
+    }
+  }
+
+  next = game.after(day, :next_hour) else return
+  same_groups_wait(day, next)
+  prove of(day).map(entry => entry.id) == day.waiting_next_hour()
+  prove every entry in of(day) {
+    if next.prospect(next.groups[entry.id].request) returns prospect {
+      entry.mark == mark_of(prospect)
+    }
+  } by {
+    prove 0 <= entry.id < day.groups.size
+    prove next.groups[entry.id].request == day.groups[entry.id].request
+    mark_comes_true(day, next, day.groups[entry.id].request)
+  }
+}
+
+proof fn same_groups_wait(day: Day, next: Day) {
+  require next.hour == day.hour + 1 and rules.have_walked_on_time(next, day)
+  claim day.waiting_next_hour() == next.waiting()
+
+  prove every id in 0..day.groups.size {
+    next.is_waiting(id) == (day.is_in_sight(id) and not day.is_last_chance(day.groups[id].request))
+  }
+
+  prove next.ids() == day.ids()
+
+  filter_same(
+    day.ids(),
+    id => next.is_waiting(id),
+    id => day.is_in_sight(id) and not day.is_last_chance(day.groups[id].request),
+  )
+}
+
+proof fn mark_comes_true(day: Day, next: Day, request: Request) {
+  require rules.have_all_arrived(next.fleet, day.fleet)
+  require fleet.are_same_letters(next.fleet.bikes, day.fleet.bikes)
+  claim if next.prospect(request) returns prospect { mark(day.fleet, request) == mark_of(prospect) }
+
+  arrivals.stock_arrives(next.fleet, day.fleet, request.from)
+  arrivals.stock_arrives(next.fleet, day.fleet, request.to)
+}
+
+spec fn mark_of(prospect: Prospect) -> Mark {
+  match prospect {
+    :ready(_) => :ready
+    :no_room => :no_docks
+    :impossible => :no_word
+  }
+}
+
 // A trip holds its docks from the start, so its arrival brings letters but doesn't change the room.
 pub fn mark(fleet: Fleet, request: Request) -> Mark {
   if not words.has_makeable(words.all, request.size, fleet.stock(request.from)) { return :no_word }
@@ -22,6 +87,9 @@ pub fn mark(fleet: Fleet, request: Request) -> Mark {
 
 // The outlook as if this move had been made, or none if it would be refused.
 pub fn preview(day: Day, move: Move) -> List<Entry>? {
+  claim (result is not none) == rules.allows(day, move)
+  claim if game.after(day, move) returns some(sent) { result == of(sent) }
+
   var imagined = copy day
   imagined.play(move) catch _ { return none }
   of(imagined)
@@ -29,6 +97,18 @@ pub fn preview(day: Day, move: Move) -> List<Entry>? {
 
 // The groups that are in both outlooks, with different marks.
 pub fn changes(before: [Entry], after: [Entry]) -> List<Change> {
+  claim every change in result {
+    change.from != change.to
+      and before.has(Entry { id: change.id, mark: change.from })
+      and after.has(Entry { id: change.id, mark: change.to })
+  }
+
+  claim every now in after {
+    if before.any(was => was.id == now.id) and not before.has(now) {
+      any change in result { change.id == now.id }
+    }
+  }
+
   after.filter_map(now => {
     was = try before.first_where(entry => entry.id == now.id)
     if was.mark == now.mark { none } else { Change { id: now.id, from: was.mark, to: now.mark } }

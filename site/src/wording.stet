@@ -37,6 +37,11 @@ pub table mark(mark: Mark) -> Str {
   :no_word  => "No word"
 }
 
+// No mark is shown under another's name.
+claim every it: Mark {
+  (mark(it) == "Ready") == (it == :ready) and (mark(it) == "No word") == (it == :no_word)
+}
+
 pub fn slip(slip: Slip, draft: Draft) -> Text {
   match slip {
     :no_seat => "That's {draft.seats} bikes already. Put one back first."
