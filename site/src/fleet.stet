@@ -206,7 +206,13 @@ pub fn Fleet.spell(self, station: Station, word: [u8]) -> List<Int>? {
   ids
 }
 
-pub fn Fleet.letters_of(self, ids: [Int]) -> List<u8> { ids.map(id => @bikes[id].letter) }
+pub fn Fleet.letters_of(self, ids: [Int]) -> List<u8> {
+  require every id in ids { 0 <= id < @bikes.size }
+  claim never panics
+  claim result == rules.spelling(self, ids)
+
+  ids.map(id => @bikes[id].letter)
+}
 
 pub fn Fleet.is_van_out(self) -> Bool { @trips.any(trip => trip.carrier == :van) }
 

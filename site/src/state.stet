@@ -157,11 +157,14 @@ pub fn point_at_bike(id: Int) {
   toggle_bike(id)
 }
 
+// Makes the group's ride free. Returns false if this tab had fallen behind.
+fn take_hint(id: Int) -> Bool { @day.groups[id].has_hint or play(:hint(id)) }
+
 // Lines up the best word for the chosen group, whose ride is then free.
 pub fn hint() {
   some(:group(id)) = @draft?.carrier else return
   :ready(word) = @day.prospect(@day.groups[id].request) else return
-  if not @day.groups[id].has_hint and not play(:hint(id)) { return }
+  if not take_hint(id) { return }
   var hinted = Draft.for_group(@day, id)
   hinted.bikes = @day.fleet.spell(hinted.from, word) else panic("the offered word can't be made")
   choose(hinted)
@@ -175,13 +178,16 @@ pub fn can_suggest_load(id: Int) -> Bool {
 
 // Loads the van for a group, whose ride is then free. Returns false if it hasn't.
 pub fn suggest_load(id: Int) -> Bool {
+  // It sends nothing. All that it can save is a hint, which moves no bike.
+  claim never uses change_game except [take_hint]
+
   if @is_rolling or not can_suggest_load(id) { return false }
   haul = suggestion.for_group(@day, id) else {
     if not @beyond_help.has(id) { @beyond_help.push(id) }
     return false
   }
 
-  if not @day.groups[id].has_hint and not play(:hint(id)) { return false }
+  if not take_hint(id) { return false }
   choose(Draft { ..Draft.for_van(@day.fleet, haul.from), to: haul.to, bikes: haul.bikes })
   true
 }
