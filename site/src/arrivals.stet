@@ -38,10 +38,11 @@ pub proof fn trip_moves_stock(now: Fleet, before: Fleet, trip: Trip, station: St
     == before.stock(station).count(it => it == letter)
       + sign * rules.spelling(before, trip.bikes).count(it => it == letter)
 
-  prove now.trips[before.trips.size] == trip
   bikes_move(now.bikes, before.bikes, trip.bikes, trip.from, trip.to, station, letter)
-  room_is_what_stock_leaves(now, station)
+
+  // Both before and after, the room is the docks that the stock doesn't hold.
   room_is_what_stock_leaves(before, station)
+  room_is_what_stock_leaves(now, station)
 }
 
 // By induction on the bikes that moved, putting the last of them back.
@@ -81,13 +82,6 @@ proof fn bikes_move(
     station,
     letter,
   )
-  count_with(now, last, before[last], bike => bike.dock.station == station)
-  count_with(
-    now,
-    last,
-    before[last],
-    bike => bike.dock.station == station and bike.letter == letter,
-  )
 }
 
 proof fn room_is_what_stock_leaves(fleet: Fleet, station: Station) {
@@ -110,12 +104,6 @@ proof fn each_holds_a_dock(bikes: [Bike], station: Station) {
     count_differs_at(
       range_list(0, station.docks),
       last.dock.number,
-      number => is_free(bikes, Dock { station, number }),
-      number => is_free(others, Dock { station, number }),
-    )
-  } else {
-    count_same(
-      range_list(0, station.docks),
       number => is_free(bikes, Dock { station, number }),
       number => is_free(others, Dock { station, number }),
     )

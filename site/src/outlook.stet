@@ -39,7 +39,6 @@ pub proof fn comes_true(day: Day) {
       entry.mark == mark_of(prospect)
     }
   } by {
-    prove 0 <= entry.id < day.groups.size
     prove next.groups[entry.id].request == day.groups[entry.id].request
     mark_comes_true(day, next, day.groups[entry.id].request)
   }

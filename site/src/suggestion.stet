@@ -26,7 +26,6 @@ pub fn for_group(day: Day, id: Int) -> Trip? {
 
   haul = try best_haul(day, day.groups[id].request)
   bikes = day.fleet.spell(haul.from, haul.letters) else panic("the load isn't at its station")
-  prove day.fleet.letters_of(bikes) == haul.letters
   Trip { carrier: :van, from: haul.from, to: haul.to, bikes }
 }
 
@@ -98,14 +97,6 @@ fn helpful_hauls(fleet: Fleet, request: Request, size: Int) -> List<Haul> {
 
   var found = List<Haul>()
   for row, from in Station.all {
-    invariant if outlook.mark(fleet, request) != :ready {
-      every haul: Haul {
-        if Int(haul.from) < row and haul.letters.size == size and is_helpful(fleet, request, haul) {
-          found.has(haul)
-        }
-      }
-    }
-
     for column, to in Station.all {
       invariant if outlook.mark(fleet, request) != :ready {
         every haul: Haul {
