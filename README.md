@@ -30,7 +30,7 @@ The 15,000 or so words in site/src/words.txt were compiled for this game, and we
 - While the van is in, each group in the outlook that isn't Ready by the trips already sent has Suggest a load. It puts back any unsent trip, and loads the van with a haul that makes the group Ready. That's the one with the fewest bikes; then one that leaves every other Ready group Ready, if there is one; then from the lowest station; then to the highest; and then the one whose sorted letters come first in the alphabet.
 - A suggestion is a hint, so its group rides for free whether or not the load is sent. A hint may be for a group that comes next hour, but no later.
 - If no haul would do, the group's row says "No van load can get them ready." until the game next changes. That costs nothing, and leaves the open card as it was.
-- On a phone, the notices of groups that walked hide no bike or control.
+- On a phone, the notices of groups that walked hide no bike or control. They stand under the score until the next hour, or a reload. A larger screen has toasts.
 
 ## Limits
 
@@ -55,12 +55,16 @@ These hold for every state of the town and every move. The first three are the s
 7. **A group waits for the hour that it comes in and the next,** or until closing. It never walks sooner or stays longer, and once it has ridden or walked, that stands.
 8. **The score adds up.** Each rider pays the sum of the word's letters, or nothing after a hint. The totals are the sums over the groups, and the stars come at 50%, 65% and 80%.
 9. **A save is the deal and the moves that were accepted,** which are replayed in order through these rules. Undo removes this hour's latest ride or haul, and never a hint or the end of an hour.
+10. **The outlook is never wrong.** End the hour, and just the groups that it listed are waiting, in that order, with Ready, No docks and No word become "Can ride", "Needs docks" and "Impossible". A trip has a preview exactly when it could go, and that's the outlook that sending it would give. The changes that are found are just the groups in both outlooks whose marks differ.
+11. **A suggested load can be sent, and makes its group Ready.** No other haul that would do comes before it in the order given above. If the search finds nothing, then no allowed haul makes that group Ready, whichever bikes it takes.
 
 ### Where the proofs stop
 
 - They're about calls that return, and don't rule out a panic.
 - They stop short of the screen. The wordings "Impossible", "No listed 4-letter word can be made…" and "No word could be made." are proved to be chosen only under rule 3. That each card, crowd, toast and logbook row shows its own group's is only tested.
-- Rule 5 starts at `state.send_draft` and at a draft's methods, and rests on Stet's experimental model of a page. The compiler checks that only `send_draft`, `hint` and `end_hour` make moves, and that nothing else but `undo` and `start` writes to the saved game. That the buttons and keys reach them, that they make no extra move, and that a move is saved unless its tab has fallen behind, is only tested.
+- Rule 5 starts at `state.send_draft` and at a draft's methods, and rests on Stet's experimental model of a page. The compiler checks that only `send_draft`, `take_hint` and `end_hour` make moves, and that nothing else but `undo` and `start` writes to the saved game. That the buttons and keys reach them, that they make no extra move, and that a move is saved unless its tab has fallen behind, is only tested.
+- Rules 10 and 11 are about what's worked out. That the desk shows it, that the van's card is loaded with that haul, and that "No van load can get them ready." is said, free of charge, only when the search finds nothing, is only tested.
+- A preview can't move a bike or reserve a dock, since the compiler lets it change nothing. It also checks that a suggestion changes the game only through `take_hint`, and a hint moves no bike by rule 6. That `take_hint` saves just that group's hint is only tested.
 - They take the word list, the deal, each station's number of docks and each letter's value as given.
 
 ### Checked as it runs
@@ -69,10 +73,13 @@ A deal's letters have to fit their stations, and its groups have to come during 
 
 ### Only tested
 
-- That the page draws what the rules say, and that its controls make the moves that they name. Four whole days of random rides, hauls, hints, Undos and reloads are compared, after each step, with a plain model that shares only the deal and the word list with the game. Other tests read back the bikes on the map, the report and the logbook.
+- That the page draws what the rules say, and that its controls make the moves that they name. Four whole days of random rides, hauls, hints, suggestions, Undos and reloads are compared, after each step, with a plain model that shares only the deal and the word list with the game. Other tests read back the bikes on the map, the report and the logbook.
+- That a phone's notices cover no bike or control, at three sizes of screen, and that at 390 by 800 a trip's changes are in view with the button that sends it.
 - The deal, the letters' values and the form of the word list.
 - That one press of Next hour ends one hour, even if it's doubled or held.
 - That the browser keeps the save, that play goes on when its storage is full, and playing in two tabs, including one that has fallen behind. No test covers the lost move in limit 2.
+
+Speed has no test, and was measured in Chromium. The slowest suggestion took 0.25 s in towns that were made to be hard, and 0.35 s over six days of play with the processor slowed four times. A key takes about 6 ms, or 8 ms if it brings up a preview.
 
 The bell is only tested not to break the page. Its notes and their level have been measured in Chromium, but nobody has listened to it.
 
@@ -88,12 +95,16 @@ It's all in site/src. These files have no vars or views:
 | words.stet, lineups.stet | What a rack can spell, and the proofs that counting its letters finds just those words |
 | town.stet, schedule.stet, fares.stet, score.stet | The stations, the deal and the scoring, and rule 8 |
 | game.stet, draft.stet | The saved game with its Undo, and a trip that's being put together, and rule 9 |
+| outlook.stet, arrivals.stet | The outlook and its preview, and rule 10, with the proofs of what trips do to a station's letters and docks |
+| suggestion.stet, hauls.stet | The search for a load, and rule 11. Never merge the spec functions in hauls.stet with that search |
 | layout.stet, wording.stet, summary.stet | Where things are drawn, and what's said about them, and the page's check in rule 5 |
 
 state.stet holds the game and the draft. map.stet draws the town, desk.stet the controls beside it, and masthead.stet the toolbar, each with the help of the views that it imports. model.tests has the plain model, and state.tests plays the page against it.
 
-The page uses Stet's look, icons, dialogs, toasts, tooltips, shortcuts and data table. It leaves out three parts that might have fitted:
+The page uses Stet's look, icons, dialogs, toasts, tooltips, shortcuts and data table. It leaves out these parts that might have fitted:
 
+- extra/data_table isn't used for the outlook, which is at most six short lines in a fixed order. On a phone it would make each of them a card.
+- Toasts aren't used for a phone's notices of who walked. They float, and would always cover some part of a page that scrolls.
 - extra/undo keeps copies in memory. Here Undo has to outlast a reload and leave hints in place, so it removes a move from the saved list.
 - extra/sortable puts rows in order by dragging. A word has at most six letters, and typing or tapping them again is quicker.
 - extra/zoomable would take the map's drags and double clicks, which a phone needs for scrolling and for picking bikes. The desk shows a station's letters at full size instead.
