@@ -8,6 +8,10 @@ A word game in a web page. You run a bike share whose bikes are letters, in a to
 
 It's written in Stet, whose pages are experimental. This one has been tried only in Chromium.
 
+## Open question
+
+**What should be said when the only words that a group can make are coarse?** The ticket doesn't say. Such a group isn't impossible, by the spec, so it's still "Can ride", and Ready in the outlook. Asking for a hint says "There's no hint for these letters.", costs nothing and leaves the card's bikes as they were. If it walks, the reason is "They could have ridden." To see it on 2027-03-01, haul T, Y, I, U from the Harbor to the Mill at 8 am, and open the Cheesemakers at 9.
+
 ## How to play
 
 Choose a group, type or tap its word, and press Enter or Ride. Load and send the van if you like, and press Next hour to watch everything go. There's no timer. The ? button has the rules and the keys.
@@ -17,11 +21,17 @@ Choose a group, type or tap its word, and press Enter or Ride. Load and send the
 - The van takes up to four bikes from any station to any other, once an hour. It needs docks too.
 - Next hour waits if the open card has a trip that could go: send it, or put its bikes back. One that's unfinished, or couldn't go, is put back for you. So is any trip when you open another card, reload, or make a move in another tab.
 - Carrying 50%, 65% and 80% of the riders earns one, two and three stars.
-- Every rider pays the sum of the word's letters. A hint lines up the best-paying word, but that group then rides for free, even after an Undo.
+- Every rider pays the sum of the word's letters. A hint lines up the best-paying word that isn't coarse, but that group then rides for free, even after an Undo.
 - Undo goes back to the start of the hour. A word can be used any number of times.
 - Everyone gets the same day on the same date, and there are random practice days. The browser keeps one game, which all of its tabs share. In a tab that has missed another's moves, the next move only brings it up to date.
 
 The 15,000 or so words in site/src/words.txt were compiled for this game, and weren't checked against a dictionary. "Impossible" always means by this list.
+
+### Coarse words
+
+- The game never offers any of the 23 coarse words in site/src/words.stet. Only whole words count, so BUMP and TITLE are fine. There's no setting for this.
+- A hint, and "… would have done." in a notice or the logbook, give the best-paying of the other words, and of two that pay the same, the first in the alphabet. That goes for a game that was saved earlier, too.
+- They're still listed words. A player who spells one rides it at its usual fare, and it's shown like any other word that was ridden, as is one that an older version's hint lined up. They count toward "Can ride", the outlook's marks and a suggested load, none of which names a word.
 
 ### The outlook
 
