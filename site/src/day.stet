@@ -12,12 +12,12 @@ import ./words
 pub const patience = 2
 
 // Whether a group could ride now. Only the letters can make that impossible, and a full destination
-// is reported as just that.
-pub type Prospect = ready(word: Text) | no_room | impossible
+// is reported as just that. There's no word to offer if only coarse ones can be made.
+pub type Prospect = ready(offer: Text?) | no_room | impossible
 
 // Why a group walked. It's `too_late` if its station could make no word until the last hour's trips
 // had arrived.
-pub type Reason = overlooked(word: Text) | no_room | too_late | impossible
+pub type Reason = overlooked(offer: Text?) | no_room | too_late | impossible
 
 pub type Fate = undecided | rode(word: Text, fare: Int) | walked(Reason)
 
@@ -113,27 +113,26 @@ pub fn Day.is_last_chance(self, request: Request) -> Bool {
   @hour + 1 >= min(request.hour + patience, closing_hour)
 }
 
-// If the group could ride, this has the word that would earn the most.
+// If the group could ride, this offers the word that would earn the most, passing over the coarse
+// ones. They still count toward whether it could ride.
 pub fn Day.prospect(self, request: Request) -> Prospect {
   claim rules.is_true(result, @fleet, request)
   claim (result == :impossible) == not rules.has_word(@fleet, request)
-  claim if result is :ready(best) {
-    every word in words.all {
-      if rules.fits(word, @fleet, request) { fares.fare(word) <= fares.fare(best) }
-    }
-  }
+  claim if result is :ready(some(word)) { not rules.is_coarse(word) }
 
   choices = words.makeable(words.all, request.size, @fleet.rack(request.from))
-  best = choices.max_by(word => fares.fare(word)) else return :impossible
-  if @fleet.room_at(request.to) < request.size { :no_room } else { :ready(best) }
+  if choices.is_empty() { return :impossible }
+  if @fleet.room_at(request.to) < request.size { return :no_room }
+  polite = choices.filter(word => not words.coarse.has(word))
+  :ready(polite.max_by(word => fares.fare(word)))
 }
 
-// A group that's said to be ready really can ride, in the bikes that a hint lines up for it.
+// A group that's offered a word really can ride it, in the bikes that a hint lines up for it.
 pub proof fn offered_word_can_be_ridden(day: Day, id: Int) {
   require rules.is_waiting(day, id)
 
   spec request = day.groups[id].request
-  claim if day.prospect(request) returns :ready(word) {
+  claim if day.prospect(request) returns :ready(some(word)) {
     if day.fleet.spell(request.from, word) returns found {
       found is some(bikes) and rules.may_ride(day, id, bikes)
     }
@@ -243,7 +242,7 @@ fn Day.reason(self, request: Request, arrived: Fleet) -> Reason {
   claim rules.is_true_reason(result, arrived, @fleet, request)
 
   match @prospect(request) {
-    :ready(word) => :overlooked(word)
+    :ready(offer) => :overlooked(offer)
     :no_room => :no_room
     :impossible => {
       choices = words.makeable(words.all, request.size, arrived.rack(request.from))

@@ -1,3 +1,5 @@
+import ./model { Model }
+
 fn request(size: Int, from: Station, to: Station, hour: Int = 8) -> Request {
   Request { name: "Poets", size, from, to, hour }
 }
@@ -136,4 +138,15 @@ test "a group that walks is called impossible if its letters have left, but not 
   day.play(:haul(:summit, :abbey, [4]))
   day.play(:next_hour)
   expect day.groups.map(group => group.fate) == [:walked(:no_room), :walked(:impossible)]
+}
+
+test "from any coarse word's letters, with or without another, the offer is the model's" {
+  for word in words.coarse {
+    for extra in ["", "A", "E", "P", "S"] {
+      racks: List<Text> = [word + extra, "", "", "", "", ""]
+      wanted = request(word.size, :summit, :mill)
+      model = Model { requests: [wanted], parked: racks.map(rack => rack.bytes.sorted()) }
+      expect Day(racks, [wanted]).prospect(wanted) == :ready(model.best_word(0))
+    }
+  }
 }

@@ -5,11 +5,11 @@ import ./words
 
 fn new_game(number: u16) -> Game { Game { deal: :practice(number) } }
 
-// Serves each group that's said to be ready, with the word that was offered for it.
+// Serves each group that's offered a word, with that word.
 fn serve_everyone(edit day: Day) {
   for id in day.waiting() {
     request = copy day.groups[id].request
-    if day.prospect(request) is :ready(word) {
+    if day.prospect(request) is :ready(some(word)) {
       bikes =
         day.fleet.spell(request.from, word) else panic("the word that was offered can't be made")
       day.play(:ride(id, bikes))

@@ -9,6 +9,9 @@ const docks = [11, 11, 12, 12, 13, 16]
 // The letters that are worth 1, 2 and so on.
 const values = ["AEILNORSTU", "DG", "BCMP", "FHVWY", "K", "", "", "JX", "", "QZ"]
 
+const coarse = "BUM BUMS BUTT BUTTS COCK COCKS CROTCH DAMN DAMNED DAMNS FETISH MOLEST "
+  + "PRICK PRICKS RECTUM SEX SEXIER SEXUAL SEXY SMUT SMUTTY TIT TITS"
+
 pub data Model {
   requests: List<Request>,
   parked: List<List<u8>>,
@@ -62,9 +65,13 @@ pub fn Model.words_for(self, id: Int) -> List<Text> {
   words.all.filter(word => word.size == size and without(rack, word) is not none)
 }
 
-// If several words pay the most, this is the first in the list.
+// The best that isn't coarse. If several pay the most, this is the first in the alphabet.
 pub fn Model.best_word(self, id: Int) -> Text? {
-  @words_for(id).sorted_by(word => -fare(word)).first()
+  @words_for(id)
+    .filter(word => not " {coarse} ".contains(" {word} "))
+    .sorted()
+    .sorted_by(word => -fare(word))
+    .first()
 }
 
 pub fn Model.badge(self, id: Int) -> Text {
@@ -79,14 +86,15 @@ pub fn Model.badge(self, id: Int) -> Text {
 }
 
 pub fn Model.why_walked(self, id: Int) -> Text {
-  word = @best_word(id) else {
+  if @words_for(id).is_empty() {
     var later = copy self
     later.end_hour()
     if later.words_for(id).is_empty() { return "No word could be made." }
     return "Their letters came too late."
   }
 
-  if @has_room(id) { "{word} would have done." } else { "There was nowhere to park." }
+  if not @has_room(id) { return "There was nowhere to park." }
+  if @best_word(id) is some(word) { "{word} would have done." } else { "They could have ridden." }
 }
 
 fn Model.send(edit self, from: Station, to: Station, letters: [u8]) {

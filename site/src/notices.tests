@@ -5,7 +5,7 @@ with test_tabs
 
 const walked_at_eleven: List<Text> = [
   "The fishmongers walked. No word could be made.",
-  "The cheesemakers walked. SEX would have done.",
+  "The cheesemakers walked. SIX would have done.",
   "The bridesmaids walked. CHIMED would have done.",
 ]
 

@@ -104,7 +104,7 @@ pub spec fn have_walked_on_time(now: Day, before: Day) -> Bool {
 // arrived. But it's reported after they have, so it's impossible only if there's still no word.
 pub spec fn is_true_reason(reason: Reason, now: Fleet, before: Fleet, request: Request) -> Bool {
   match reason {
-    :overlooked(word) => is_true(:ready(word), before, request)
+    :overlooked(offer) => is_true(:ready(offer), before, request)
     :no_room => is_true(:no_room, before, request)
     :too_late => not has_word(before, request) and has_word(now, request)
     :impossible => not has_word(before, request) and not has_word(now, request)
@@ -115,10 +115,31 @@ pub spec fn is_true_reason(reason: Reason, now: Fleet, before: Fleet, request: R
 pub spec fn is_true(prospect: Prospect, fleet: Fleet, request: Request) -> Bool {
   has_room = request.size <= fleet.room_at(request.to)
   match prospect {
-    :ready(word) => words.all.has(word) and fits(word, fleet, request) and has_room
+    :ready(offer) => has_word(fleet, request) and has_room and is_best_offer(offer, fleet, request)
     :no_room => has_word(fleet, request) and not has_room
     :impossible => not has_word(fleet, request)
   }
+}
+
+// No word that may be offered pays more, and nothing is offered only if no word may be.
+pub spec fn is_best_offer(offer: Text?, fleet: Fleet, request: Request) -> Bool {
+  best = offer else return every word in words.all { not may_offer(word, fleet, request) }
+  words.all.has(best) and may_offer(best, fleet, request) and every word in words.all {
+    if may_offer(word, fleet, request) { fares.fare(word) <= fares.fare(best) }
+  }
+}
+
+pub spec fn may_offer(word: Text, fleet: Fleet, request: Request) -> Bool {
+  fits(word, fleet, request) and not is_coarse(word)
+}
+
+pub spec fn is_coarse(word: Text) -> Bool {
+  coarse: List<Text> = [
+    "BUM", "BUMS", "BUTT", "BUTTS", "COCK", "COCKS", "CROTCH", "DAMN", "DAMNED", "DAMNS", "FETISH",
+    "MOLEST", "PRICK", "PRICKS", "RECTUM", "SEX", "SEXIER", "SEXUAL", "SEXY", "SMUT", "SMUTTY",
+    "TIT", "TITS",
+  ]
+  coarse.has(word)
 }
 
 pub spec fn has_word(fleet: Fleet, request: Request) -> Bool {

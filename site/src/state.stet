@@ -160,10 +160,16 @@ pub fn point_at_bike(id: Int) {
 // Makes the group's ride free. Returns false if this tab had fallen behind.
 fn take_hint(id: Int) -> Bool { @day.groups[id].has_hint or play(:hint(id)) }
 
-// Lines up the best word for the chosen group, whose ride is then free.
+// Lines up the best word for the chosen group, whose ride is then free. If it can make only coarse
+// words, there's none to line up, and asking costs nothing.
 pub fn hint() {
   some(:group(id)) = @draft?.carrier else return
-  :ready(word) = @day.prospect(@day.groups[id].request) else return
+  :ready(offer) = @day.prospect(@day.groups[id].request) else return
+  word = offer else {
+    @complaint = "There's no hint for these letters."
+    return
+  }
+
   if not take_hint(id) { return }
   var hinted = Draft.for_group(@day, id)
   hinted.bikes = @day.fleet.spell(hinted.from, word) else panic("the offered word can't be made")

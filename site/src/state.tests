@@ -69,8 +69,12 @@ fn Player.try_a_ride(edit self, tab: BrowserTab) {
 
   if @model.badge(id) == "Can ride" and @rng.chance(0.25) {
     tab.click("Hint (no fare)")
-    @model.hinted.push(id)
-    expect seated(tab) == @model.best_word(id)
+    if @model.best_word(id) is some(word) {
+      @model.hinted.push(id)
+      expect seated(tab) == word
+    } else {
+      expect seated(tab) == "" and verdict(tab) == "There's no hint for these letters."
+    }
   } else if @rng.choice(@model.words_for(id)) is some(word) and @rng.chance(0.8) {
     spell(tab, word)
     expect seated(tab) == word

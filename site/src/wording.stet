@@ -127,7 +127,8 @@ pub fn why_walked(reason: Reason) -> Text {
   claim (result == "There was nowhere to park.") == (reason == :no_room)
 
   match reason {
-    :overlooked(word) => "{word} would have done."
+    :overlooked(some(word)) => "{word} would have done."
+    :overlooked(none) => "They could have ridden."
     :no_room => "There was nowhere to park."
     :too_late => "Their letters came too late."
     :impossible => "No word could be made."

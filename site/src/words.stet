@@ -4,6 +4,13 @@ const source: Str = embed "words.txt"
 
 pub const all: List<Text> = source.words().list().map(word => Text(word))
 
+// These are listed, so a player may ride them, but the game never offers one.
+pub const coarse: List<Text> = [
+  "BUM", "BUMS", "BUTT", "BUTTS", "COCK", "COCKS", "CROTCH", "DAMN", "DAMNED", "DAMNS", "FETISH",
+  "MOLEST", "PRICK", "PRICKS", "RECTUM", "SEX", "SEXIER", "SEXUAL", "SEXY", "SMUT", "SMUTTY", "TIT",
+  "TITS",
+]
+
 // Whether the rack has every letter of the word, as many times as the word uses it.
 pub fn can_make(word: [u8], rack: [u8]) -> Bool {
   claim result == every letter in word {

@@ -27,3 +27,7 @@ test "a rack makes just the words of the length that's asked for" {
   expect makeable(all, 2, "TACV") == ["AT", "TA"]
   expect makeable(all, 5, "TACV").is_empty()
 }
+
+test "the 23 coarse words are all still listed" {
+  expect Set.of(coarse).size == 23 and coarse.all(word => is_listed(all, word))
+}
