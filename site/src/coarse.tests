@@ -1,6 +1,7 @@
 // What the page does about coarse words.
 import test_tabs { BrowserTab, css, wait }
 import ./playing { haul, marks, next_hour, open_game, scoreboard, seated, spell, text_of, verdict }
+import ./words
 
 with test_tabs
 
@@ -149,4 +150,13 @@ test "an old game in which a hint's coarse word was ridden opens as it stood" {
   // Its bikes left the Harbor, and reached the College.
   expect log["3 acrobats"] == "Walked. No word could be made."
   expect log["6 bridesmaids"] == "Walked. OXIDES would have done."
+}
+
+test "the help says that coarse words aren't suggested, and prints none of them" {
+  tab = open_game()
+  tab.click("How to play")
+  help = text_of(tab, "dialog")
+  expect help.contains("The game never suggests a coarse word")
+  spaced = help.upper_ascii().bytes.map(byte => if byte is 'A'..='Z' { byte } else { ' ' })
+  for word in spaced.words() { expect not words.is_listed(words.coarse, word) }
 }

@@ -47,7 +47,7 @@ pub view Help(on.close) {
         </li>
         <li>
           <b>"Awkward letters pay best. "</b>
-          "Every rider pays the sum of the word's letters, so KAYAK earns $80 and TEA earns $9. After a hint, the group rides for free."
+          "Every rider pays the sum of the word's letters, so KAYAK earns $80 and TEA earns $9. After a hint, the group rides for free. The game never suggests a coarse word, so now and then a group that can ride has no hint."
         </li>
         <li>
           <b>"Impossible means impossible. "</b>
