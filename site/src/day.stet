@@ -47,6 +47,10 @@ pub type Day {
       :rode(_, _) => @hour >= group.request.hour
     }
   }
+  // The notices and the logbook take their words from here, and none of those is ever coarse.
+  claim every group in @groups {
+    if group.fate is :walked(:overlooked(some(word))) { not rules.is_coarse(word) }
+  }
   // No group appears, vanishes or changes its plans, and one that has ridden or walked stays so.
   claim every method {
     @groups.size == old @groups.size and every id, group in old @groups {

@@ -125,6 +125,8 @@ fn not_parked_at(station: Station) -> Text {
 pub fn why_walked(reason: Reason) -> Text {
   claim (result == "No word could be made.") == (reason == :impossible)
   claim (result == "There was nowhere to park.") == (reason == :no_room)
+  claim if reason is :overlooked(some(word)) { result == "{word} would have done." }
+  claim if reason == :overlooked(none) { result == "They could have ridden." }
 
   match reason {
     :overlooked(some(word)) => "{word} would have done."

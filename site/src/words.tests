@@ -31,3 +31,7 @@ test "a rack makes just the words of the length that's asked for" {
 test "the 23 coarse words are all still listed" {
   expect Set.of(coarse).size == 23 and coarse.all(word => is_listed(all, word))
 }
+
+test "no coarse word is in alphabetical order, as the letters of a suggested load are" {
+  expect not coarse.any(word => word.bytes.is_sorted())
+}
