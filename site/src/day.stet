@@ -143,6 +143,19 @@ pub proof fn offered_word_can_be_ridden(day: Day, id: Int) {
   }
 }
 
+// A group that's said to be ready can ride any word that fits, coarse or not, offered or not.
+pub proof fn any_word_can_be_ridden(day: Day, id: Int, word: Text) {
+  require rules.is_waiting(day, id)
+  require words.all.has(word) and rules.fits(word, day.fleet, day.groups[id].request)
+
+  spec request = day.groups[id].request
+  claim if day.prospect(request) returns :ready(_) {
+    if day.fleet.spell(request.from, word) returns found {
+      found is some(bikes) and rules.may_ride(day, id, bikes)
+    }
+  }
+}
+
 // Whatever the player does goes through here.
 pub fn Day.play(edit self, move: Move) {
   claim fleet.are_same_letters(@fleet.bikes, old @fleet.bikes)
