@@ -58,7 +58,7 @@ These hold for every state of the town and every move. The first three are the s
 
 1. **Every bike is at one station, on one trip or in the van.** It's never in two of those, or on a trip twice. No move adds a bike, loses one or changes its letter. The van has one load at a time, of at most four bikes.
 2. **A trip starts only if its destination has room reserved for it.** Each bike on a trip holds a real dock at the destination, which no other bike holds, and it parks in that dock when it arrives.
-3. **A group is called impossible only when no listed word can be made at its station,** and a waiting group always is when none can. One that walks is called so just when none could be made either before or after its last hour's trips arrived. A full destination is reported separately, and just when there's a word but no room. From the player's side, a group that some choice of bikes would serve isn't called impossible, and one that's said to be ready can ride the word that a hint offers, which pays the most.
+3. **A group is called impossible only when no listed word can be made at its station,** and a waiting group always is when none can. One that walks is called so just when none could be made either before or after its last hour's trips arrived. A full destination is reported separately, and just when there's a word but no room. From the player's side, a group that some choice of bikes would serve isn't called impossible, and one that's said to be ready can ride any listed word of its size that its station can make, of which there's at least one.
 4. **A move is accepted exactly when the rules allow it,** and one that's refused changes nothing. The day has to be open. A ride needs a waiting group, a listed word of its size in bikes that are parked at its station, and room at its destination. A haul needs the van to be in, one to four parked bikes, and another station with room. A hint needs a group that's waiting or comes next hour.
 5. **The page accepts a ride or a haul exactly when the rules do.** Its own check finds an obstacle just when rule 4 refuses the trip, and a trip that's allowed is passed on to be saved. While a trip has a seat left, it takes any bike that's still at its station. No hour ends while the open card has a trip that could go.
 6. **The van hauls once an hour, and trips arrive only as the hour ends.** A ride or a haul starts its own trip and moves no other bike. A hint only marks its group. The end of an hour lands every trip, and moves the clock on by one.
@@ -67,6 +67,7 @@ These hold for every state of the town and every move. The first three are the s
 9. **A save is the deal and the moves that were accepted,** which are replayed in order through these rules. Undo removes this hour's latest ride or haul, and never a hint or the end of an hour.
 10. **The outlook is never wrong.** End the hour, and just the groups that it listed are waiting, in that order, with Ready, No docks and No word become "Can ride", "Needs docks" and "Impossible". A trip has a preview exactly when it could go, and that's the outlook that sending it would give. The changes that are found are just the groups in both outlooks whose marks differ.
 11. **A suggested load can be sent, and makes its group Ready.** No other haul that would do comes before it in the order given above. If the search finds nothing, then no allowed haul makes that group Ready, whichever bikes it takes.
+12. **The word that's chosen for a hint, or for "… would have done.", is never coarse.** The group could ride it from the bikes at its station, and no word there pays more but a coarse one. A group that could ride is given no word just when all of its words are coarse. That holds for any saved game, too.
 
 ### Where the proofs stop
 
@@ -74,6 +75,7 @@ These hold for every state of the town and every move. The first three are the s
 - They stop short of the screen. The wordings "Impossible", "No listed 4-letter word can be made…" and "No word could be made." are proved to be chosen only under rule 3. That each card, crowd, toast and logbook row shows its own group's is only tested.
 - Rule 5 starts at `state.send_draft` and at a draft's methods, and rests on Stet's experimental model of a page. The compiler checks that only `send_draft`, `take_hint` and `end_hour` make moves, and that nothing else but `undo` and `start` writes to the saved game. That the buttons and keys reach them, that they make no extra move, and that a move is saved unless its tab has fallen behind, is only tested.
 - Rules 10 and 11 are about what's worked out. That the desk shows it, that the van's card is loaded with that haul, and that "No van load can get them ready." is said, free of charge, only when the search finds nothing, is only tested.
+- Rule 12 is about the word that's chosen. That the Hint button lines up that word, that a tie goes to the first in the alphabet, and that asking costs nothing when there's no word to give, is only tested. The 23 words are written out again in rules.stet and model.tests, so a change to them has to be made in all three files.
 - A preview can't move a bike or reserve a dock, since the compiler lets it change nothing. It also checks that a suggestion changes the game only through `take_hint`, and a hint moves no bike by rule 6. That `take_hint` saves just that group's hint is only tested.
 - They take the word list, the deal, each station's number of docks and each letter's value as given.
 
@@ -86,6 +88,7 @@ A deal's letters have to fit their stations, and its groups have to come during 
 - That the page draws what the rules say, and that its controls make the moves that they name. Four whole days of random rides, hauls, hints, suggestions, Undos and reloads are compared, after each step, with a plain model that shares only the deal and the word list with the game. Other tests read back the bikes on the map, the report and the logbook.
 - That a phone's notices cover no bike or control, at three sizes of screen, and that at 390 by 800 a trip's changes are in view with the button that sends it.
 - The deal, the letters' values and the form of the word list.
+- That games saved by earlier versions open as they stood.
 - That one press of Next hour ends one hour, even if it's doubled or held.
 - That the browser keeps the save, that play goes on when its storage is full, and playing in two tabs, including one that has fallen behind. No test covers the lost move in limit 2.
 
@@ -100,7 +103,7 @@ It's all in site/src. These files have no vars or views:
 | File | What it has |
 |-|-|
 | fleet.stet | Where each bike is, and rules 1 and 2 |
-| day.stet | Groups, moves and hours, and rules 3, 4, 6 and 7 |
+| day.stet | Groups, moves and hours, and rules 3, 4, 6, 7 and 12 |
 | rules.stet | The rules of play once more, for claims to compare the code with. Never merge it with that code |
 | words.stet, lineups.stet | What a rack can spell, and the proofs that counting its letters finds just those words |
 | town.stet, schedule.stet, fares.stet, score.stet | The stations, the deal and the scoring, and rule 8 |
