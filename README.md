@@ -54,30 +54,30 @@ The 15,000 or so words in site/src/words.txt were compiled for this game, and we
 
 ### Proved
 
-These hold for every state of the town and every move. The first three are the spec's.
+These hold for every state of the town and every move. The first three are the spec's. They're proved of what the game works out, and that the screen shows it is only tested.
 
-1. **Every bike is at one station, on one trip or in the van.** It's never in two of those, or on a trip twice. No move adds a bike, loses one or changes its letter. The van has one load at a time, of at most four bikes.
-2. **A trip starts only if its destination has room reserved for it.** Each bike on a trip holds a real dock at the destination, which no other bike holds, and it parks in that dock when it arrives.
-3. **A group is called impossible only when no listed word can be made at its station,** and a waiting group always is when none can. One that walks is called so just when none could be made either before or after its last hour's trips arrived. A full destination is reported separately, and just when there's a word but no room. From the player's side, a group that some choice of bikes would serve isn't called impossible, and one that's said to be ready can ride any listed word of its size that its station can make, of which there's at least one.
+1. **Every bike is at one station, on one trip or in the van.** No move adds a bike, loses one or changes its letter. The van has one load at a time, of at most four bikes.
+2. **A trip starts only if its destination has room reserved for it.** Each of its bikes has a dock of its own there, and parks in it on arrival.
+3. **A waiting group is "Impossible" exactly when no listed word can be made at its station.** It "Needs docks" exactly when there's a word but no room. Otherwise it can ride any listed word of its size that the bikes there can spell. A group that walks gets "No word could be made." exactly when there was no word as its last hour ended, even with the bikes that arrived then. It may have had one earlier.
 4. **A move is accepted exactly when the rules allow it,** and one that's refused changes nothing. The day has to be open. A ride needs a waiting group, a listed word of its size in bikes that are parked at its station, and room at its destination. A haul needs the van to be in, one to four parked bikes, and another station with room. A hint needs a group that's waiting or comes next hour.
-5. **The page accepts a ride or a haul exactly when the rules do.** Its own check finds an obstacle just when rule 4 refuses the trip, and a trip that's allowed is passed on to be saved. While a trip has a seat left, it takes any bike that's still at its station. No hour ends while the open card has a trip that could go.
-6. **The van hauls once an hour, and trips arrive only as the hour ends.** A ride or a haul starts its own trip and moves no other bike. A hint only marks its group. The end of an hour lands every trip, and moves the clock on by one.
-7. **A group waits for the hour that it comes in and the next,** or until closing. It never walks sooner or stays longer, and once it has ridden or walked, that stands.
+5. **A card lets a trip go exactly when rule 4 allows it.** While it has an empty seat, it takes any bike that's still at its station. No hour ends while the open card has a trip that could go.
+6. **The van hauls once an hour, and trips arrive only as the hour ends.** A ride or a haul moves only its own bikes, and a hint moves none. The end of an hour lands every trip, and moves the clock on by one.
+7. **A group waits for the hour that it comes in and the next,** or until closing. It never walks sooner or stays longer. Once it has ridden or walked, no later move changes that, though Undo can take back a ride.
 8. **The score adds up.** Each rider pays the sum of the word's letters, or nothing after a hint. The totals are the sums over the groups, and the stars come at 50%, 65% and 80%.
-9. **A save is the deal and the moves that were accepted,** which are replayed in order through these rules. Undo removes this hour's latest ride or haul, and never a hint or the end of an hour.
-10. **The outlook is never wrong.** End the hour, and just the groups that it listed are waiting, in that order, with Ready, No docks and No word become "Can ride", "Needs docks" and "Impossible". A trip has a preview exactly when it could go, and that's the outlook that sending it would give. The changes that are found are just the groups in both outlooks whose marks differ.
-11. **A suggested load can be sent, and makes its group Ready.** No other haul that would do comes before it in the order given above. If the search finds nothing, then no allowed haul makes that group Ready, whichever bikes it takes.
-12. **The word that's chosen for a hint, or for "… would have done.", is never coarse.** The group could ride it from the bikes at its station, and no word there pays more but a coarse one. A group that could ride is given no word just when all of its words are coarse. That holds for any saved game, too.
+9. **A saved game is the deal and the moves that were accepted,** and opening it plays them again by these rules. Undo removes this hour's latest ride or haul, and never a hint or the end of an hour.
+10. **The outlook comes true.** End the hour, and just the groups that it listed are waiting, in that order. Ready becomes "Can ride", No docks becomes "Needs docks", and No word becomes "Impossible". A trip has a preview exactly when it could go, and the preview is the outlook that sending it would give. Its changes are just the groups whose marks would differ.
+11. **A suggested load can be sent, and makes its group Ready.** It's the first such haul in the order given under "The outlook". If none is found, then no allowed haul makes that group Ready.
+12. **The word for a hint, or for "… would have done.", is never one of the 23 coarse words,** even in an old saved game. The group could ride it from the bikes at its station, and no word there pays more but a coarse one. A group that could ride is given no word exactly when all of its words are coarse.
 
 ### Where the proofs stop
 
-- They're about calls that return, and don't rule out a panic.
-- They stop short of the screen. The wordings "Impossible", "No listed 4-letter word can be made…" and "No word could be made." are proved to be chosen only under rule 3. That each card, crowd, toast and logbook row shows its own group's is only tested.
-- Rule 5 starts at `state.send_draft` and at a draft's methods, and rests on Stet's experimental model of a page. The compiler checks that only `send_draft`, `take_hint` and `end_hour` make moves, and that nothing else but `undo` and `start` writes to the saved game. That the buttons and keys reach them, that they make no extra move, and that a move is saved unless its tab has fallen behind, is only tested.
-- Rules 10 and 11 are about what's worked out. That the desk shows it, that the van's card is loaded with that haul, and that "No van load can get them ready." is said, free of charge, only when the search finds nothing, is only tested.
-- Rule 12 is about the word that's chosen. That the Hint button lines up that word, that a tie goes to the first in the alphabet, and that asking costs nothing when there's no word to give, is only tested. The 23 words are written out again in rules.stet and model.tests, so a change to them has to be made in all three files.
-- A preview can't move a bike or reserve a dock, since the compiler lets it change nothing. It also checks that a suggestion changes the game only through `take_hint`, and a hint moves no bike by rule 6. That `take_hint` saves just that group's hint is only tested.
-- They take the word list, the deal, each station's number of docks and each letter's value as given.
+- **What's shown, and what the controls do, is only tested.** That includes whether each card, notice and logbook row has its own group's answer, and whether a button or a key makes its own move and no other. It also includes whether Hint and Suggest a load line up the bikes that were chosen, cost only that group its fare, and cost nothing when they have no answer.
+- **Storing the game in the browser, and reading it back, is only tested.** A saved move that the rules now refuse is skipped without a word.
+- **Rules 10 and 11 leave out a group on its last chance,** since it isn't in the outlook. A trip, even a suggested one, can take that group's letters or docks without the preview saying so.
+- **"Ready" and "Can ride" judge each group alone, and count coarse words.** Two such groups may need the same bikes or docks, and a suggested load may give its group only a coarse word.
+- That a tie between words goes to the first in the alphabet is only tested.
+- The proofs take the word list, the deal, each station's number of docks and each letter's value as given.
+- They don't rule out a panic, and rule 5 rests on Stet's experimental model of a page.
 
 ### Checked as it runs
 
@@ -112,7 +112,11 @@ It's all in site/src. These files have no vars or views:
 | suggestion.stet, hauls.stet | The search for a load, and rule 11. Never merge the spec functions in hauls.stet with that search |
 | layout.stet, wording.stet, summary.stet | Where things are drawn, and what's said about them, and the page's check in rule 5 |
 
+The 23 coarse words are written out in words.stet, rules.stet and model.tests, so a change to them has to be made in all three.
+
 state.stet holds the game and the draft. map.stet draws the town, desk.stet the controls beside it, and masthead.stet the toolbar, each with the help of the views that it imports. model.tests has the plain model, and state.tests plays the page against it.
+
+Rule 5 starts at `state.send_draft` and at a draft's methods. The compiler checks that only `send_draft`, `take_hint` and `end_hour` make moves, and that nothing else but `undo` and `start` writes to the saved game. It also checks that a preview changes nothing, and that a suggestion changes the game only through `take_hint`.
 
 The page uses Stet's look, icons, dialogs, toasts, tooltips, shortcuts and data table. It leaves out these parts that might have fitted:
 
