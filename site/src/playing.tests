@@ -16,6 +16,13 @@ pub fn open_game() -> BrowserTab {
   tab
 }
 
+// A new game of another date, such as "2027-08-02".
+pub fn open_date(date: Str) -> BrowserTab {
+  tab = open_game()
+  tab.store(:local, "game", `{"deal":{"daily":"` + date + `"},"moves":[]}`)
+  tab
+}
+
 pub fn spell(tab: BrowserTab, word: Str) {
   for letter in word.lower_ascii().chars { tab.press("{letter}") }
 }
@@ -65,4 +72,26 @@ pub fn load(tab: BrowserTab, from: Str, letters: Str, to: Str) {
 pub fn haul(tab: BrowserTab, from: Str, letters: Str, to: Str) {
   load(tab, from, letters, to)
   tab.click("Send the van")
+}
+
+// Reads the bikes off the drawing, going by where each one is. There's a row for each station's
+// docks and another for its road, from the top down.
+pub fn rows(tab: BrowserTab) -> List<Text> {
+  var bikes = List<(F64, F64, Text)>()
+  for id, letter in tab.texts(css(".bike")) {
+    style = tab.attribute(css(".bike[data-id='{id}']"), "style") else ""
+    numbers = style.cut('(').1?.replace("px", "") else panic("a bike has no position")
+    (x, y) = (number_in(numbers, 0), number_in(numbers, 1))
+    bikes.push((x, y - 0.035 * x, letter))
+  }
+
+  bikes.sort_by(bike => bike.0.to_int_clamped(0, 2000))
+  levels = List.filled_by(12, row => F64(170 + row / 2 * 118 + row % 2 * 50))
+  levels.map(
+    level => bikes.filter(bike => (bike.1 - level).abs() < 1.0).map(bike => bike.2).join("")
+  )
+}
+
+fn number_in(list: Str, position: Int) -> F64 {
+  list.cut(')').0.split(',').list()[position].trim().to_float() else panic("that isn't a number")
 }
