@@ -1,6 +1,11 @@
 // What a new day shows at each station, from left to right.
 import test_tabs { BrowserTab }
+import time
+import ./fleet { Fleet }
+import ./game { Deal, Game }
+import ./model
 import ./playing { offered, open_date, rows, scoreboard }
+import ./schedule
 import ./town { Station }
 
 // What the van's card offers at each station, from the summit down.
@@ -37,4 +42,35 @@ test "a game that was saved when the Harbor read UDDASEX has the same bikes" wit
   expect scoreboard(tab) == "9 am|2 of 107|$10"
   racks = racks_on_the_card(tab)
   expect racks[4].bytes.sorted() == "AIIRSTUX".bytes and racks[5].bytes.sorted() == "ADDES".bytes
+}
+
+// Each bike has the id and the station that it was drawn with, since saved moves go by those. Its
+// station reads as it was drawn too, unless that would be coarse.
+fn expect_fair_deal(fleet: Fleet, drawn: [Text]) {
+  expect fleet.bikes.map(bike => (bike.dock.station, bike.letter))
+    == Station.all.flat_map(station => drawn[Int(station)].bytes.map(letter => (station, letter)))
+  unfit = model.unfit_words()
+  for station in Station.all {
+    ids = fleet.parked_at(station)
+    (shown, rack) = (fleet.letters_of(ids).utf8_lossy(), drawn[Int(station)])
+    expect ids.map(id => fleet.bikes[id].dock.number) == List.filled_by(rack.size, number => number)
+    expect not unfit.any(word => shown.contains(word))
+    expect shown == rack or unfit.any(word => rack.contains(word))
+  }
+}
+
+test "no date in 2027, nor a practice day, is dealt with a coarse word showing" {
+  for number in 0..365 {
+    date = time.Date.of(2027, 1, 1)?.plus_days(number) else panic("no such date")
+    for deal in [Deal.daily(date), Deal.practice(u16(number))] {
+      expect_fair_deal(Game { deal }.replay().fleet, schedule.racks(deal.seed()))
+    }
+  }
+}
+
+test "no coarse word is shown, wherever in a rack it's drawn and whatever is beside it" {
+  for word in model.unfit_words() {
+    drawn: List<Text> = [word, "E" + word, word + "E", word + "SEX", "TIT" + word, word + word]
+    expect_fair_deal(Fleet(drawn), drawn)
+  }
 }

@@ -12,6 +12,11 @@ const values = ["AEILNORSTU", "DG", "BCMP", "FHVWY", "K", "", "", "JX", "", "QZ"
 const coarse = "BUM BUMS BUTT BUTTS COCK COCKS CROTCH DAMN DAMNED DAMNS FETISH MOLEST "
   + "PRICK PRICKS RECTUM SEX SEXIER SEXUAL SEXY SMUT SMUTTY TIT TITS"
 
+const unlisted = "ANAL ANUS ARSE ASS CUNT DICK FAG FUCK PISS PORN RAPE SHIT SLUT TURD TWAT WANK"
+
+// The words that a station isn't dealt side by side.
+pub fn unfit_words() -> List<Text> { "{coarse} {unlisted}".words().list().map(word => Text(word)) }
+
 pub data Model {
   requests: List<Request>,
   parked: List<List<u8>>,

@@ -3,7 +3,7 @@
 // too.
 import ./day { Day, Group, Move, Prospect, Reason }
 import ./fares
-import ./fleet { Fleet, Trip }
+import ./fleet { Dock, Fleet, Trip }
 import ./schedule { Request }
 import ./town { Station }
 import ./words
@@ -140,6 +140,34 @@ pub spec fn is_coarse(word: Text) -> Bool {
     "TIT", "TITS",
   ]
   coarse.has(word)
+}
+
+// No station's bikes spell a word that mustn't be shown, from whichever dock they're read.
+pub spec fn shows_nothing_coarse(fleet: Fleet) -> Bool {
+  every word: Text {
+    if is_unfit_to_show(word) {
+      every first: Dock { not is_spelled_from(first, word, fleet) }
+    }
+  }
+}
+
+pub spec fn is_unfit_to_show(word: Text) -> Bool {
+  unlisted: List<Text> = [
+    "ANAL", "ANUS", "ARSE", "ASS", "CUNT", "DICK", "FAG", "FUCK", "PISS", "PORN", "RAPE", "SHIT",
+    "SLUT", "TURD", "TWAT", "WANK",
+  ]
+  is_coarse(word) or unlisted.has(word)
+}
+
+// This dock and those to its right hold the word's letters, side by side.
+pub spec fn is_spelled_from(first: Dock, word: [u8], fleet: Fleet) -> Bool {
+  every at, letter in word {
+    any bike in fleet.bikes {
+      bike.letter == letter
+        and bike.dock.station == first.station
+        and bike.dock.number == first.number + at
+    }
+  }
 }
 
 pub spec fn has_word(fleet: Fleet, request: Request) -> Bool {
