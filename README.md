@@ -32,6 +32,7 @@ The 15,000 or so words in site/src/words.txt were compiled for this game, and we
 - The game never offers any of the 23 coarse words in site/src/words.stet. Only whole words count, so BUMP and TITLE are fine. There's no setting for this.
 - A hint, and "… would have done." in a notice or the logbook, give the best-paying of the other words, and of two that pay the same, the first in the alphabet. That goes for a game that was saved earlier, too.
 - They're still listed words. A player who spells one rides it at its usual fare, and it's shown like any other word that was ridden, as is one that an older version's hint lined up. They count toward "Can ride", the outlook's marks and a suggested load, none of which names a word.
+- As a day is dealt, daily or practice, no station's bikes have one of the 23 side by side from left to right, on the map or in a card. Nor do they have any of the 16 unlisted words in site/src/docking.stet. A station that would have one keeps its letters, with its vowels moved to the right-hand end. The other stations keep their order.
 
 ### The outlook
 
@@ -49,6 +50,7 @@ The 15,000 or so words in site/src/words.txt were compiled for this game, and we
 3. **A new day replaces a finished one,** with its report and logbook. Only a day that's still under way gets a warning.
 4. **The word list stays as it is.** DUN, VENDS and FELTS are among the words that it lacks, so a group can be "impossible" when a player sees a word. Removing a word, or changing the deal, would make a saved game silently skip the moves that no longer fit.
 5. **Three stars aren't promised.** Nothing checks that a day allows them.
+6. **Trips and Shuffle may spell a coarse word by chance.** Only the deal is kept free of them.
 
 ## The rules that it keeps
 
@@ -68,6 +70,7 @@ These hold for every state of the town and every move. The first three are the s
 10. **The outlook comes true.** End the hour, and just the groups that it listed are waiting, in that order. Ready becomes "Can ride", No docks becomes "Needs docks", and No word becomes "Impossible". A trip has a preview exactly when it could go, and the preview is the outlook that sending it would give. Its changes are just the groups whose marks would differ.
 11. **A suggested load can be sent, and makes its group Ready.** It's the first such haul in the order given under "The outlook". If none is found, then no allowed haul makes that group Ready.
 12. **The word for a hint, or for "… would have done.", is never one of the 23 coarse words,** even in an old saved game. The group could ride it from the bikes at its station, and no word there pays more but a coarse one. A group that could ride is given no word exactly when all of its words are coarse.
+13. **No new game has one of the 23 coarse words, or of the 16 others, in docks that are side by side.** Each station has the letters that were drawn for it, and they stand as drawn unless that would spell such a word.
 
 ### Where the proofs stop
 
@@ -87,7 +90,7 @@ A deal's letters have to fit their stations, and its groups have to come during 
 
 - That the page draws what the rules say, and that its controls make the moves that they name. Four whole days of random rides, hauls, hints, suggestions, Undos and reloads are compared, after each step, with a plain model that shares only the deal and the word list with the game. Other tests read back the bikes on the map, the report and the logbook.
 - That a phone's notices cover no bike or control, at three sizes of screen, and that at 390 by 800 a trip's changes are in view with the button that sends it.
-- The deal, the letters' values and the form of the word list.
+- The deal, the letters' values and the form of the word list. That a new day's bikes fill the docks from the left with no gap, and that a card shows them in that order.
 - That games saved by earlier versions open as they stood.
 - That one press of Next hour ends one hour, even if it's doubled or held.
 - That the browser keeps the save, that play goes on when its storage is full, and playing in two tabs, including one that has fallen behind. No test covers the lost move in limit 2.
@@ -106,13 +109,14 @@ It's all in site/src. These files have no vars or views:
 | day.stet | Groups, moves and hours, and rules 3, 4, 6, 7 and 12 |
 | rules.stet | The rules of play once more, for claims to compare the code with. Never merge it with that code |
 | words.stet, lineups.stet | What a rack can spell, and the proofs that counting its letters finds just those words |
+| docking.stet | The order in which a new day's bikes stand, and rule 13 |
 | town.stet, schedule.stet, fares.stet, score.stet | The stations, the deal and the scoring, and rule 8 |
 | game.stet, draft.stet | The saved game with its Undo, and a trip that's being put together, and rule 9 |
 | outlook.stet, arrivals.stet | The outlook and its preview, and rule 10, with the proofs of what trips do to a station's letters and docks |
 | suggestion.stet, hauls.stet | The search for a load, and rule 11. Never merge the spec functions in hauls.stet with that search |
 | layout.stet, wording.stet, summary.stet | Where things are drawn, and what's said about them, and the page's check in rule 5 |
 
-The 23 coarse words are written out in words.stet, rules.stet and model.tests, so a change to them has to be made in all three.
+The 23 coarse words are written out in words.stet, rules.stet and model.tests, so a change to them has to be made in all three. The 16 others are in docking.stet, rules.stet and model.tests.
 
 state.stet holds the game and the draft. map.stet draws the town, desk.stet the controls beside it, and masthead.stet the toolbar, each with the help of the views that it imports. model.tests has the plain model, and state.tests plays the page against it.
 

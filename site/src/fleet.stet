@@ -1,4 +1,5 @@
 // Where every bike is. Only this file can move one. A bike's id is its position in the fleet.
+import ./docking
 import ./lineups
 import ./rules
 import ./town { Station }
@@ -56,10 +57,16 @@ pub fn are_distinct(ids: [Int]) -> Bool {
   }
 }
 
-// Parks a bike for each letter. There's a rack for each station, from the summit down.
+// Parks a bike for each letter. There's a rack for each station, from the summit down. Saved moves
+// name bikes by their ids, so those follow the racks, whichever docks the bikes are given.
 pub fn Fleet.new(racks: [Text]) -> Fleet {
   claim result.trips.is_empty()
   claim every station in Station.all { result.rack(station) == racks[Int(station)].bytes }
+  claim every bike in result.bikes {
+    docking.order(racks[Int(bike.dock.station)]).get(bike.dock.number) == bike.letter
+  }
+
+  claim rules.shows_nothing_coarse(result)
 
   var bikes = List<Bike>()
   for row, station in Station.all {
@@ -67,6 +74,7 @@ pub fn Fleet.new(racks: [Text]) -> Fleet {
       rack_of(bikes, other) == if Int(other) < row { racks[Int(other)].bytes } else { [] }
     }
 
+    shown = docking.order(racks[Int(station)])
     spec before = bikes
     for at, letter in racks[Int(station)].bytes {
       invariant every other in Station.all {
@@ -74,12 +82,15 @@ pub fn Fleet.new(racks: [Text]) -> Fleet {
           == if other == station { racks[row].bytes[..at] } else { rack_of(before, other) }
       }
 
-      dock = unheld_docks(bikes, station).first() else panic("a rack has more bikes than docks")
+      dock = unheld_docks(bikes, station).first_where(dock => shown.get(dock.number) == letter)
+        else panic("a rack has more bikes than docks")
       bikes.push(Bike { letter, dock })
     }
   }
 
-  Fleet { bikes }
+  parked = Fleet { bikes }
+  proof docking.nothing_coarse_shows(parked, racks)
+  parked
 }
 
 spec fn rack_of(bikes: [Bike], station: Station) -> [u8] {

@@ -1,0 +1,53 @@
+// The order in which a station's bikes stand as a day is dealt.
+import ./fares
+import ./fleet { Dock, Fleet }
+import ./rules
+import ./town { Station }
+import ./words
+
+// These aren't in the word list, but are no more fit to be shown than the coarse words that are.
+const unlisted: List<Text> = [
+  "ANAL", "ANUS", "ARSE", "ASS", "CUNT", "DICK", "FAG", "FUCK", "PISS", "PORN", "RAPE", "SHIT",
+  "SLUT", "TURD", "TWAT", "WANK",
+]
+
+const unfit: List<Text> = words.coarse + unlisted
+
+// A rack's letters from left to right. They stand as they were drawn, unless that would spell an
+// unfit word. Then the vowels roll to the end, since every such word has one before a consonant.
+pub fn order(rack: [u8]) -> List<u8> {
+  claim is_permutation(result, rack)
+  claim every word: Text {
+    if rules.is_unfit_to_show(word) { not result.contains(word) }
+  }
+
+  claim result == rack or any word: Text { rules.is_unfit_to_show(word) and rack.contains(word) }
+
+  if unfit.any(word => rack.contains(word)) { rack.sorted_by(letter => Int(fares.is_vowel(letter))) } else { rack }
+}
+
+// If the bikes stand in that order, then whatever their docks spell is a part of it.
+pub proof fn nothing_coarse_shows(fleet: Fleet, racks: [Text]) {
+  require racks.size >= Station.all.size
+  require every bike in fleet.bikes {
+    order(racks[Int(bike.dock.station)]).get(bike.dock.number) == bike.letter
+  }
+
+  claim rules.shows_nothing_coarse(fleet)
+
+  prove every word: Text {
+    if rules.is_unfit_to_show(word) {
+      every first: Dock { not rules.is_spelled_from(first, word, fleet) }
+    }
+  } by {
+    prove every first: Dock {
+      if rules.is_unfit_to_show(word) { not rules.is_spelled_from(first, word, fleet) }
+    } by {
+      if rules.is_unfit_to_show(word) and rules.is_spelled_from(first, word, fleet) {
+        shown = order(racks[Int(first.station)])
+        prove every at, letter in word.bytes { shown.get(first.number + at) == letter }
+        prove appears_at(shown, word, first.number)
+      }
+    }
+  }
+}
