@@ -51,7 +51,9 @@ view GroupCard(id: Int) {
       </span>
     </button>
     if @is_open and state.draft is some(draft) {
+      // A new day's bikes are shown as they were dealt, whatever the last one's Shuffle did.
       <Speller
+        key={state.fresh_starts}
         draft={draft}
         has_hint={state.day.groups[id].has_hint}
         can_ride={@prospect is :ready(_)}

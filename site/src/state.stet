@@ -21,10 +21,13 @@ const phone_screen =
   "(max-width: 56rem) and (orientation: portrait), (max-width: 36rem), (max-height: 36rem)"
 
 var first_game = Game { deal: todays_deal() }
-live saved = storage.slot("game", @first_game, on.outside_change: forget_draft())
+live saved = storage.slot("game", @first_game, on.outside_change: follow_other_tab())
 
 pub live deal = @saved.value.deal
 live latest = @saved.value.replay()
+
+// Goes up each time that a day starts afresh, here or in another tab.
+pub var fresh_starts = 0
 
 // While an hour's trips are being played out, the page goes on showing that hour.
 var ending: Day? = none
@@ -82,6 +85,11 @@ fn forget_draft() {
   @beyond_help.clear()
 }
 
+fn follow_other_tab() {
+  forget_draft()
+  if @saved.value.moves.is_empty() { @fresh_starts += 1 }
+}
+
 type FallenBehind {}
 
 // Every change to the saved game goes through here. A tab that was frozen may have missed another's
@@ -95,6 +103,7 @@ fn change_game(change: pure fn(edit Game)) -> ignorable Bool {
     change(edit game)
   }) catch _ {
     @saved.read_again()
+    follow_other_tab()
     toasts.show("The game had moved on in another tab. This is how it stands now.")
     return false
   }
@@ -120,6 +129,7 @@ pub fn start(deal: Deal) {
   end_hour.stop()
   (@ending, @progress) = (none, 0.0)
   change_game((edit game) => game = Game { deal })
+  @fresh_starts += 1
 }
 
 pub fn choose_group(id: Int) {
