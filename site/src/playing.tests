@@ -44,6 +44,10 @@ pub fn offered(tab: BrowserTab) -> Text { tab.texts(css(".rack b")).join("") }
 pub fn verdict(tab: BrowserTab) -> Text { text_of(tab, ".verdict") }
 pub fn waiting(tab: BrowserTab) -> Text { text_of(tab, ".groups strong") }
 
+pub fn badge(tab: BrowserTab, group: Str) -> Text {
+  text_of(tab, ".job-title[aria-label='{group}'] .badge")
+}
+
 // Each name in the outlook, with its mark.
 pub fn marks(tab: BrowserTab) -> Text {
   (names, badges) = (tab.texts(css(".outlook strong")), tab.texts(css(".outlook li .badge")))
