@@ -18,6 +18,11 @@ type Player { rng: Rng, model: Model, earlier: List<Model> = [] }
 fn expect_outlook_shows(tab: BrowserTab, sent: Model, previewed: Model) {
   (before, after) = (sent.outlook(), previewed.outlook())
   var changed = List<Text>()
+  for id in previewed.leaving() {
+    (was, now) = (sent.badge(id), previewed.badge(id))
+    if was != now { changed.push("{sent.requests[id].name}: {was} → {now}") }
+  }
+
   for (id, mark) in after {
     for (other, was) in before {
       if other == id and was != mark { changed.push("{sent.requests[id].name}: {was} → {mark}") }
@@ -118,9 +123,12 @@ fn Player.try_a_suggestion(edit self, tab: BrowserTab) {
   expect verdict(tab)
     == "The van will take {wording.listed(letters)} from {wording.route(from, to)}."
   @model.hinted.push(id)
+  var hauled = copy @model
+  expect hauled.haul(from, to, letters)
+  expect_outlook_shows(tab, @model, hauled)
   if @rng.chance(0.3) { return tab.press("escape") }
   @earlier.push(@model)
-  expect @model.haul(from, to, letters)
+  @model = hauled
   tab.click("Send the van")
 }
 
