@@ -38,6 +38,7 @@ The 15,000 or so words in site/src/words.txt were compiled for this game, and we
 
 - The outlook lists every group that would be waiting if the hour ended now, in order of coming. Each is marked Ready, No docks (a word, but too little room) or No word, judged alone once this hour's trips have arrived. Next hour's newcomers also stand on the map. Nothing is shown of later hours, and the 5 pm hour has no outlook.
 - While the open card has a trip that could go, the outlook is shown as if it had been sent, and the card names each group whose mark would change. The waiting cards' badges still describe the present.
+- Before those lines, and at 5 pm too, the card names every other waiting group on its last chance whose badge would change, for better or worse, in order of coming. The trip can still be sent, and the choice of a suggested load takes no account of those groups.
 - While the van is in, each group in the outlook that isn't Ready by the trips already sent has Suggest a load. It puts back any unsent trip, and loads the van with a haul that makes the group Ready. That's the one with the fewest bikes; then one that leaves every other Ready group Ready, if there is one; then from the lowest station; then to the highest; and then the one whose sorted letters come first in the alphabet.
 - A suggestion is a hint, so its group rides for free whether or not the load is sent. A hint may be for a group that comes next hour, but no later.
 - If no haul would do, the group's row says "No van load can get them ready." until the game next changes. That costs nothing, and leaves the open card as it was.
@@ -71,12 +72,13 @@ These hold for every state of the town and every move. The first three are the s
 11. **A suggested load can be sent, and makes its group Ready.** It's the first such haul in the order given under "The outlook". If none is found, then no allowed haul makes that group Ready.
 12. **The word for a hint, or for "… would have done.", is never one of the 23 coarse words,** even in an old saved game. The group could ride it from the bikes at its station, and no word there pays more but a coarse one. A group that could ride is given no word exactly when all of its words are coarse.
 13. **No new game has one of the 23 coarse words, or of the 16 others, in docks that are side by side.** Each station has the letters that were drawn for it, and they stand as drawn unless that would spell such a word.
+14. **Sending a trip changes the badge of another group on its last chance exactly as the card's list says.** The list has every such group whose badge would change, and no other, once each and in order of coming, with its badge before and after. A trip that couldn't go lists none.
 
 ### Where the proofs stop
 
 - **What's shown, and what the controls do, is only tested.** That includes whether each card, notice and logbook row has its own group's answer, and whether a button or a key makes its own move and no other. It also includes whether Hint and Suggest a load line up the bikes that were chosen, cost only that group its fare, and cost nothing when they have no answer.
 - **Storing the game in the browser, and reading it back, is only tested.** A saved move that the rules now refuse is skipped without a word.
-- **Rules 10 and 11 leave out a group on its last chance,** since it isn't in the outlook. A trip, even a suggested one, can take that group's letters or docks without the preview saying so.
+- **Rules 10 and 11 leave out a group on its last chance,** since it isn't in the outlook. A trip, even a suggested one, can take that group's letters or docks. Rule 14 only warns of it.
 - **"Ready" and "Can ride" judge each group alone, and count coarse words.** Two such groups may need the same bikes or docks, and a suggested load may give its group only a coarse word.
 - That a tie between words goes to the first in the alphabet is only tested.
 - The proofs take the word list, the deal, each station's number of docks and each letter's value as given.
@@ -113,6 +115,7 @@ It's all in site/src. These files have no vars or views:
 | town.stet, schedule.stet, fares.stet, score.stet | The stations, the deal and the scoring, and rule 8 |
 | game.stet, draft.stet | The saved game with its Undo, and a trip that's being put together, and rule 9 |
 | outlook.stet, arrivals.stet | The outlook and its preview, and rule 10, with the proofs of what trips do to a station's letters and docks |
+| last_chance.stet | What a trip would do to the groups on their last chance, and rule 14 |
 | suggestion.stet, hauls.stet | The search for a load, and rule 11. Never merge the spec functions in hauls.stet with that search |
 | layout.stet, wording.stet, summary.stet | Where things are drawn, and what's said about them, and the page's check in rule 5 |
 

@@ -39,7 +39,7 @@ pub view Help(on.close) {
         </li>
         <li>
           <b>"Look before you send. "</b>
-          "While the open card has a trip that could go, the outlook is a preview, as if it had been sent, and the card names each group whose mark would change. The badges on the waiting cards are still about now."
+          "While the open card has a trip that could go, the outlook is a preview, as if it had been sent, and the card names each group whose mark would change. Before those, it names any other group on its last chance whose badge would change. The badges on the waiting cards are still about now."
         </li>
         <li>
           <b>"Suggest a load is a hint. "</b>

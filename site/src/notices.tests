@@ -69,3 +69,15 @@ test "a phone's notices last for the hour, and a larger screen has toasts instea
   next_hour(tab)
   expect tab.count(css(".toast")) == 3 and text_of(tab, ".notices") == ""
 }
+
+test "a phone shows a warning about a last chance with the button that sends the trip" {
+  set_time_limit(120s)
+  tab = open_game()
+  tab.resize(390, 800)
+  next_hour(tab)
+  tab.click("Bridesmaids")
+  for letter in "INCOME".chars { tab.click("Take {letter}") }
+
+  expect changes(tab).starts_with("Detectives: Can ride → Impossible|")
+  expect_in_view(tab, ".changes p, #send")
+}

@@ -61,7 +61,7 @@ view Row(entry: Entry) {
   </li>
 }
 
-// The foot of the open card: each group whose mark its trip would change, and then its buttons.
+// The foot of the open card: each group whose badge or mark its trip would change, and its buttons.
 pub view SendOff(children: view()) {
   live changes = outlook.changes(state.sent_outlook, state.preview else state.sent_outlook)
 
@@ -74,6 +74,12 @@ pub view SendOff(children: view()) {
 
   <div class="send-off">
     <div class="changes" role="status">
+      for change in state.last_chance_changes {
+        name = state.day.groups[change.id].request.name
+        <p class.success={change.to is :ready(_)} class.danger={change.from is :ready(_)}>
+          "{name}: {wording.prospect(change.from)} → {wording.prospect(change.to)}"
+        </p>
+      }
       for change in @changes {
         name = state.day.groups[change.id].request.name
         <p class.success={change.to == :ready} class.danger={change.from == :ready}>

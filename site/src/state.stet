@@ -7,6 +7,7 @@ import ./day { Day, Move }
 import ./draft { Draft }
 import ./fleet { Carrier }
 import ./game { Deal, Game }
+import ./last_chance
 import ./outlook
 import ./rules
 import ./score { Score }
@@ -55,6 +56,13 @@ pub live sent_outlook = outlook.of(@day)
 
 // The outlook as if the open card's trip had been sent too, while that could go.
 pub live preview = if @draft is some(draft) { outlook.preview(@day, draft.move()) } else { none }
+
+// What that trip would do to the groups that the outlook leaves out.
+pub live last_chance_changes: List<last_chance.Change> = if @draft is some(draft) {
+  last_chance.badge_changes(@day, draft.move())
+} else {
+  []
+}
 
 pub live walking_notices = wording.walking_notices(@day)
 
