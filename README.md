@@ -49,7 +49,7 @@ The 15,000 or so words in site/src/words.txt were compiled for this game, and we
 1. **Next hour waits for a ready trip.** It doesn't send it, since that couldn't be undone.
 2. **Two tabs saving at once, or a killed browser, may lose moves.** If a tab saves before it has heard of another's save, the earlier move is lost, and both then show the same legal game. A browser that's killed can lose the last minute.
 3. **A new day replaces a finished one,** with its report and logbook. Only a day that's still under way gets a warning.
-4. **The word list stays as it is.** DUN, VENDS and FELTS are among the words that it lacks, so a group can be "impossible" when a player sees a word. Removing a word, or changing the deal, would make a saved game silently skip the moves that no longer fit.
+4. **The word list is incomplete.** ADZE, OBI and LIMNED are among the words that it lacks, so a group can be "impossible" when a player sees a word. A word can be added. Removing one, or changing which letters are drawn or in what order, would make a saved game silently skip the moves that no longer fit.
 5. **Three stars aren't promised.** Nothing checks that a day allows them.
 6. **Trips and Shuffle may spell a coarse word by chance.** Only the deal is kept free of them.
 
@@ -92,7 +92,8 @@ A deal's letters have to fit their stations, and its groups have to come during 
 
 - That the page draws what the rules say, and that its controls make the moves that they name. Four whole days of random rides, hauls, hints, suggestions, Undos and reloads are compared, after each step, with a plain model that shares only the deal and the word list with the game. Other tests read back the bikes on the map, the report and the logbook.
 - That a phone's notices cover no bike or control, at three sizes of screen, and that at 390 by 800 a trip's changes are in view with the button that sends it.
-- The deal, the letters' values and the form of the word list. That a new day's bikes fill the docks from the left with no gap, and that a card shows them in that order.
+- The letters' values and the form of the word list, and that it has some 500 everyday words.
+- The deal. That a new day's bikes fill the docks from the left with no gap, and that a card shows them in that order.
 - That games saved by earlier versions open as they stood.
 - That one press of Next hour ends one hour, even if it's doubled or held.
 - That the browser keeps the save, that play goes on when its storage is full, and playing in two tabs, including one that has fallen behind. No test covers the lost move in limit 2.

@@ -1,37 +1,37 @@
 AD AH AM AN AS AT AW AX BE BY DO EH EX GO HA HE HI HM HO ID IF IN IS IT LA LO MA ME MU MY NO OF OH
 OI OK OM ON OP OR OW OX OY PA PI QI RE SO TA TO UH UM UP US WE YE YO
 
-ACE ACT ADD ADO ADS AFT AGE AGO AHA AHS AID AIL AIM AIR ALE ALL ALP ALT AMP AND ANT ANY APE APP APT
+AAH ABS ACE ACT ADD ADO ADS AFT AGE AGO AHA AHS AID AIL AIM AIR ALE ALL ALP ALT AMP AND ANT ANY APE APP APT
 ARC ARE ARK ARM ART ASH ASK ASP ATE AUK AVE AWE AWL AXE AYE BAA BAD BAG BAH BAM BAN BAP BAR BAT BAY
 BED BEE BEG BET BIB BID BIG BIN BIO BIT BIZ BOA BOB BOD BOG BOO BOP BOT BOW BOX BOY BRA BRO BRR BUD
 BUG BUM BUN BUS BUT BUY BYE CAB CAD CAM CAN CAP CAR CAT CAW CAY CHI COB COD COG COL CON COO COP COT
 COW COX COY CRY CUB CUD CUE CUP CUR CUT DAB DAD DAL DAM DAY DEB DEF DEN DEW DID DIE DIG DIM DIN DIP
-DIS DOC DOE DOG DON DOS DOT DRY DUB DUD DUE DUH DUO DYE EAR EAT EBB EEK EEL EGG EGO EKE ELF ELK ELM
+DIS DOC DOE DOG DON DOS DOT DRY DUB DUD DUE DUG DUH DUN DUO DYE EAR EAT EBB ECO EEK EEL EGG EGO EKE ELF ELK ELM
 EMS EMU END EON ERA ERE ERG ERR ETA EVE EWE EYE FAB FAD FAN FAR FAS FAT FAX FED FEE FEN FEW FEY FEZ
-FIB FIE FIG FIN FIR FIT FIX FLU FLY FOB FOE FOG FOP FOR FOX FRO FRY FUR GAB GAG GAL GAP GAS GAY GEE
+FIB FIE FIG FIN FIR FIT FIX FLU FLY FOB FOE FOG FOP FOR FOX FRO FRY FUN FUR GAB GAG GAL GAP GAS GAY GEE
 GEL GEM GET GIG GIN GNU GOB GOD GOO GOT GUM GUN GUT GUY GYM HAD HAG HAH HAM HAS HAT HAW HAY HEM HEN
 HER HEW HEX HEY HID HIM HIP HIS HIT HMM HOB HOD HOE HOG HOP HOT HOW HUB HUE HUG HUH HUM HUT ICE ICY
 IDS IFS ILK ILL IMP INK INN INS ION IRE IRK ITS IVY JAB JAM JAR JAW JAY JET JIB JIG JOB JOG JOT JOY
-JUG JUT KEG KEN KEY KID KIP KIT KOI LAB LAD LAG LAM LAP LAS LAV LAW LAX LAY LEA LED LEE LEG LEI LET
-LID LIE LIP LIT LOB LOG LOP LOT LOW LOX LUG LUV LYE MAC MAD MAG MAN MAP MAR MAT MAW MAX MAY MED MEH
+JUG JUT KEG KEN KEY KID KIN KIP KIT KOI LAB LAD LAG LAM LAP LAS LAV LAW LAX LAY LEA LED LEE LEG LEI LET
+LID LIE LIP LIT LOB LOG LOO LOP LOT LOW LOX LUG LUV LYE MAC MAD MAG MAN MAP MAR MAT MAW MAX MAY MED MEH
 MEN MET MEW MIC MID MIX MOB MOD MOM MOO MOP MOW MUD MUG MUM NAB NAE NAG NAH NAN NAP NAY NET NEW NIB
 NIL NIP NIT NIX NOD NOR NOT NOW NTH NUB NUN NUT OAF OAK OAR OAT ODD ODE OFF OFT OHM OHO OHS OIL OLD
 OLE ONE OOH OPS OPT ORB ORC ORE ORT OUD OUR OUT OVA OWE OWL OWN PAD PAL PAN PAP PAR PAS PAT PAW PAY
-PEA PEC PEE PEG PEN PEP PER PET PEW PHI PIE PIG PIN PIP PIT PLY POD POI POL POM POO POP POT POW POX
-PRO PRY PSI PUB PUG PUN PUP PUT QUA RAD RAG RAH RAM RAN RAP RAT RAW RAY REC RED REF REP RES REV RHO
+PEA PEC PEE PEG PEN PEP PER PET PEW PHI PIC PIE PIG PIN PIP PIT PLY POD POI POL POM POO POP POT POW POX
+PRO PRY PSI PUB PUG PUN PUP PUS PUT QUA RAD RAG RAH RAM RAN RAP RAT RAW RAY REC RED REF REP RES REV RHO
 RIB RID RIG RIM RIP ROB ROC ROD ROE ROT ROW RUB RUE RUG RUM RUN RUT RYE SAC SAD SAG SAP SAT SAW SAX
 SAY SEA SEC SEE SET SEW SEX SHE SHH SHY SIC SIM SIN SIP SIR SIS SIT SIX SKA SKI SKY SLY SOB SOD SOL
 SON SOP SOS SOT SOW SOX SOY SPA SPY STY SUB SUE SUM SUN SUP TAB TAD TAG TAM TAN TAP TAR TAT TAU TAX
 TEA TEE TEN THE THO THY TIC TIE TIN TIP TIS TIT TOE TOG TOM TON TOO TOP TOR TOT TOW TOY TRY TSK TUB
-TUG TUN TUT TUX TWO UGH UMM UMP UPS URN USE VAC VAN VAT VEG VET VEX VIA VIE VIM VIZ VOW WAD WAG WAN
-WAR WAS WAX WAY WEB WED WET WHO WHY WIG WIN WIT WIZ WOE WOK WON WOO WOT WOW WRY YAH YAK YAM YAP YAW
+TUG TUN TUT TUX TWO UGH UMM UMP UPS URN USE VAC VAN VAT VEG VET VEX VIA VID VIE VIM VIZ VOW WAD WAG WAN
+WAR WAS WAX WAY WEB WED WEE WET WHO WHY WIG WIN WIT WIZ WOE WOK WON WOO WOT WOW WRY YAH YAK YAM YAP YAW
 YAY YEA YEN YEP YES YET YEW YIN YIP YON YOU YUK YUM YUP ZAG ZAP ZED ZEE ZEN ZIG ZIP ZIT ZOO
 
-ABBE ABET ABLE ABLY ABUT ACED ACES ACHE ACHY ACID ACME ACNE ACRE ACTS ADDS AEON AFAR AGAR AGED AGER
+ABBE ABET ABLE ABLY ABUT ACED ACES ACHE ACHY ACID ACME ACNE ACRE ACTS ADDS AEON AFAR AFRO AGAR AGED AGER
 AGES AGOG AGUE AHEM AHOY AIDE AIDS AILS AIMS AIRS AIRY AJAR AKIN ALAS ALEE ALES ALGA ALIT ALLY ALMS
 ALOE ALPS ALSO ALTO ALUM AMEN AMID AMMO AMOK AMPS AMYL ANEW ANKH ANON ANTE ANTI ANTS APED APES APEX
 APPS APSE AQUA ARCH ARCS AREA ARIA ARID ARIL ARKS ARMS ARMY ARTS ARTY ASHY ASKS ASPS ATOM ATOP AUKS
-AUNT AURA AUTO AVER AVID AVOW AWAY AWED AWES AWLS AWRY AXED AXEL AXES AXIS AXLE AYES BAAS BABE BABY
+AUNT AURA AUTO AVER AVID AVOW AWAY AWED AWES AWLS AWRY AXED AXEL AXES AXIS AXLE AXON AYES BAAS BABE BABY
 BACK BADE BAGS BAIL BAIT BAKE BALD BALE BALK BALL BALM BAND BANE BANG BANK BANS BAPS BARB BARD BARE
 BARF BARK BARN BARS BASE BASH BASK BASS BATE BATH BATS BAWD BAWL BAYS BEAD BEAK BEAM BEAN BEAR BEAT
 BEAU BEDS BEEF BEEN BEEP BEER BEES BEET BEGS BELL BELT BEND BENT BERG BERM BEST BETA BETS BEVY BIAS
@@ -46,28 +46,28 @@ CEDE CELL CENT CHAD CHAI CHAP CHAR CHAT CHEF CHEW CHEZ CHIC CHIN CHIP CHIT CHOP 
 CIAO CITE CITY CLAD CLAM CLAN CLAP CLAW CLAY CLEF CLEW CLIP CLOD CLOG CLOP CLOT CLOY CLUB CLUE COAL
 COAT COAX COBS COCK CODA CODE CODS COED COGS COIF COIL COIN COKE COLA COLD COLS COLT COMA COMB COME
 CONE CONK CONS COOK COOL COOP COOS COOT COPE COPS COPY CORD CORE CORK CORM CORN COST COSY COTE COTS
-COUP COVE COWS COZY CRAB CRAG CRAM CRAW CRED CREW CRIB CRIT CROP CROW CRUD CRUX CUBE CUBS CUDS CUED
+COUP COVE COWL COWS COZY CRAB CRAG CRAM CRAW CRED CREW CRIB CRIT CROP CROW CRUD CRUX CUBE CUBS CUDS CUED
 CUES CUFF CULL CULT CUPS CURB CURD CURE CURL CURS CURT CUSP CUSS CUTE CUTS CYAN CYST CZAR DABS DACE
 DADO DADS DAFT DAIS DALE DALS DAME DAMN DAMP DAMS DANG DANK DARE DARK DARN DART DASH DATA DATE DAUB
-DAWN DAYS DAZE DEAD DEAF DEAL DEAN DEAR DEBS DEBT DECK DEED DEEM DEEP DEER DEFT DEFY DELI DELL DEMO
-DENS DENT DENY DESK DEWS DEWY DHAL DHOW DIAL DICE DIED DIES DIET DIGS DIKE DILL DIME DIMS DINE DING
-DINK DINO DINS DINT DIPS DIRE DIRK DISC DISH DISK DISS DITZ DIVA DIVE DOCK DOCS DODO DOER DOES DOFF
+DAWN DAYS DAZE DEAD DEAF DEAL DEAN DEAR DEBS DEBT DECK DECO DEED DEEM DEEP DEER DEFT DEFY DELI DELL DEMO
+DENS DENT DENY DESK DEWS DEWY DHAL DHOW DIAL DIBS DICE DIED DIES DIET DIGS DIKE DILL DIME DIMS DINE DING
+DINK DINO DINS DINT DIPS DIRE DIRK DIRT DISC DISH DISK DISS DITZ DIVA DIVE DOCK DOCS DODO DOER DOES DOFF
 DOGE DOGS DOJO DOLE DOLL DOLT DOME DONE DONS DOOM DOOR DOPE DOPY DORK DORM DORY DOSE DOSS DOST DOTE
 DOTH DOTS DOUR DOVE DOWN DOZE DOZY DRAB DRAG DRAM DRAT DRAW DRAY DREG DREW DREY DRIP DROP DRUB DRUG
 DRUM DUAL DUBS DUCK DUCT DUDE DUDS DUEL DUES DUET DUKE DULL DULY DUMB DUMP DUNE DUNG DUNK DUOS DUPE
 DUSK DUST DUTY DYAD DYED DYER DYES EACH EARL EARN EARS EASE EAST EASY EATS EAVE EBBS ECHO ECRU EDDY
-EDGE EDGY EDIT EELS EGAD EGGS EGGY EGOS EKED EKES ELKS ELMS ELSE EMIR EMIT EMUS ENDS ENVY EONS EPEE
+EDGE EDGY EDIT EELS EGAD EGGS EGGY EGOS EKED EKES ELAN ELKS ELMS ELSE EMIR EMIT EMUS ENDS ENVY EONS EPEE
 EPIC ERAS ERGO ERGS ERRS ESPY ETCH ETUI EURO EVEN EVER EVES EVIL EWER EWES EXAM EXEC EXES EXIT EXPO
-EYED EYES FACE FACT FADE FADS FAIL FAIN FAIR FAKE FALL FAME FANG FANS FARE FARM FAST FATE FATS FAUN
+EYED EYES FACE FACT FADE FADS FAFF FAIL FAIN FAIR FAKE FALL FAME FANG FANS FARE FARM FAST FATE FATS FAUN
 FAUX FAVE FAWN FAZE FEAR FEAT FEED FEEL FEES FEET FELL FELT FEND FENS FERN FEST FETA FETE FEUD FIAT
 FIBS FIEF FIFE FIGS FILE FILL FILM FIND FINE FINK FINS FIRE FIRM FIRS FISH FIST FITS FIVE FIZZ FLAB
 FLAG FLAK FLAN FLAP FLAT FLAW FLAX FLAY FLEA FLED FLEE FLEW FLEX FLIP FLIT FLOC FLOE FLOG FLOP FLOW
-FLUB FLUE FLUX FOAL FOAM FOBS FOES FOGS FOGY FOIL FOLD FOLK FOND FONT FOOD FOOL FOOT FOPS FORD FORE
+FLUB FLUE FLUX FOAL FOAM FOBS FOCI FOES FOGS FOGY FOIL FOLD FOLK FOND FONT FOOD FOOL FOOT FOPS FORD FORE
 FORK FORM FORT FOUL FOUR FOWL FOXY FRAG FRAT FRAU FRAY FREE FRET FROG FROM FUEL FULL FUME FUND FUNK
 FURL FURS FURY FUSE FUSS FUZZ GABS GAFF GAGA GAGE GAGS GAIN GAIT GALA GALE GALL GALS GAME GAMY GANG
 GAOL GAPE GAPS GARB GASH GASP GATE GAVE GAWK GAWP GAZE GEAR GEEK GEEZ GELD GELS GEMS GENE GENT GERM
 GETS GHEE GIBE GIFT GIGS GILD GILL GILT GINS GIRD GIRL GIST GIVE GLAD GLAM GLEE GLEN GLIB GLOB GLOP
-GLOW GLUE GLUG GLUM GLUT GNAT GNAW GNUS GOAD GOAL GOAT GOBS GODS GOES GOLD GOLF GONE GONG GOOD GOOF
+GLOW GLUE GLUG GLUM GLUT GNAT GNAW GNUS GOAD GOAL GOAT GOBS GODS GOER GOES GOLD GOLF GONE GONG GOOD GOOF
 GOON GOOP GORE GORY GOSH GOTH GOUT GOWN GRAB GRAD GRAM GRAN GRAY GREW GREY GRID GRIM GRIN GRIP GRIT
 GROG GROK GROT GROW GRUB GUFF GULF GULL GULP GUMS GUNK GUNS GURU GUSH GUST GUTS GUYS GYMS GYRE GYRO
 HACK HAFT HAGS HAIL HAIR HAJJ HAKE HALE HALF HALL HALO HALT HAMS HAND HANG HANK HARD HARE HARK HARM
@@ -75,28 +75,28 @@ HARP HART HASH HASP HAST HATE HATH HATS HAUL HAVE HAWK HAWS HAYS HAZE HAZY HEAD 
 HECK HEED HEEL HEFT HEIR HELD HELL HELM HELP HEMP HEMS HENS HERB HERD HERE HERO HERS HEWN HEWS HICK
 HIDE HIED HIGH HIKE HILL HILT HIND HINT HIPS HIRE HISS HITS HIVE HIYA HOAR HOAX HOBO HOBS HOCK HODS
 HOED HOES HOGS HOLD HOLE HOLT HOLY HOME HONE HONK HOOD HOOF HOOK HOOP HOOT HOPE HOPS HORN HOSE HOST
-HOUR HOVE HOWL HUBS HUCK HUED HUES HUFF HUGE HUGS HULK HULL HUMP HUMS HUNG HUNK HUNT HURL HURT HUSH
-HUSK HUTS HYMN HYPE HYPO IAMB IBEX IBIS ICED ICER ICES ICKY ICON IDEA IDES IDLE IDOL IFFY ILKS IMAM
+HOUR HOVE HOWL HUBS HUCK HUED HUES HUFF HUGE HUGS HULA HULK HULL HUMP HUMS HUNG HUNK HUNT HURL HURT HUSH
+HUSK HUTS HYMN HYPE HYPO IAMB IBEX IBIS ICED ICER ICES ICKY ICON IDEA IDES IDLE IDLY IDOL IFFY ILKS ILLS IMAM
 IMPS INCH INFO INKS INKY INNS INTO IONS IOTA IRIS IRKS IRON ISLE ISMS ITCH ITEM JABS JACK JADE JAIL
 JAMB JAMS JAPE JARS JAVA JAWS JAYS JAZZ JEAN JEEP JEER JELL JERK JEST JETS JIBE JIBS JIFF JIGS JILT
 JINX JIVE JOBS JOCK JOGS JOIN JOKE JOLT JOSH JOTS JOWL JOYS JUDO JUGS JUMP JUNK JURY JUST JUTE JUTS
-KALE KANA KAVA KEEL KEEN KEEP KEGS KELP KENS KEPT KERB KETO KEYS KICK KIDS KILL KILN KILO KILT KIND
+KALE KANA KART KAVA KEEL KEEN KEEP KEGS KELP KENS KEPT KERB KETO KEYS KICK KIDS KILL KILN KILO KILT KIND
 KING KINK KIPS KISS KITE KITH KITS KIWI KNEE KNEW KNIT KNOB KNOT KNOW KOAN KOHL KOIS KOOK LABS LACE
 LACK LACY LADE LADS LADY LAGS LAID LAIN LAIR LAKE LAMA LAMB LAME LAMP LAMS LAND LANE LANK LAPS LARD
 LARK LASE LASH LASS LAST LATE LATH LAUD LAVA LAVE LAWN LAWS LAYS LAZE LAZY LEAD LEAF LEAK LEAN LEAP
 LEAS LEEK LEER LEES LEFT LEGS LEIS LEND LENS LENT LESS LEST LETS LEVY LEWD LIAR LICE LICK LIDO LIDS
 LIED LIEF LIEN LIES LIEU LIFE LIFT LIKE LILT LILY LIMB LIME LIMN LIMO LIMP LIMY LINE LINK LINT LION
 LIPS LIRA LIRE LISP LIST LITE LIVE LOAD LOAF LOAM LOAN LOBE LOBS LOCH LOCK LOCO LODE LOFT LOGE LOGO
-LOGS LOIN LOLL LONE LONG LOOK LOOM LOON LOOP LOOT LOPE LOPS LORD LORE LOSE LOSS LOST LOTH LOTS LOUD
+LOGS LOIN LOLL LONE LONG LOOK LOOM LOON LOOP LOOS LOOT LOPE LOPS LORD LORE LOSE LOSS LOST LOTH LOTS LOUD
 LOUT LOVE LOWS LUAU LUBE LUCK LUFF LUGE LUGS LULL LUMP LUNG LURE LURK LUSH LUST LUTE LUXE LYES LYNX
 LYRE MACE MACS MADE MAGE MAGI MAGS MAID MAIL MAIM MAIN MAKE MALE MALL MALT MAMA MANE MANS MANY MAPS
-MARE MARK MARL MARS MART MASH MASK MASS MAST MATE MATH MATS MAUL MAWS MAYO MAZE MEAD MEAL MEAN MEAT
+MARE MARK MARL MARS MART MASH MASK MASS MAST MATE MATH MATS MAUL MAWS MAXI MAYO MAZE MEAD MEAL MEAN MEAT
 MEDS MEEK MEET MEGA MELD MELT MEME MEMO MEND MENU MEOW MERE MESA MESH MESS METE MEWL MEWS MICA MICE
-MICS MIDI MIEN MIFF MILD MILE MILK MILL MIME MIND MINE MINI MINK MINT MINX MIRE MISO MISS MIST MITE
+MICS MIDI MIEN MIFF MIKE MILD MILE MILK MILL MIME MIND MINE MINI MINK MINT MINX MIRE MISO MISS MIST MITE
 MITT MOAN MOAT MOBS MOCK MODE MODS MOJO MOLD MOLE MOLL MOLT MOMS MONK MONO MOOD MOON MOOR MOOS MOOT
 MOPE MOPS MORE MORN MOSH MOSS MOST MOTE MOTH MOVE MOWN MOWS MUCH MUCK MUDS MUFF MUGS MULE MULL MUMS
-MUON MURK MUSE MUSH MUSK MUSS MUST MUTE MUTT MYNA MYTH NAAN NABS NAFF NAGS NAIL NAME NANS NAPE NAPS
-NARK NARY NAVE NAVY NEAP NEAR NEAT NECK NEED NEON NERD NEST NETS NEVI NEWS NEWT NEXT NIBS NICE NICK
+MUON MURK MUSE MUSH MUSK MUSS MUST MUTE MUTT MYNA MYTH NAAN NABS NAFF NAGS NAIL NAME NANA NANS NAPE NAPS
+NARK NARY NAVE NAVY NAYS NEAP NEAR NEAT NECK NEED NEON NERD NEST NETS NEVI NEWS NEWT NEXT NIBS NICE NICK
 NIGH NINE NIPS NITS NOBS NOCK NODE NODS NOEL NOIR NONE NOOK NOON NOPE NORM NOSE NOSH NOSY NOTE NOUN
 NOVA NUBS NUDE NUKE NULL NUMB NUNS NUTS OAFS OAKS OAKY OARS OAST OATH OATS OBEY OBOE ODDS ODES ODOR
 OGEE OGLE OGRE OHMS OILS OILY OINK OKAY OKRA OLEO OLIO OMEN OMIT ONCE ONES ONLY ONTO ONUS ONYX OOHS
@@ -104,9 +104,9 @@ OOPS OOZE OOZY OPAL OPEN OPTS OPUS ORAL ORBS ORCA ORCS ORES ORYX ORZO OUCH OUDS 
 OVAL OVEN OVER OWED OWES OWLS OWNS OXEN PACE PACK PACT PADS PAGE PAID PAIL PAIN PAIR PALE PALL PALM
 PALS PANE PANG PANS PANT PAPA PARE PARK PARS PART PASS PAST PATE PATH PATS PAVE PAWN PAWS PAYS PEAK
 PEAL PEAR PEAS PEAT PECK PECS PEED PEEK PEEL PEEP PEER PEES PEGS PELT PENS PENT PEON PEPS PERK PERM
-PERT PESO PEST PETS PEWS PHAT PHEW PICA PICK PIED PIER PIES PIGS PIKE PILE PILL PINE PING PINK PINS
+PERT PESO PEST PETS PEWS PHAT PHEW PICA PICK PICS PIED PIER PIES PIGS PIKE PILE PILL PINE PING PINK PINS
 PINT PIPE PIPS PISH PITA PITH PITS PITY PLAN PLAT PLAY PLEA PLEB PLED PLOD PLOP PLOT PLOW PLOY PLUG
-PLUM PLUS POCK PODS POEM POET POIS POKE POKY POLE POLL POLO POLS POLY POMP POMS POND PONG PONY POOF
+PLUM PLUS POCK PODS POEM POET POGO POIS POKE POKY POLE POLL POLO POLS POLY POMP POMS POND PONG PONY POOF
 POOH POOL POOR POOS POPE POPS PORE PORK PORT POSE POSH POST POSY POTS POUR POUT PRAM PRAY PREP PREY
 PRIG PRIM PROD PROF PROM PROP PROS PROW PSST PUBS PUCE PUCK PUFF PUGS PUKE PULE PULL PULP PUMA PUMP
 PUNK PUNS PUNT PUNY PUPA PUPS PURE PURL PURR PUSH PUSS PUTS PUTT PYRE QUAD QUAY QUID QUIP QUIT QUIZ
@@ -126,34 +126,34 @@ SLAG SLAM SLAP SLAT SLAW SLAY SLED SLEW SLID SLIM SLIP SLIT SLOB SLOE SLOG SLOP 
 SLUM SLUR SMOG SMUG SMUT SNAG SNAP SNIP SNIT SNOB SNOG SNOT SNOW SNUB SNUG SOAK SOAP SOAR SOBA SOBS
 SOCK SODA SODS SOFA SOFT SOIL SOLD SOLE SOLO SOLS SOME SONG SONS SOON SOOT SOPS SORE SORT SOTS SOUL
 SOUP SOUR SOUS SOWN SOWS SOYA SOYS SPAM SPAN SPAR SPAS SPAT SPAY SPEC SPED SPEW SPIN SPIT SPOT SPRY
-SPUD SPUN SPUR STAB STAG STAR STAT STAY STEM STEP STET STEW STIR STOP STOW STUB STUD STUN SUBS SUCH
+SPUD SPUN SPUR STAB STAG STAR STAT STAY STEM STEP STET STEW STIR STOP STOW STUB STUD STUN STYE SUBS SUCH
 SUCK SUDS SUED SUES SUET SUIT SULK SUMO SUMP SUMS SUNG SUNK SUNS SUPS SURA SURE SURF SUSS SWAB SWAG
 SWAM SWAN SWAP SWAT SWAY SWIG SWIM SWOT SWUM SYNC TABS TACK TACO TACT TADS TAGS TAIL TAKE TALC TALE
 TALK TALL TAME TAMP TAMS TANG TANK TANS TAPE TAPS TARE TARN TARO TARP TARS TART TASK TATS TAUT TAXI
 TEAK TEAL TEAM TEAR TEAS TEAT TECH TEED TEEM TEEN TEES TELL TEMP TEND TENS TENT TERM TERN TEST TEXT
 THAN THAT THAW THEE THEM THEN THEW THEY THIN THIS THOU THRU THUD THUG THUS TICK TICS TIDE TIDY TIED
-TIER TIES TIFF TIKI TILE TILL TILT TIME TINE TINS TINT TINY TIPI TIPS TIRE TITS TOAD TOCK TOED TOES
+TIER TIES TIFF TIKI TILE TILL TILT TIME TINE TING TINS TINT TINY TIPI TIPS TIRE TITS TOAD TOCK TOED TOES
 TOFU TOGA TOGS TOIL TOKE TOLD TOLE TOLL TOMB TOME TOMS TONE TONG TONS TOOK TOOL TOON TOOT TOPS TORE
 TORN TORS TORT TOSS TOTE TOTS TOUR TOUT TOWN TOWS TOYS TRAD TRAM TRAP TRAY TREE TREK TRIG TRIM TRIO
 TRIP TROD TROT TRUE TRUG TSAR TUBA TUBE TUBS TUCK TUFF TUFT TUGS TUNA TUNE TUNS TURF TURN TUSH TUSK
 TUTS TUTU TWEE TWIG TWIN TWIT TWOS TYKE TYPE TYPO TYRE TYRO TZAR UDON UGLY ULNA UMPS UNDO UNIT UNTO
 UPDO UPON UREA URGE URIC URNS USED USER USES VAIL VAIN VALE VAMP VANE VANS VAPE VARY VASE VAST VATS
-VEAL VEEP VEER VEIL VEIN VELD VEND VENT VERB VERY VEST VETO VETS VIAL VIBE VICE VIED VIES VIEW VILE
+VEAL VEEP VEER VEIL VEIN VELD VEND VENT VERB VERY VEST VETO VETS VIAL VIBE VICE VIDS VIED VIES VIEW VILE
 VINE VINO VIOL VISA VISE VITA VIVA VLOG VOID VOLE VOLT VOTE VOWS WACK WADE WADI WADS WAFT WAGE WAGS
 WAIF WAIL WAIN WAIT WAKE WALE WALK WALL WAND WANE WANT WARD WARE WARM WARN WARP WARS WART WARY WASH
 WASP WAST WATT WAVE WAVY WAXY WAYS WEAK WEAL WEAN WEAR WEBS WEDS WEED WEEK WEEP WEER WEFT WEIR WELD
 WELL WELT WEND WENT WEPT WERE WEST WETS WHAM WHAT WHEE WHEN WHET WHEW WHEY WHIM WHIP WHIR WHIT WHIZ
-WHOA WHOM WHUP WICK WIDE WIFE WIGS WILD WILE WILL WILT WILY WIMP WIND WINE WING WINK WINO WINS WIPE
+WHOA WHOM WHUP WHYS WICK WIDE WIFE WIGS WIKI WILD WILE WILL WILT WILY WIMP WIND WINE WING WINK WINO WINS WIPE
 WIRE WIRY WISE WISH WISP WITH WITS WOES WOKE WOKS WOLD WOLF WOMB WONK WONT WOOD WOOF WOOL WOOS WORD
 WORE WORK WORM WORN WORT WOVE WOWS WRAP WREN WRIT YAKS YAMS YANG YANK YAPS YARD YARN YAWL YAWN YAWP
-YAWS YEAH YEAR YEAS YECH YELL YELP YENS YETI YEWS YINS YIPE YIPS YOGA YOGI YOKE YOLK YORE YOUR YOWL
+YAWS YEAH YEAR YEAS YECH YELL YELP YENS YETI YEWS YINS YIPE YIPS YOGA YOGI YOKE YOLK YORE YOUR YOWL YOYO
 YUAN YUCK YULE YURT ZAGS ZANY ZAPS ZEAL ZEBU ZEDS ZEES ZERO ZEST ZETA ZIGS ZINC ZINE ZING ZIPS ZITI
 ZITS ZONE ZONK ZOOM ZOOS
 
 ABACK ABAFT ABASE ABASH ABATE ABBES ABBEY ABBOT ABEAM ABETS ABHOR ABIDE ABLER ABODE ABORT ABOUT
 ABOVE ABUSE ABUTS ABUZZ ABYSS ACHED ACHES ACIDS ACING ACORN ACRES ACRID ACTED ACTOR ACUTE ADAGE
 ADAPT ADDED ADDER ADDLE ADEPT ADIEU ADIOS ADMAN ADMIN ADMIT ADMIX ADOBE ADOPT ADORE ADORN ADULT
-AEGIS AERIE AFFIX AFIRE AFOOT AFORE AFOUL AFTER AGAIN AGAPE AGATE AGAVE AGENT AGILE AGING AGLOW
+AEGIS AEONS AERIE AFFIX AFIRE AFOOT AFORE AFOUL AFTER AGAIN AGAPE AGATE AGAVE AGENT AGILE AGING AGLOW
 AGONY AGORA AGREE AHEAD AIDED AIDER AIDES AILED AIMED AIMER AIOLI AIRED AIRER AISLE ALACK ALARM
 ALBUM ALDER ALERT ALGAE ALGAL ALIAS ALIBI ALIEN ALIGN ALIKE ALIVE ALKYD ALLAY ALLEY ALLOT ALLOW
 ALLOY ALOES ALOFT ALOHA ALONE ALONG ALOOF ALOUD ALPHA ALTAR ALTER ALTOS ALUMS AMASS AMAZE AMBER
@@ -164,22 +164,22 @@ ARDOR AREAS ARENA ARGON ARGOT ARGUE ARIAS ARISE ARMED ARMOR AROMA AROSE ARRAY AR
 ASCOT ASHEN ASHES ASIDE ASKED ASKER ASKEW ASPEN ASPIC ASSAY ASSET ASTER ATLAS ATOLL ATOMS ATONE
 ATRIA ATTIC AUDIO AUDIT AUGER AUGUR AUNTS AUNTY AURAL AURAS AUTOS AVAIL AVAST AVERS AVERT AVIAN
 AVOID AVOWS AWAIT AWAKE AWARD AWARE AWASH AWFUL AWING AWOKE AXELS AXIAL AXING AXIOM AXLES AZURE
-BAAED BABES BACKS BACON BADGE BADLY BAGEL BAGGY BAILS BAITS BAKED BAKER BAKES BALDY BALED BALER
+BAAED BABES BACKS BACON BADDY BADGE BADLY BAGEL BAGGY BAILS BAITS BAKED BAKER BAKES BALDY BALED BALER
 BALES BALKS BALKY BALLS BALMS BALMY BALSA BANAL BANDS BANDY BANES BANGS BANJO BANKS BANNS BARBS
 BARDS BARED BARER BARES BARFS BARGE BARKS BARMY BARNS BARON BARRE BASAL BASED BASER BASES BASIC
 BASIL BASIN BASIS BASKS BASTE BATCH BATED BATES BATHE BATHS BATIK BATON BATTY BAWDY BAWLS BAYED
 BAYOU BEACH BEADS BEADY BEAKS BEAMS BEAMY BEANS BEARD BEARS BEAST BEATS BEAUS BEAUT BEAUX BEECH
 BEEFS BEEFY BEEPS BEERS BEERY BEETS BEFIT BEFOG BEGAN BEGAT BEGET BEGIN BEGOT BEGUN BEIGE BEING
 BELAY BELCH BELIE BELLE BELLS BELLY BELOW BELTS BENCH BENDS BENDY BERET BERGS BERMS BERRY BERTH
-BERYL BESET BESTS BETEL BEVEL BEZEL BIBLE BIDDY BIDED BIDES BIDET BIERS BIFFS BIGHT BIGOT BIJOU
+BERYL BESET BESTS BETAS BETEL BEVEL BEZEL BIBLE BICEP BIDDY BIDED BIDES BIDET BIERS BIFFS BIGHT BIGOT BIJOU
 BIKED BIKER BIKES BILES BILGE BILKS BILLS BINDS BINGE BINGO BIOME BIOTA BIPED BIRCH BIRDS BIRTH
 BISON BITER BITES BITSY BITTY BLABS BLACK BLADE BLAME BLAND BLANK BLARE BLASE BLAST BLAZE BLEAK
 BLEAR BLEAT BLEED BLEEP BLEND BLENT BLESS BLEST BLIMP BLIND BLING BLINK BLIPS BLISS BLITZ BLOAT
 BLOBS BLOCK BLOCS BLOGS BLOKE BLOND BLOOD BLOOM BLOTS BLOWN BLOWS BLOWY BLUER BLUES BLUFF BLUNT
-BLURB BLURS BLURT BLUSH BOARD BOARS BOAST BOATS BOBAS BOBBY BODED BODES BOGEY BOGGY BOGIE BOGUS
-BOILS BOLAS BOLES BOLLS BOLTS BOLUS BOMBS BONDS BONED BONES BONGO BONGS BONKS BONNY BONUS BOOED
+BLURB BLURS BLURT BLUSH BOARD BOARS BOAST BOATS BOBAS BOBBY BODED BODES BODGE BOGEY BOGGY BOGIE BOGUS
+BOILS BOING BOLAS BOLES BOLLS BOLTS BOLUS BOMBS BONDS BONED BONES BONGO BONGS BONKS BONNY BONUS BOOED
 BOOKS BOOMS BOONS BOORS BOOST BOOTH BOOTS BOOTY BOOZE BOOZY BORAX BORED BORER BORES BORIC BORNE
-BORON BOSOM BOSSY BOSUN BOTCH BOTHY BOUGH BOUND BOUTS BOWED BOWER BOWLS BOXED BOXER BOXES BOZOS
+BORON BOSOM BOSSY BOSUN BOTCH BOTHY BOUGH BOUND BOUTS BOWED BOWEL BOWER BOWLS BOXED BOXER BOXES BOZOS
 BRACE BRACT BRADS BRAES BRAGS BRAID BRAIN BRAKE BRAND BRANS BRASH BRASS BRATS BRAVE BRAVO BRAWL
 BRAWN BRAYS BREAD BREAK BREAM BREED BREVE BREWS BRIAR BRIBE BRICK BRIDE BRIEF BRIER BRIGS BRIMS
 BRINE BRING BRINK BRINY BRISK BROAD BROIL BROKE BROOD BROOK BROOM BROTH BROWN BROWS BRUIN BRUNT
@@ -190,7 +190,7 @@ BYLAW BYRES BYTES BYWAY CABAL CABBY CABIN CABLE CACAO CACHE CACTI CADDY CADET CA
 CAGED CAGES CAGEY CAIRN CAKED CAKES CALKS CALLA CALLS CALMS CALVE CALYX CAMEL CAMEO CAMPS CAMPY
 CANAL CANDY CANED CANER CANES CANNY CANOE CANON CANST CANTO CAPER CAPES CAPON CARAT CARBS CARDS
 CARED CARER CARES CARET CARGO CAROB CAROL CARPS CARRY CARTE CARTS CARVE CASED CASES CASKS CASTE
-CASTS CATCH CATER CATTY CAULK CAUSE CAVED CAVES CAVIL CAWED CEASE CEDAR CEDED CEDES CELLO CELLS
+CASTS CATCH CATER CATTY CAULK CAUSE CAVED CAVES CAVIL CAWED CEASE CEDAR CEDED CEDES CELEB CELLO CELLS
 CENTS CHAFE CHAFF CHAIN CHAIR CHALK CHAMP CHANT CHAOS CHAPS CHARD CHARM CHARS CHART CHARY CHASE
 CHASM CHATS CHEAP CHEAT CHECK CHEEK CHEEP CHEER CHEFS CHERT CHESS CHEST CHEWS CHEWY CHICK CHIDE
 CHIEF CHILD CHILI CHILL CHIME CHIMP CHINA CHINO CHINS CHIPS CHIRP CHITS CHIVE CHOCK CHOIR
@@ -199,24 +199,24 @@ CHUTE CIDER CIGAR CILIA CINCH CIRCA CITED CITES CIVET CIVIC CIVIL CLACK CLAIM CL
 CLANK CLANS CLAPS CLASH CLASP CLASS CLAWS CLAYS CLEAN CLEAR CLEAT CLEFS CLEFT CLERK CLICK CLIFF
 CLIMB CLIME CLING CLINK CLIPS CLOAK CLOCK CLODS CLOGS CLONE CLONK CLOPS CLOSE CLOTH CLOTS CLOUD
 CLOUT CLOVE CLOWN CLOYS CLUBS CLUCK CLUED CLUES CLUMP CLUNG CLUNK COACH COALS COAST COATI COATS
-COBRA COCCI COCKS COCKY COCOA CODAS CODED CODER CODES CODEX CODON COEDS COILS COINS COKES COLAS
+COBRA COCCI COCKS COCKY COCOA CODAS CODED CODER CODES CODEX CODON COEDS COILS COINS COKES COLAS COLDS
 COLIC COLON COLOR COLTS COMAS COMBO COMBS COMER COMES COMET COMFY COMIC COMMA CONCH CONDO CONED
 CONES CONGA CONIC CONKS COOED COOKS COOLS COOPS COOTS COPED COPES COPSE CORAL CORDS CORED CORES
 CORGI CORKS CORMS CORNS CORNY CORPS COSTS COTES COUCH COUGH COULD COUNT COUPE COUPS COURT COVEN
-COVER COVES COVET COVEY COWED COWER COXED COXES COYER COYLY COYPU CRABS CRACK CRAFT CRAGS CRAIC
+COVER COVES COVET COVEY COWED COWER COWLS COXED COXES COYER COYLY COYPU CRABS CRACK CRAFT CRAGS CRAIC
 CRAKE CRAMP CRAMS CRANE CRANK CRASH CRASS CRATE CRAVE CRAWL CRAWS CRAZE CRAZY CREAK CREAM CREDO
 CREDS CREED CREEK CREEL CREEP CREMA CREPE CREPT CRESS CREST CREWS CRIBS CRICK CRIED CRIER CRIES
 CRIME CRIMP CRISP CROAK CROCK CROFT CRONE CRONY CROOK CROON CROPS CRORE CROSS CROUP CROWD CROWN
 CROWS CRUDE CRUEL CRUET CRUMB CRUMP CRUSH CRUST CRYPT CUBBY CUBED CUBES CUBIC CUBIT CUFFS CUING
-CULLS CULTS CUMIN CUPID CURBS CURDS CURED CURES CURIE CURIO CURLS CURLY CURRY CURSE CURST CURVE
+CULLS CULTS CUMIN CUPID CUPPA CURBS CURDS CURED CURES CURIE CURIO CURLS CURLY CURRY CURSE CURST CURVE
 CURVY CUSHY CUSPS CUTER CUTEY CUTIE CYBER CYCLE CYNIC CYSTS CZARS DACES DACHA DADDY DADOS DAFFY
 DAILY DAIRY DAISY DALES DALLY DAMES DAMNS DAMPS DANCE DANDY DARED DARES DARNS DARTS DATED DATER
-DATES DATUM DAUBS DAUNT DAVIT DAWNS DAZED DAZES DEALS DEALT DEANS DEARY DEATH DEBAR DEBIT DEBTS
+DATES DATUM DAUBS DAUNT DAVIT DAWNS DAZED DAZES DEALS DEALT DEANS DEARS DEARY DEATH DEBAR DEBIT DEBTS
 DEBUG DEBUT DECAF DECAL DECAY DECKS DECOR DECOY DECRY DEEDS DEEMS DEEPS DEFER DEFOG DEICE DEIFY
 DEIGN DEIST DEITY DELAY DELFT DELIS DELLS DELTA DELVE DEMIS DEMOB DEMON DEMOS DEMUR DENIM DENSE
-DENTS DEPOT DEPTH DERBY DESKS DETER DEUCE DEVIL DHOTI DHOWS DIALS DIARY DICED DICER DICES DICEY
+DENTS DEPOT DEPTH DERBY DESKS DETER DETOX DEUCE DEVIL DHOTI DHOWS DIALS DIARY DICED DICER DICES DICEY
 DICTA DIETS DIGIT DIKES DILLS DILLY DIMER DIMES DIMLY DINAR DINED DINER DINES DINGO DINGS DINGY
-DINKY DINOS DIODE DIPPY DIRER DIRGE DIRKS DIRTY DISCO DISCS DISHY DISKS DITCH DITTO DITTY DIVAN
+DINKY DINOS DIODE DIPPY DIRER DIRGE DIRKS DIRTY DISCO DISCS DISHY DISKS DITCH DITTO DITTY DITZY DIVAN
 DIVAS DIVED DIVER DIVES DIVOT DIVVY DIZZY DOCKS DODGE DODGY DODOS DOERS DOFFS DOGES DOGGY DOGIE
 DOGMA DOILY DOING DOJOS DOLED DOLES DOLLS DOLLY DOLTS DOMED DOMES DONOR DONUT DOOMS DOORS DOOZY
 DOPED DOPER DOPES DOPEY DORKS DORKY DORMS DOSED DOSES DOTED DOTER DOTES DOTTY DOUBT DOUGH DOUSE
@@ -226,24 +226,24 @@ DRIES DRIFT DRILL DRILY DRINK DRIPS DRIVE DROID DROLL DRONE DROOL DROOP DROPS DR
 DRUBS DRUGS DRUID DRUMS DRUNK DRUPE DRYAD DRYER DRYLY DUCAL DUCAT DUCHY DUCKS DUCKY DUCTS DUDES
 DUELS DUETS DUKES DULLS DULLY DUMMY DUMPS DUMPY DUNCE DUNES DUNKS DUNNO DUOMO DUPED DUPES DUPLE
 DURUM DUSKY DUSTS DUSTY DUVET DWARF DWELL DWELT DYADS DYERS DYING EAGER EAGLE EARED EARLS EARLY
-EARNS EARNT EARTH EASED EASEL EASES EATEN EATER EAVES EBBED EBONY ECLAT EDEMA EDGED EDGER EDGES
+EARNS EARNT EARTH EASED EASEL EASES EATEN EATER EAVES EBBED EBONY EBOOK ECLAT EDEMA EDGED EDGER EDGES
 EDICT EDIFY EDITS EDUCE EERIE EGGED EGRET EIDER EIGHT EJECT EKING ELAND ELATE ELBOW ELDER ELECT
 ELEGY ELFIN ELIDE ELITE ELOPE ELUDE ELVEN ELVER ELVES EMAIL EMBED EMBER EMCEE EMEND EMERY EMIRS
 EMITS EMOJI EMOTE EMPTY ENACT ENDED ENDER ENDOW ENEMA ENEMY ENJOY ENNUI ENROL ENSUE ENTER ENTRY
 ENVOY EPEES EPICS EPOCH EPOXY EQUAL EQUIP ERASE ERECT ERGOT ERODE ERRED ERROR ERUPT ESSAY ESTER
-ETHER ETHIC ETHOS ETHYL EUROS EVADE EVENS EVENT EVERY EVICT EVILS EVOKE EXACT EXALT EXAMS EXCEL
+ETHER ETHIC ETHOS ETHYL EUROS EVADE EVENS EVENT EVERY EVICT EVILS EVOKE EWERS EXACT EXALT EXAMS EXCEL
 EXECS EXERT EXILE EXIST EXITS EXPEL EXPOS EXTOL EXTRA EXUDE EXULT EYING EYRIE FABLE FACED FACES
 FACET FACTS FADED FADES FAERY FAILS FAINT FAIRS FAIRY FAITH FAKED FAKER FAKES FAKIR FALLS FALSE
 FAMED FAMES FANCY FANGS FARCE FARED FARES FARMS FARRO FASTS FATAL FATED FATES FATTY FAULT FAUNA
-FAUNS FAVOR FAWNS FAXED FAXES FAYRE FAZED FAZES FEARS FEAST FEATS FECAL FEEDS FEELS FEIGN FEINT
-FELLS FELON FEMUR FENCE FENDS FERAL FERNS FERNY FERRY FESTS FETAL FETAS FETCH FETED FETES FETID
-FETUS FEUDS FEVER FEWER FIATS FIBER FIBRE FICHE FICHU FIEFS FIELD FIEND FIERY FIFES FIFTH FIFTY
+FAUNS FAVES FAVOR FAWNS FAXED FAXES FAYRE FAZED FAZES FEARS FEAST FEATS FECAL FEEDS FEELS FEIGN FEINT
+FELLS FELON FELTS FEMUR FENCE FENDS FERAL FERNS FERNY FERRY FESTS FETAL FETAS FETCH FETED FETES FETID
+FETUS FEUDS FEVER FEWER FEZES FIATS FIBER FIBRE FICHE FICHU FIEFS FIELD FIEND FIERY FIFES FIFTH FIFTY
 FIGHT FILCH FILED FILER FILES FILET FILLS FILLY FILMS FILMY FILTH FINAL FINCH FINDS FINED FINER
 FINES FINIS FINKS FINNY FIRED FIRES FIRMS FIRST FIRTH FISHY FISTS FITLY FIVER FIVES FIXED FIXER
 FIXES FIZZY FJORD FLACK FLAGS FLAIL FLAIR FLAKE FLAKY FLAME FLANK FLANS FLAPS FLARE FLASH FLASK
 FLATS FLAWS FLAYS FLEAS FLECK FLEES FLEET FLESH FLICK FLIER FLIES FLING FLINT FLIPS FLIRT FLITS
 FLOAT FLOCK FLOES FLOGS FLOOD FLOOR FLOPS FLORA FLOSS FLOUR FLOUT FLOWN FLOWS FLUBS FLUES FLUFF
-FLUID FLUKE FLUME FLUNG FLUNK FLUSH FLUTE FLYER FOALS FOAMS FOAMY FOCAL FOCUS FOGGY FOILS FOIST
+FLUID FLUKE FLUME FLUNG FLUNK FLUSH FLUTE FLYBY FLYER FOALS FOAMS FOAMY FOCAL FOCUS FOGEY FOGGY FOILS FOIST
 FOLDS FOLIO FOLKS FOLLY FONTS FOODS FOOLS FOOTS FORAY FORCE FORDS FOREX FORGE FORGO FORKS FORMS
 FORTE FORTH FORTS FORTY FORUM FOULS FOUND FOUNT FOURS FOVEA FOWLS FOXED FOXES FOYER FRAGS FRAIL
 FRAME FRANC FRANK FRATS FRAUD FRAYS FREAK FREED FREER FREES FRESH FRETS FRIAR FRIED FRIER FRIES
@@ -271,7 +271,7 @@ HEALS HEAPS HEARD HEARS HEART HEATH HEATS HEAVE HEAVY HEDGE HEEDS HEELS HEFTS HE
 HELIX HELLO HELMS HELOT HELPS HEMPS HENCE HENNA HERBS HERBY HERDS HERON HERTZ HEWED HEWER HEXED
 HEXES HICKS HIDER HIDES HIGHS HIKED HIKER HIKES HILLS HILLY HILTS HINDS HINGE HINKY HINTS HIPPO
 HIPPY HIRED HIRER HIRES HITCH HIVED HIVES HOAGY HOARD HOARY HOBBY HOBOS HOCKS HOIST HOKEY HOKUM
-HOLDS HOLED HOLES HOLLY HOMED HOMER HOMES HOMEY HONED HONES HONEY HONKS HONOR HOOCH HOODS HOOEY
+HOLDS HOLED HOLES HOLLY HOMED HOMER HOMES HOMEY HONED HONES HONEY HONKS HONOR HOOCH HOODS HOODY HOOEY
 HOOFS HOOKS HOOKY HOOPS HOOTS HOPED HOPER HOPES HOPPY HORDE HORNS HORSE HORSY HOSED HOSES HOSTS
 HOTEL HOTLY HOUND HOURS HOUSE HOVEL HOVER HOWDY HOWLS HUBBY HUFFS HUFFY HUGER HUING HULKS HULLO
 HULLS HUMAN HUMID HUMOR HUMPH HUMPS HUMUS HUNCH HUNKS HUNKY HUNTS HURLS HURRY HURTS HUSKS HUSKY
@@ -283,7 +283,7 @@ ISSUE ITCHY ITEMS IVIED IVIES IVORY IXNAY JABOT JACKS JADED JADES JAILS JAMBS JA
 JAZZY JEANS JEEPS JEERS JELLS JELLY JEMMY JERKS JERKY JESTS JETTY JEWEL JIBED JIBES JIFFY JILTS
 JINNI JIVED JIVES JOCKS JOINS JOINT JOIST JOKED JOKER JOKES JOKEY JOLLY JOLTS JOULE JOUST JOWLS
 JOWLY JUDGE JUDOS JUICE JUICY JULEP JUMBO JUMPS JUMPY JUNKS JUNTA JUROR JUTES KABOB KALES KANJI
-KAPOK KAPPA KAPUT KARAT KARMA KAYAK KAZOO KEBAB KEELS KEENS KEEPS KEFIR KELPS KEMPT KENDO KERBS
+KAPOK KAPPA KAPUT KARAT KARMA KARTS KAYAK KAZOO KEBAB KEELS KEENS KEEPS KEFIR KELPS KEMPT KENDO KERBS
 KETCH KEYED KHAKI KICKS KIDDO KIDDY KILLS KILNS KILOS KILTS KINDA KINDS KINGS KINKS KINKY KIOSK
 KITED KITES KITTY KIWIS KLUTZ KNACK KNAVE KNEAD KNEED KNEEL KNEES KNELL KNELT KNIFE KNITS KNOBS
 KNOCK KNOLL KNOTS KNOWN KNOWS KNURL KOALA KOANS KOOKS KOOKY KORMA KRAAL KRILL KRONA KRONE KUDOS
@@ -296,19 +296,19 @@ LEMUR LENDS LENTO LEPER LEVEE LEVEL LEVER LIANA LIARS LIBEL LICKS LIDOS LIEGE LI
 LIGHT LIKED LIKEN LIKES LILAC LILTS LIMBO LIMBS LIMES LIMEY LIMIT LIMNS LIMOS LIMPS LINED LINEN
 LINER LINES LINGO LINKS LINTS LINTY LIONS LIPID LIPPY LISLE LISPS LISTS LITER LITHE LITHO LITRE
 LIVED LIVEN LIVER LIVES LIVID LLAMA LOADS LOAFS LOAMS LOAMY LOANS LOATH LOBBY LOBED LOBES LOCAL
-LOCHS LOCKS LOCUM LOCUS LODES LODGE LOESS LOFTS LOFTY LOGES LOGIC LOGIN LOGOS LOINS LOLLS LOLLY
+LOCHS LOCKS LOCUM LOCUS LODES LODGE LOESS LOFTS LOFTY LOGES LOGIC LOGIN LOGON LOGOS LOINS LOLLS LOLLY
 LONER LONGS LOOFA LOOKS LOOMS LOONS LOONY LOOPS LOOPY LOOSE LOOTS LOPED LOPER LOPES LORDS LORIS
 LORRY LOSER LOSES LOTTO LOTUS LOUPE LOUSE LOUSY LOUTS LOVED LOVER LOVES LOWED LOWER LOWLY LOYAL
 LUAUS LUBED LUBES LUCID LUCKS LUCKY LUCRE LUFFS LUGES LULLS LUMEN LUMPS LUMPY LUNAR LUNCH LUNGE
 LUNGS LUPIN LUPUS LURCH LURED LURES LUREX LURID LURKS LUSTS LUSTY LUTES LYCRA LYING LYMPH LYRES
 LYRIC MACAW MACES MACHO MACRO MADAM MADLY MAFIA MAGES MAGIC MAGMA MAGUS MAIDS MAILS MAIMS MAINS
-MAIZE MAJOR MAKER MAKES MALES MALLS MALTS MALTY MAMAS MAMBA MAMBO MAMMA MANED MANES MANGE MANGO
+MAIZE MAJOR MAKER MAKES MALES MALLS MALTS MALTY MAMAS MAMBA MAMBO MAMMA MANED MANES MANGA MANGE MANGO
 MANGY MANIA MANIC MANLY MANNA MANOR MANSE MANTA MAPLE MARCH MARES MARGE MARKS MARLS MARRY MARSH
 MARTS MASER MASKS MASON MASTS MATCH MATED MATER MATES MATEY MATHS MATTE MATZO MAULS MAUVE MAVEN
 MAXED MAXES MAXIM MAYBE MAYOR MAZES MEADS MEALS MEALY MEANS MEANT MEANY MEATS MEATY MECCA MEDAL
 MEDIA MEDIC MEETS MELDS MELEE MELON MELTS MEMES MEMOS MENDS MENUS MEOWS MERCY MERER MERGE MERIT
-MERRY MESAS MESON MESSY METAL METED METER METES METRE METRO MEWED MEWLS MICAS MICRO MIDGE MIDST
-MIENS MIFFS MIGHT MILER MILES MILKS MILKY MILLS MIMED MIMEO MIMES MIMIC MINCE MINDS MINED MINER
+MERRY MESAS MESON MESSY METAL METED METER METES METRE METRO MEWED MEWLS MIAOW MICAS MICRO MIDGE MIDST
+MIENS MIFFS MIGHT MIKES MILER MILES MILKS MILKY MILLS MIMED MIMEO MIMES MIMIC MINCE MINDS MINED MINER
 MINES MINIM MINIS MINKE MINKS MINOR MINTS MINTY MINUS MIRED MIRES MIRIN MIRTH MISER MISOS MISSY
 MISTS MISTY MITER MITES MITRE MITTS MIXED MIXER MIXES MIXUP MOANS MOATS MOCHA MOCHI MOCKS MODAL
 MODEL MODEM MODES MOGGY MOGUL MOIRE MOIST MOJOS MOLAR MOLDS MOLDY MOLES MOLTS MOMMA MOMMY MONEY
@@ -316,8 +316,8 @@ MONKS MONTH MOOCH MOODS MOODY MOOED MOOLA MOONS MOONY MOORS MOOSE MOOTS MOPED MO
 MORAL MORAY MOREL MORES MORPH MOSEY MOSSY MOTEL MOTES MOTET MOTHS MOTIF MOTOR MOTTO MOULD MOULT
 MOUND MOUNT MOURN MOUSE MOUSY MOUTH MOVED MOVER MOVES MOVIE MOWED MOWER MUCKS MUCKY MUCUS MUDDY
 MUFFS MUFTI MUGGY MULCH MULES MULLS MUMMY MUMPS MUNCH MUONS MURAL MURKY MUSED MUSER MUSES MUSHY
-MUSIC MUSKS MUSKY MUSTS MUSTY MUTED MUTER MUTES MUTTS MUZZY MYRRH MYTHS NABOB NACHO NACRE NADIR
-NAIAD NAILS NAIVE NAKED NAMED NAMER NAMES NANNY NAPES NAPPY NARES NARKS NASAL NASTY NATAL NATTY
+MUSIC MUSKS MUSKY MUSTS MUSTY MUTED MUTER MUTES MUTTS MUZZY MYRRH MYTHS NAANS NABOB NACHO NACRE NADIR
+NAIAD NAILS NAIVE NAKED NAMED NAMER NAMES NANNA NANNY NAPES NAPPY NARES NARKS NASAL NASTY NATAL NATTY
 NAVAL NAVEL NAVES NAVVY NEARS NEATH NECKS NEEDS NEEDY NEIGH NEONS NERDS NERDY NERVE NERVY NESTS
 NEVER NEWEL NEWER NEWLY NEWSY NEWTS NEXUS NICER NICHE NICKS NIECE NIFTY NIGHT NINES NINJA NINNY
 NINTH NIPPY NITER NITRE NITRO NITTY NIXED NIXES NOBLE NOBLY NODAL NODES NOELS NOHOW NOIRS NOISE
@@ -327,7 +327,7 @@ OASTS OATEN OATER OATHS OBESE OBEYS OBOES OCCUR OCEAN OCHER OCHRE OCTAL OCTET OD
 ODORS ODOUR OFFAL OFFER OFTEN OGLED OGLER OGLES OGRES OILED OILER OINKS OKAPI OKAYS OKRAS OLDEN
 OLDER OLDIE OLIVE OMBRE OMEGA OMENS OMITS ONION ONSET OOHED OOMPH OOZED OOZES OPALS OPENS OPERA
 OPINE OPIUM OPTED OPTIC ORALS ORATE ORBIT ORCAS ORDER OREAD ORGAN ORIEL OSIER OTHER OTTER OUGHT
-OUNCE OUSEL OUSTS OUTDO OUTED OUTER OUTGO OUTRE OUTTA OUZEL OUZOS OVALS OVARY OVATE OVENS OVERT
+OUNCE OUSEL OUSTS OUTDO OUTED OUTER OUTGO OUTRE OUTTA OUZEL OUZOS OVALS OVARY OVATE OVENS OVERS OVERT
 OVINE OVOID OVULE OWING OWLET OWNED OWNER OXBOW OXIDE OZONE PACED PACER PACES PACKS PACTS PADDY
 PADRE PAEAN PAGAN PAGED PAGER PAGES PAILS PAINS PAINT PAIRS PALED PALER PALES PALLS PALLY PALMS
 PALMY PALSY PAMPA PANDA PANEL PANES PANGS PANIC PANKO PANSY PANTO PANTS PAPAL PAPAS PAPER PARCH
@@ -338,7 +338,7 @@ PEKOE PELTS PENAL PENCE PENNE PENNY PEONS PEONY PEPPY PERCH PERIL PERKS PERKY PE
 PESOS PESTO PESTS PETAL PETIT PETTY PEWEE PHASE PHIAL PHLOX PHONE PHONY PHOTO PIANO PICAS PICKS
 PICKY PICOT PIECE PIERS PIETY PIGGY PIKER PIKES PILAF PILAU PILED PILES PILLS PILOT PINCH PINED
 PINES PINEY PINGS PINKS PINKY PINNY PINTO PINTS PINUP PIOUS PIPED PIPER PIPES PIPIT PIQUE PISTE
-PITAS PITCH PITHS PITHY PITON PIVOT PIXEL PIXIE PIZZA PLACE PLAID PLAIN PLAIT PLANE PLANK PLANS
+PITAS PITCH PITHS PITHY PITON PITTA PIVOT PIXEL PIXIE PIZZA PLACE PLAID PLAIN PLAIT PLANE PLANK PLANS
 PLANT PLASH PLATE PLAYS PLAZA PLEAD PLEAS PLEAT PLIED PLIER PLIES PLINK PLODS PLONK PLOPS PLOTS
 PLOWS PLOYS PLUCK PLUGS PLUMB PLUME PLUMP PLUMS PLUNK PLUSH POACH PODGY POEMS POESY POETS POINT
 POISE POKED POKER POKES POKEY POLAR POLED POLES POLIO POLKA POLLS POLOS POLYP POMPS PONDS POOCH
@@ -359,7 +359,7 @@ REDOX REDYE REEDS REEDY REEFS REEKS REELS REEVE REFED REFER REFIT REFRY REGAL RE
 REINS RELAX RELAY RELET RELIC RELIT REMAP REMIT REMIX RENAL RENDS RENEW RENTS REPAY REPEL REPIN
 REPLY REPOS REPOT RERAN RERIG RERUN RESAW RESET RESEW RESIN RESIT RESOW RESTS RETAG RETCH RETIE
 RETRO RETRY REUSE REVEL REVET REVUE REWED REWET REWON RHEAS RHEUM RHINO RHYME RIALS RICER RICES
-RICIN RIDER RIDES RIDGE RIDGY RIFLE RIFTS RIGHT RIGID RIGOR RILED RILES RILLS RIMED RIMES RINDS
+RICIN RIDER RIDES RIDGE RIDGY RIFFS RIFLE RIFTS RIGHT RIGID RIGOR RILED RILES RILLS RIMED RIMES RINDS
 RINGS RINKS RINSE RIOTS RIPEN RIPER RISEN RISER RISES RISKS RISKY RITES RITZY RIVAL RIVER RIVET
 ROACH ROADS ROAMS ROANS ROARS ROAST ROBED ROBES ROBIN ROBOT ROCKS ROCKY RODEO ROGUE ROILS ROLES
 ROLLS ROMPS RONDO ROODS ROOFS ROOKS ROOMS ROOMY ROOST ROOTS ROOTY ROPED ROPER ROPES ROPEY ROSES
@@ -381,7 +381,7 @@ SHINE SHINS SHINY SHIPS SHIRE SHIRK SHIRT SHOAL SHOCK SHOED SHOES SHOJI SHONE SH
 SHOPS SHORE SHORN SHORT SHOTS SHOUT SHOVE SHOWN SHOWS SHOWY SHRED SHREW SHRUB SHRUG SHUCK SHUNS
 SHUNT SHUSH SHUTS SHYER SHYLY SIBYL SIDED SIDES SIDLE SIEGE SIEVE SIFTS SIGHS SIGHT SIGIL SIGMA
 SIGNS SILKS SILKY SILLS SILLY SILOS SILTS SILTY SINCE SINES SINEW SINGE SINGS SINKS SINUS SIRED
-SIREN SIRES SISAL SITAR SITED SITES SIXTH SIXTY SIZED SIZER SIZES SKATE SKEET SKEIN SKEWS SKIDS
+SIREN SIRES SISAL SITAR SITED SITES SITUP SIXES SIXTH SIXTY SIZED SIZER SIZES SKATE SKEET SKEIN SKEWS SKIDS
 SKIED SKIER SKIES SKIFF SKILL SKIMP SKIMS SKINK SKINS SKIPS SKIRT SKITS SKIVE SKULK SKULL SKUNK
 SLABS SLACK SLAIN SLAKE SLAMS SLANG SLANT SLAPS SLASH SLATE SLATS SLAVE SLAWS SLAYS SLEDS SLEEK
 SLEEP SLEET SLEPT SLEWS SLICE SLICK SLIDE SLIER SLIME SLIMS SLIMY SLING SLINK SLIPS SLITS SLOBS
@@ -398,10 +398,10 @@ SPLAY SPLIT SPOIL SPOKE SPOOF SPOOK SPOOL SPOON SPOOR SPORE SPORT SPOTS SPOUT SP
 SPRIG SPUDS SPURN SPURS SPURT SQUAB SQUAD SQUAT SQUIB SQUID STABS STACK STAFF STAGE STAGS STAGY
 STAID STAIN STAIR STAKE STALE STALK STALL STAMP STAND STANK STAPH STARE STARK STARS START STASH
 STATE STATS STAVE STAYS STEAD STEAK STEAL STEAM STEED STEEL STEEP STEER STEIN STELE STEMS STENO
-STENT STEPS STERN STEWS STICK STIES STILE STILL STILT STING STINK STINT STIRS STOAT STOCK STOIC
+STENT STEPS STERN STEWS STICK STIES STIFF STILE STILL STILT STING STINK STINT STIRS STOAT STOCK STOIC
 STOKE STOLE STOMA STOMP STONE STONY STOOD STOOL STOOP STOPS STORE STORK STORM STORY STOUT STOVE
 STOWS STRAP STRAW STRAY STREP STREW STRIP STROP STRUM STRUT STUBS STUCK STUDS STUDY STUFF STUMP
-STUNG STUNK STUNS STUNT STUPA STYLE SUAVE SUCKS SUDSY SUEDE SUGAR SUING SUITE SUITS SULKS SULKY
+STUNG STUNK STUNS STUNT STUPA STYES STYLE SUAVE SUCKS SUDSY SUEDE SUGAR SUING SUITE SUITS SULKS SULKY
 SULLY SUMAC SUMOS SUMPS SUNNY SUNUP SUPER SURER SURFS SURGE SURLY SUSHI SWABS SWAIN SWALE SWAMI
 SWAMP SWANK SWANS SWAPS SWARD SWARM SWATH SWATS SWAYS SWEAR SWEAT SWEDE SWEEP SWEET SWELL SWEPT
 SWIFT SWIGS SWILL SWIMS SWINE SWING SWIPE SWIRL SWISH SWOON SWOOP SWORD SWORE SWORN SWOTS SWUNG
@@ -413,7 +413,7 @@ TAXON TEACH TEAKS TEALS TEAMS TEARS TEARY TEASE TEATS TECHS TECHY TEDDY TEEMS TE
 TELCO TELEX TELLS TELLY TEMPI TEMPO TEMPS TEMPT TENDS TENET TENON TENOR TENSE TENTH TENTS TEPEE
 TEPID TERMS TERNS TERRA TERRY TERSE TESTS TESTY TEXTS THANE THANK THAWS THEFT THEIR THEME THERE
 THESE THETA THICK THIEF THIGH THINE THING THINK THINS THIRD THONG THORN THOSE THREE THREW THRIP
-THROB THROE THROW THRUM THUDS THUMB THUMP THUNK THYME TIARA TIBIA TICKS TIDAL TIDED TIDES TIERS
+THROB THROE THROW THRUM THUDS THUGS THUMB THUMP THUNK THYME TIARA TIBIA TICKS TIDAL TIDED TIDES TIERS
 TIFFS TIGER TIGHT TIKIS TILDE TILED TILER TILES TILLS TILTH TILTS TIMED TIMER TIMES TIMID TINEA
 TINED TINES TINGE TINNY TINTS TIPSY TIRED TIRES TIROS TITAN TITER TITHE TITLE TITRE TIZZY TOADS
 TOADY TOAST TOCKS TODAY TODDY TOFUS TOGAS TOILE TOILS TOKEN TOKES TOLLS TOMBS TOMES TONAL TONED
@@ -425,13 +425,13 @@ TRILL TRIMS TRINE TRIOS TRIPE TRIPS TRITE TROLL TROMP TROOP TROPE TROTH TROTS TR
 TRUCK TRUER TRUGS TRULY TRUMP TRUNK TRUSS TRUST TRUTH TRYST TSARS TUBAL TUBAS TUBBY TUBED TUBER
 TUBES TUCKS TUFTS TULIP TUMID TUMMY TUMOR TUNAS TUNED TUNER TUNES TUNIC TUPLE TURBO TURFS TURNS
 TUSKS TUTEE TUTOR TUTUS TUXES TWAIN TWANG TWEAK TWEED TWEEN TWEET TWERP TWICE TWIGS TWILL TWINE
-TWINS TWIRL TWIST TWITS TWIXT TYING TYKES TYPED TYPES TYPOS TYRES TYROS UDDER ULCER ULNAE ULNAR
+TWINS TWIRL TWIST TWITS TWIXT TYING TYKES TYPED TYPES TYPOS TYRES TYROS TZARS UDDER ULCER ULNAE ULNAR
 ULTRA UMAMI UMBEL UMBER UMBRA UNARM UNBAR UNBOX UNCAP UNCLE UNCUT UNDER UNDID UNDUE UNFED UNFIT
 UNFIX UNHIP UNIFY UNION UNITE UNITS UNITY UNJAM UNLIT UNMAN UNMET UNPEG UNPIN UNRIG UNSAY UNSET
 UNTAG UNTIE UNTIL UNWED UNZIP UPEND UPPED UPPER UPSET URBAN URGED URGER URGES URINE USAGE USERS
 USHER USING USUAL USURP USURY UTERI UTTER UVULA VAGUE VALES VALET VALID VALOR VALUE VALVE VAMPS
 VANED VANES VAPED VAPES VAPID VAPOR VASES VAULT VAUNT VEERS VEGAN VEILS VEINS VEINY VELAR VELDT
-VENAL VENOM VENTS VENUE VERBS VERGE VERSE VERSO VERVE VESTS VETCH VEXED VEXES VIALS VIAND VIBES
+VENAL VENDS VENOM VENTS VENUE VERBS VERGE VERSE VERSO VERVE VESTS VETCH VEXED VEXES VIALS VIAND VIBES
 VICAR VICES VICHY VIDEO VIEWS VIGIL VIGOR VILER VILLA VINCA VINES VINYL VIOLA VIOLS VIPER VIRAL
 VIREO VIRUS VISAS VISES VISIT VISOR VISTA VITAE VITAL VITAS VIVID VIXEN VLOGS VOCAB VOCAL VODKA
 VOGUE VOICE VOIDS VOILA VOILE VOLES VOLTS VOMIT VOTED VOTER VOTES VOUCH VOWED VOWEL VYING WACKY
@@ -440,24 +440,24 @@ WAKED WAKEN WAKES WALKS WALLS WALTZ WANDS WANED WANES WANLY WANNA WANTS WARDS WA
 WARPS WARTS WARTY WASHY WASPS WASPY WASTE WATCH WATER WATTS WAVED WAVER WAVES WAXED WAXEN WAXER
 WAXES WEALS WEANS WEARS WEARY WEAVE WEDGE WEEDS WEEDY WEEKS WEENY WEEPS WEEPY WEFTS WEIGH WEIRD
 WEIRS WELDS WELLS WELLY WELTS WENCH WENDS WHACK WHALE WHAMS WHARF WHEAL WHEAT WHEEL WHELK WHELM
-WHELP WHERE WHETS WHICH WHIFF WHILE WHIMS WHINE WHIPS WHIRL WHIRR WHIRS WHISH WHISK WHIST WHITE
-WHIZZ WHOLE WHOOP WHORL WHOSE WHOSO WHUMP WICKS WIDEN WIDER WIDOW WIDTH WIELD WIGHT WILDS WILED
+WHELP WHERE WHETS WHICH WHIFF WHILE WHIMS WHINE WHINY WHIPS WHIRL WHIRR WHIRS WHISH WHISK WHIST WHITE
+WHIZZ WHOLE WHOOP WHORL WHOSE WHOSO WHUMP WICKS WIDEN WIDER WIDOW WIDTH WIELD WIGHT WIKIS WILDS WILED
 WILES WILLS WILTS WIMPS WIMPY WINCE WINCH WINDS WINDY WINED WINES WINGS WINKS WINOS WIPED WIPER
 WIPES WIRED WIRES WISER WISPS WISPY WITCH WITTY WIVES WODGE WOKEN WOLDS WOLFS WOMAN WOMBS WOMEN
 WONKY WONTS WOODS WOODY WOOED WOOER WOOFS WOOLS WOOLY WOOZY WORDS WORDY WORKS WORLD WORMS WORMY
 WORRY WORSE WORST WORTH WORTS WOULD WOUND WOVEN WOWED WRACK WRAPS WRATH WREAK WRECK WRENS WREST
 WRIER WRING WRIST WRITE WRITS WRONG WROTE WRUNG WRYLY WURST XENON XYLEM YACHT YAHOO YANKS YAPPY
 YARDS YARNS YAWED YAWLS YAWNS YAWPS YEARN YEARS YEAST YELLS YELPS YENTA YESES YETIS YIELD YIKES
-YODEL YOGAS YOGIS YOKED YOKEL YOKES YOLKS YOUNG YOURS YOUTH YOWLS YUCCA YUCKY YULES YUMMY YURTS
+YODEL YOGAS YOGIS YOKED YOKEL YOKES YOLKS YOUNG YOURS YOUTH YOWLS YOYOS YUCCA YUCKY YULES YUMMY YURTS
 ZEALS ZEBRA ZEROS ZESTS ZESTY ZILCH ZINCS ZINES ZINGS ZINGY ZIPPY ZONAL ZONED ZONES ZONKS ZOOMS
 
-ABACUS ABASED ABASES ABATED ABATES ABBEYS ABBOTS ABHORS ABIDED ABIDES ABJECT ABLATE ABLAZE ABLEST
+ABACUS ABASED ABASES ABATED ABATES ABBESS ABBEYS ABBOTS ABHORS ABIDED ABIDES ABJECT ABLATE ABLAZE ABLEST
 ABOARD ABODES ABORTS ABOUND ABRADE ABROAD ABRUPT ABSEIL ABSENT ABSORB ABSURD ABUSED ABUSER ABUSES
 ACACIA ACCEDE ACCENT ACCEPT ACCESS ACCORD ACCOST ACCRUE ACCUSE ACETIC ACHING ACIDIC ACIDLY ACORNS
 ACQUIT ACROSS ACTING ACTION ACTIVE ACTORS ACTUAL ACUITY ACUMEN ACUTER ADAGES ADAGIO ADAPTS ADDEND
 ADDERS ADDICT ADDING ADDLED ADDLES ADDUCE ADEPTS ADHERE ADIEUS ADJOIN ADJURE ADJUST ADMINS ADMIRE
 ADMITS ADOBES ADOPTS ADORED ADORER ADORES ADORNS ADRIFT ADROIT ADSORB ADULTS ADVENT ADVERB ADVERT
-ADVICE ADVISE AERATE AERIAL AFFAIR AFFECT AFFIRM AFFORD AFFRAY AFIELD AFLAME AFLOAT AFRAID AFRESH
+ADVICE ADVISE AERATE AERIAL AFFAIR AFFECT AFFIRM AFFORD AFFRAY AFIELD AFLAME AFLOAT AFRAID AFRESH AGATES
 AGAVES AGEING AGENCY AGENDA AGENTS AGHAST AGLEAM AGREED AGREES AIDING AILING AIMING AIRBAG AIRBED
 AIRIER AIRILY AIRING AIRMAN AIRMEN AIRWAY AISLES AKIMBO ALARMS ALBEIT ALBINO ALBUMS ALCOVE ALDERS
 ALERTS ALIBIS ALIENS ALIGHT ALIGNS ALKALI ALLAYS ALLEGE ALLEYS ALLIED ALLIES ALLOTS ALLOWS ALLOYS
@@ -465,7 +465,7 @@ ALLUDE ALLURE ALMOND ALMOST ALOHAS ALPACA ALPHAS ALPINE ALTARS ALTERS ALUMNA ALU
 AMAZES AMAZON AMBERS AMBLED AMBLES AMBUSH AMENDS AMIDST AMIGOS AMOEBA AMORAL AMOUNT AMPERE AMPLER
 AMULET AMUSED AMUSES ANALOG ANCHOR ANEMIA ANEMIC ANGELS ANGERS ANGINA ANGLED ANGLER ANGLES ANGORA
 ANIMAL ANIMES ANIMUS ANIONS ANISES ANKLES ANKLET ANNALS ANNEAL ANNOYS ANNUAL ANNULS ANODES ANOINT
-ANOMIE ANORAK ANSWER ANTHEM ANTHER ANTLER ANVILS ANYHOW ANYONE ANYWAY AORTAS AORTIC APATHY APEXES
+ANOMIE ANORAK ANSWER ANTHEM ANTHER ANTICS ANTLER ANVILS ANYHOW ANYONE ANYWAY AORTAS AORTIC APATHY APEXES
 APHIDS APIARY APIECE APLOMB APOGEE APPALL APPEAL APPEAR APPEND APPLES APRONS APTEST ARABLE ARBORS
 ARBOUR ARCADE ARCANA ARCANE ARCHED ARCHER ARCHES ARCHLY ARCING ARCTIC ARDENT ARDORS ARDOUR ARENAS
 ARGENT ARGOSY ARGOTS ARGUED ARGUER ARGUES ARGYLE ARIGHT ARISEN ARISES ARMADA ARMFUL ARMIES ARMING
@@ -476,33 +476,33 @@ ASSORT ASSUME ASSURE ASTERN ASTERS ASTHMA ASTRAL ASTRAY ASTUTE ASYLUM ATOLLS ATO
 ATONES ATRIUM ATTACH ATTACK ATTAIN ATTEND ATTEST ATTICS ATTIRE ATTUNE AUBURN AUDIOS AUDITS AUGERS
 AUGURS AUGURY AUGUST AUNTIE AURORA AUTHOR AUTISM AUTUMN AVAILS AVATAR AVENGE AVENUE AVERSE AVERTS
 AVIARY AVIDLY AVOIDS AVOWAL AVOWED AWAITS AWAKED AWAKEN AWAKES AWARDS AWEIGH AWHILE AWNING AWOKEN
-AXIOMS AZALEA AZURES BAAING BABBLE BABIED BABIES BABOON BACKED BACKER BACKUP BACONS BADGED BADGER
-BADGES BAFFLE BAGELS BAGFUL BAGGED BAGGER BAILED BAILEY BAITED BAKERS BAKERY BAKING BALDER BALDLY
+AXIOMS AZALEA AZURES BAAING BABBLE BABIED BABIES BABOON BACKED BACKER BACKUP BACONS BADDIE BADGED BADGER
+BADGES BAFFLE BAGELS BAGFUL BAGGED BAGGER BAILED BAILEY BAITED BAKERS BAKERY BAKING BALDER BALDLY BALEEN
 BALERS BALING BALKED BALLAD BALLED BALLET BALLOT BALSAM BAMBOO BANANA BANDED BANDIT BANGED BANGER
 BANGLE BANISH BANJOS BANKED BANKER BANNED BANNER BANTAM BANTER BANYAN BAOBAB BARBED BARBEL BARBER
 BARELY BAREST BARFED BARFLY BARGED BARGES BARING BARIUM BARKED BARKER BARLEY BARMAN BARMEN BARONS
-BARONY BARQUE BARRED BARREL BARREN BARRIO BARROW BARTER BASALT BASELY BASEST BASHED BASHES BASILS
+BARONY BARQUE BARRED BARREL BARREN BARRIO BARROW BARTER BASALT BASELY BASEST BASHED BASHES BASICS BASILS
 BASING BASINS BASKED BASKET BASSES BASSET BASTED BASTES BATHED BATHER BATHES BATHOS BATING BATONS
 BATTED BATTEN BATTER BATTLE BAUBLE BAWLED BAYING BAYOUS BAZAAR BEACON BEADED BEADLE BEAGLE BEAKED
 BEAKER BEAMED BEANIE BEARDS BEARER BEASTS BEATEN BEATER BEAUTY BEAVER BECALM BECAME BECKON BECOME
 BEDBUG BEDDED BEDECK BEDLAM BEDPAN BEDSIT BEEFED BEEPED BEEPER BEETLE BEFALL BEFELL BEFITS BEFORE
-BEFOUL BEGETS BEGGAR BEGGED BEGINS BEGONE BEHALF BEHAVE BEHEAD BEHELD BEHEST BEHIND BEHOLD BELFRY
+BEFOUL BEGETS BEGGAR BEGGED BEGINS BEGONE BEHALF BEHAVE BEHEAD BEHELD BEHEST BEHIND BEHOLD BEINGS BELFRY
 BELIED BELIEF BELIES BELLED BELLES BELLOW BELONG BELTED BELUGA BEMOAN BEMUSE BENDER BENIGN BENUMB
 BERATE BEREFT BERETS BERTHS BESEEM BESETS BESIDE BESTED BESTIR BESTOW BETAKE BETIDE BETRAY BETTER
 BETTOR BEVELS BEVIES BEWARE BEYOND BEZELS BIASED BIASES BIBLES BICARB BICEPS BICKER BIDDED BIDDEN
-BIDDER BIDETS BIDING BIFFED BIGAMY BIGGER BIGHTS BIGOTS BIGWIG BIJOUS BIKERS BIKING BIKINI BILGES
+BIDDER BIDETS BIDING BIFFED BIGAMY BIGGER BIGGIE BIGHTS BIGOTS BIGWIG BIJOUS BIKERS BIKING BIKINI BILGES
 BILKED BILLED BILLET BILLOW BINARY BINDER BINGED BINGES BINGOS BINNED BIOGAS BIOMES BIONIC BIOPIC
 BIOPSY BIOTIC BIPEDS BIRDIE BIRTHS BISECT BISHOP BISQUE BISTRO BITERS BITING BITMAP BITTEN BITTER
 BLACKS BLADES BLAMED BLAMES BLANCH BLANKS BLARED BLARES BLASTS BLAZED BLAZER BLAZES BLAZON BLEACH
-BLEARY BLEATS BLEEDS BLEEPS BLENCH BLENDS BLIGHT BLIMEY BLIMPS BLINDS BLINKS BLITHE BLOATS BLOCKS
+BLEARY BLEATS BLEEDS BLEEPS BLENCH BLENDS BLIGHT BLIMEY BLIMPS BLINDS BLINKS BLITHE BLOATS BLOBBY BLOCKS
 BLOKES BLONDE BLONDS BLOODS BLOODY BLOOMS BLOTCH BLOUSE BLOWER BLUEST BLUFFS BLUING BLUISH BLUNTS
-BLURBS BLURRY BLURTS BOARDS BOASTS BOATED BOATER BOBBED BOBBIN BOBBLE BOBCAT BODEGA BODICE BODIED
+BLURBS BLURRY BLURTS BOARDS BOASTS BOATED BOATER BOBBED BOBBIN BOBBLE BOBCAT BODEGA BODGED BODGES BODICE BODIED
 BODIES BODILY BODING BODKIN BOFFIN BOGEYS BOGGED BOGGLE BOGIES BOILED BOILER BOLDER BOLDLY BOLERO
 BOLTED BOMBED BOMBER BONBON BONDED BONGOS BONIER BONING BONKED BONNET BONSAI BOOGIE BOOING BOOKED
 BOOKIE BOOMED BOOMER BOOSTS BOOTED BOOTEE BOOTHS BOOTIE BOOZED BOOZER BOOZES BOPPED BORDER BOREAL
 BORERS BORING BORROW BOSOMS BOSSED BOSSES BOSUNS BOTANY BOTHER BOTTLE BOTTOM BOUGHS BOUGHT BOUNCE
-BOUNCY BOUNDS BOUNTY BOVINE BOWERS BOWING BOWLED BOWLER BOWMAN BOWMEN BOXCAR BOXERS BOXING BOYISH
-BRACED BRACER BRACES BRACTS BRAIDS BRAINS BRAISE BRAKED BRAKES BRANCH BRANDS BRANDY BRASSY BRATTY
+BOUNCY BOUNDS BOUNTY BOVINE BOWELS BOWERS BOWING BOWLED BOWLER BOWMAN BOWMEN BOXCAR BOXERS BOXING BOYISH
+BRACED BRACER BRACES BRACTS BRAIDS BRAINS BRAINY BRAISE BRAKED BRAKES BRANCH BRANDS BRANDY BRASSY BRATTY
 BRAVED BRAVER BRAVES BRAVOS BRAWLS BRAWNY BRAYED BRAZEN BREACH BREADS BREAKS BREAMS BREAST BREATH
 BREECH BREEDS BREEZE BREEZY BREVES BREWED BREWER BRIARS BRIBED BRIBES BRICKS BRIDAL BRIDES BRIDGE
 BRIDLE BRIEFS BRIGHT BRINED BRINES BRINGS BRINKS BROACH BROGUE BROILS BROKEN BROKER BROLLY BRONCO
@@ -512,7 +512,7 @@ BUGLED BUGLER BUGLES BUILDS BULBUL BULGED BULGES BULKED BULLET BUMBLE BUMMED BUM
 BUNDLE BUNGED BUNGEE BUNGLE BUNION BUNKED BUNKER BUNTED BUOYED BURBLE BURDEN BUREAU BURGER BURGLE
 BURIAL BURIED BURIES BURLAP BURNED BURNER BURPED BURROS BURROW BURSAR BURSTS BUSBOY BUSHEL BUSHES
 BUSIED BUSIER BUSIES BUSILY BUSKED BUSKER BUSSED BUSTED BUSTER BUSTLE BUTANE BUTLER BUTTED BUTTER
-BUTTES BUTTON BUYERS BUYING BUYOUT BUZZED BUZZER BUZZES BYGONE BYLINE BYPASS BYPLAY BYWORD CABALS
+BUTTES BUTTON BUYERS BUYING BUYOUT BUZZED BUZZER BUZZES BYGONE BYLAWS BYLINE BYPASS BYPLAY BYWAYS BYWORD CABALS
 CABANA CABBED CABBIE CABINS CABLED CABLES CACAOS CACHED CACHES CACHET CACKLE CACTUS CADDIE CADETS
 CADGED CADGER CADGES CADRES CAFTAN CAGILY CAGING CAIMAN CAIRNS CAJOLE CAKING CALICO CALIPH CALLED
 CALLER CALLOW CALLUS CALMED CALMER CALMLY CALVED CALVES CAMBER CAMELS CAMEOS CAMERA CAMPED CAMPER
@@ -522,12 +522,12 @@ CAPONS CAPPED CAPTOR CARAFE CARATS CARBON CARBOY CARDED CAREEN CAREER CARERS CAR
 CARIES CARING CARNAL CAROBS CAROLS CARPAL CARPED CARPEL CARPET CARREL CARROT CARTED CARTEL CARTER
 CARTON CARVED CARVER CARVES CASEIN CASHED CASHES CASHEW CASING CASINO CASKET CASSIA CASTER CASTES
 CASTLE CASTOR CASUAL CATCHY CATERS CATGUT CATION CATKIN CATNAP CATNIP CATSUP CATTLE CAUCUS CAUDAL
-CAUGHT CAUSAL CAUSED CAUSES CAVEAT CAVERN CAVIAR CAVING CAVITY CAVORT CAWING CEASED CEASES CEDARS
-CEDING CELERY CELLAR CELLOS CEMENT CENSER CENSOR CENSUS CENTER CENTRE CEREAL CERISE CERVIX CHAFED
+CAUGHT CAULKS CAUSAL CAUSED CAUSES CAVEAT CAVERN CAVIAR CAVING CAVITY CAVORT CAWING CEASED CEASES CEDARS
+CEDING CELEBS CELERY CELLAR CELLOS CEMENT CENSER CENSOR CENSUS CENTER CENTRE CEREAL CERISE CERVIX CHAFED
 CHAFES CHAINS CHAIRS CHAISE CHALET CHALKS CHALKY CHAMPS CHANCE CHANCY CHANGE CHANTS CHAPEL CHARDS
 CHARGE CHARMS CHARTS CHASED CHASER CHASES CHASMS CHASTE CHATTY CHEATS CHECKS CHEEKS CHEEKY CHEEPS
 CHEERS CHEERY CHEESE CHEESY CHEQUE CHERRY CHERUB CHESTS CHEWED CHEWER CHICHI CHICKS CHICLY CHIDED
-CHIDES CHIEFS CHILIS CHILLI CHILLS CHILLY CHIMED CHIMES CHIMPS CHINTZ CHIRPS CHIRPY CHISEL
+CHIDES CHIEFS CHILIS CHILLI CHILLS CHILLY CHIMED CHIMES CHIMPS CHINOS CHINTZ CHIPPY CHIRPS CHIRPY CHISEL
 CHITIN CHIVES CHOCKS CHOICE CHOIRS CHOKED CHOKER CHOKES CHOMPS CHOOSE CHOOSY CHOPPY CHORAL CHORDS
 CHORES CHORUS CHOSEN CHOWED CHROME CHUBBY CHUCKS CHUMMY CHUMPS CHUNKS CHUNKY CHURCH CHURLS CHURNS
 CHURRO CHUTES CICADA CIDERS CIGARS CINDER CINEMA CIPHER CIRCLE CIRCUS CIRRUS CITIES CITING CITRIC
@@ -542,50 +542,50 @@ COILED COINED COINER COLDER COLDLY COLLAR COLLIE COLONS COLONY COLORS COLOUR COL
 COMBER COMBOS COMEDY COMELY COMERS COMETS COMFIT COMICS COMING COMMAS COMMIT COMMON COMPEL COMPLY
 CONCUR CONDOR CONDOS CONFAB CONFER CONGAS CONGER CONKED CONKER CONNED CONSUL CONVEX CONVEY CONVOY
 COOING COOKED COOKER COOKIE COOLED COOLER COOLLY COOPED COOPER COOTIE COPIED COPIER COPIES COPING
-COPPED COPPER COPTER COPULA CORALS CORBEL CORDED CORDON CORGIS CORING CORKED CORNEA CORNED CORNER
-CORNET CORONA CORPSE CORPUS CORRAL CORSET CORTEX COSIER COSIGN COSILY COSINE COSMIC COSMOS COSSET
-COSTAR COSTED COSTLY COTTER COTTON COUGAR COUNTS COUNTY COUPES COUPLE COUPON COURSE COURTS COUSIN
+COPPED COPPER COPSES COPTER COPULA CORALS CORBEL CORDED CORDON CORGIS CORING CORKED CORNEA CORNED CORNER
+CORNET CORONA CORPSE CORPUS CORRAL CORSET CORTEX COSIER COSIES COSIGN COSILY COSINE COSMIC COSMOS COSSET
+COSTAR COSTED COSTLY COTTER COTTON COUGAR COUGHS COUNTS COUNTY COUPES COUPLE COUPON COURSE COURTS COUSIN
 COVENS COVERS COVERT COVETS COVEYS COWARD COWBOY COWERS COWING COWPAT COWRIE COXING COYEST COYOTE
-COZIER COZILY CRABBY CRACKS CRADLE CRAFTS CRAFTY CRAGGY CRAMPS CRANED CRANES CRANKS CRANKY CRANNY
-CRATED CRATER CRATES CRAVAT CRAVED CRAVEN CRAVES CRAWLS CRAYON CRAZED CRAZES CREAKS CREAKY CREAMS
+COZIER COZIES COZILY CRABBY CRACKS CRADLE CRAFTS CRAFTY CRAGGY CRAMPS CRANED CRANES CRANKS CRANKY CRANNY
+CRATED CRATER CRATES CRAVAT CRAVED CRAVEN CRAVES CRAWLS CRAWLY CRAYON CRAZED CRAZES CREAKS CREAKY CREAMS
 CREAMY CREASE CREATE CRECHE CREDIT CREDOS CREEDS CREEKS CREELS CREEPS CREEPY CREOLE CREPES CRESTS
 CREWED CREWEL CRICKS CRIERS CRIKEY CRIMES CRIMPS CRINGE CRISES CRISIS CRISPS CRISPY CRITIC CROAKS
 CROAKY CROCKS CROCUS CROFTS CRONES CROOKS CROONS CROTCH CROUCH CROWDS CROWED CROWNS CRUDDY CRUDER
 CRUETS CRUISE CRUMBS CRUMBY CRUMMY CRUNCH CRUSTS CRUSTY CRUTCH CRUXES CRYING CRYPTS CUBING CUBISM
 CUBIST CUBITS CUBOID CUCKOO CUDDLE CUDDLY CUDGEL CUFFED CULLED CUMINS CUPFUL CUPIDS CUPOLA CUPPED
 CURACY CURARE CURATE CURBED CURDLE CURFEW CURING CURIOS CURLED CURLER CURLEW CURSED CURSES CURSOR
-CURTER CURTLY CURTSY CURVED CURVES CUSPID CUSSED CUSSES CUSTOM CUTELY CUTEST CUTESY CUTLET CUTOFF
+CURTER CURTLY CURTSY CURVED CURVES CUSPID CUSSED CUSSES CUSTOM CUTELY CUTEST CUTESY CUTIES CUTLET CUTOFF
 CUTOUT CUTTER CYBORG CYCLED CYCLES CYCLIC CYGNET CYMBAL CYNICS CYPHER CYSTIC DABBED DABBLE DACTYL
 DAEMON DAFTER DAGGER DAHLIA DAINTY DAMAGE DAMASK DAMMED DAMNED DAMPED DAMPEN DAMPER DAMPLY DAMSEL
 DAMSON DANCED DANCER DANCES DANDER DANDLE DANGER DANGLE DANKER DAPPER DAPPLE DARING DARKEN DARKER
 DARKLY DARNED DARTED DARTER DASHED DASHES DATING DATIVE DAUBED DAUBER DAUNTS DAVITS DAWDLE DAWNED
 DAYBED DAZING DAZZLE DEACON DEADEN DEADER DEADLY DEAFEN DEAFER DEALER DEARER DEARIE DEARLY DEARTH
 DEATHS DEBARK DEBARS DEBASE DEBATE DEBITS DEBONE DEBRIS DEBTOR DEBUGS DEBUNK DEBUTS DECADE DECALS
-DECAMP DECANT DECAYS DECEIT DECENT DECIDE DECKED DECODE DECORS DECOYS DECREE DEDUCE DEDUCT DEEDED
+DECAMP DECANT DECAYS DECEIT DECENT DECIDE DECKED DECODE DECORS DECOYS DECREE DEDUCE DEDUCT DEEDED DEEJAY
 DEEMED DEEPEN DEEPER DEEPLY DEFACE DEFAME DEFEAT DEFECT DEFEND DEFERS DEFIED DEFIES DEFILE DEFINE
 DEFORM DEFRAY DEFTER DEFTLY DEFUSE DEGREE DEHORN DEICED DEICES DEIGNS DEISTS DEJECT DELAYS DELETE
 DELTAS DELUDE DELUGE DELUXE DELVED DELVES DEMAND DEMEAN DEMISE DEMONS DEMOTE DEMURE DEMURS DENIAL
 DENIED DENIER DENIES DENIMS DENNED DENOTE DENSER DENTAL DENTED DENUDE DEPART DEPEND DEPICT DEPLOY
 DEPORT DEPOSE DEPOTS DEPTHS DEPUTY DERAIL DERIDE DERIVE DERMAL DERMIS DESCRY DESERT DESIGN DESIRE
-DESIST DESPOT DETACH DETAIL DETAIN DETECT DETERS DETEST DETOUR DEVICE DEVILS DEVISE DEVOID DEVOTE
+DESIST DESPOT DETACH DETAIL DETAIN DETECT DETERS DETEST DETOUR DEUCES DEVICE DEVILS DEVISE DEVOID DEVOTE
 DEVOUR DEVOUT DEWIER DEWLAP DHARMA DIADEM DIALED DIALOG DIAPER DIATOM DIBBLE DICERS DICING DICKER
 DICTUM DIDDLE DIESEL DIETED DIETER DIFFER DIGEST DIGGER DIGITS DILATE DILUTE DIMMED DIMMER DIMPLE
 DIMWIT DINARS DINERS DINGED DINGHY DINGLE DINING DINNED DINNER DIODES DIOXIN DIPOLE DIPPED DIPPER
-DIRECT DIRELY DIREST DIRGES DISARM DISBAR DISCOS DISCUS DISHED DISHES DISMAL DISMAY DISOWN DISPEL
+DIRECT DIRELY DIREST DIRGES DISARM DISBAR DISCOS DISCUS DISHED DISHES DISMAL DISMAY DISOWN DISPEL DISSED DISSES
 DISTAL DISTIL DISUSE DITHER DIVANS DIVERS DIVERT DIVEST DIVIDE DIVINE DIVING DIVOTS DOABLE DOCENT
-DOCILE DOCKED DOCKER DOCKET DOCTOR DODDER DODDLE DODGED DODGEM DODGER DODGES DOFFED DOGGED DOGGIE
+DOCILE DOCKED DOCKER DOCKET DOCTOR DODDER DODDLE DODGED DODGEM DODGER DODGES DOFFED DOGGED DOGGIE DOGMAS
 DOINGS DOLING DOLLAR DOLLED DOLLOP DOLMEN DOMAIN DOMING DOMINO DONATE DONGLE DONKEY DONNED DONORS
-DONUTS DOODAD DOODLE DOOMED DOPIER DOPING DORIES DORMER DORSAL DOSAGE DOSING DOSSED DOTAGE DOTARD
+DONUTS DOODAD DOODLE DOOMED DOPIER DOPING DORIES DORMER DORSAL DOSAGE DOSING DOSSED DOSSES DOTAGE DOTARD
 DOTING DOTTED DOUBLE DOUBLY DOUBTS DOUGHS DOUGHY DOURER DOURLY DOUSED DOUSES DOVISH DOWELS DOWERS
 DOWNED DOWNER DOWSED DOWSER DOWSES DOYENS DOZENS DOZERS DOZIER DOZING DRAFTS DRAFTY DRAGON DRAINS
-DRAKES DRAMAS DRAPED DRAPER DRAPES DRAWER DRAWLS DREAMS DREAMT DREAMY DREARY DREDGE DRENCH DRESSY
+DRAKES DRAMAS DRAPED DRAPER DRAPES DRAWER DRAWLS DREADS DREAMS DREAMT DREAMY DREARY DREDGE DRENCH DRESSY
 DRIERS DRIEST DRIFTS DRILLS DRINKS DRIPPY DRIVEL DRIVEN DRIVER DRIVES DROGUE DROIDS DROLLY DRONED
 DRONES DRONGO DROOLS DROOPS DROOPY DROPSY DROVER DROVES DROWNS DROWSE DROWSY DRUDGE DRUIDS DRUNKS
-DRUPES DRYADS DRYERS DRYING DUALLY DUBBED DUBBIN DUCKED DUELED DUENNA DUFFEL DUFFER DUGONG DUGOUT
+DRUPES DRYADS DRYERS DRYING DUALLY DUBBED DUBBIN DUCKED DUELED DUENNA DUFFEL DUFFER DUFFLE DUGONG DUGOUT
 DULCET DULLED DULLER DUMBER DUMBLY DUMPED DUMPER DUNCES DUNKED DUNKER DUPING DUPLEX DURESS DURING
-DUSTED DUSTER DUTIES DUVETS DWARFS DWELLS DYEING DYNAMO EAGLES EARFUL EARNED EARNER EARTHS EARTHY
-EARWIG EASELS EASIER EASILY EASING EASTER EATERS EATERY EATING EBBING ECHOED ECHOES ECLAIR ECLATS
-ECZEMA EDDIED EDDIES EDGIER EDGING EDIBLE EDICTS EDITED EDITOR EDUCED EDUCES EERILY EFFACE EFFECT
+DUSTED DUSTER DUTIES DUVETS DWARFS DWELLS DYEING DYNAMO EAGLES EARBUD EARFUL EARNED EARNER EARTHS EARTHY
+EARWIG EASELS EASIER EASILY EASING EASTER EATERS EATERY EATING EBBING EBOOKS ECHOED ECHOES ECLAIR ECLATS
+ECZEMA EDDIED EDDIES EDGIER EDGING EDIBLE EDICTS EDITED EDITOR EDUCED EDUCES EERIER EERILY EFFACE EFFECT
 EFFETE EFFIGY EFFORT EGGCUP EGGING EGGNOG EGOISM EGOIST EGRESS EGRETS EIDERS EIGHTH EIGHTS EIGHTY
 EITHER EJECTS ELAPSE ELATED ELATES ELBOWS ELDERS ELDEST ELECTS ELEVEN ELFISH ELICIT ELIDED ELIDES
 ELITES ELIXIR ELOPED ELOPES ELUDED ELUDES ELVISH EMAILS EMBALM EMBANK EMBARK EMBEDS EMBERS EMBLEM
@@ -610,37 +610,37 @@ FENDED FENDER FENNEL FERRET FERRIC FERVID FERVOR FESCUE FESTAL FESTER FETING FET
 FEUDED FEVERS FEWEST FIANCE FIASCO FIBBED FIBBER FIBERS FIBRES FIBULA FICKLE FIDDLE FIDDLY FIDGET
 FIELDS FIENDS FIERCE FIESTA FIFTHS FIGHTS FIGURE FILERS FILETS FILIAL FILING FILLED FILLER FILLET
 FILLIP FILMED FILTER FILTHY FINALE FINALS FINDER FINELY FINERY FINEST FINGER FINIAL FINING FINISH
-FINITE FIRING FIRMED FIRMER FIRMLY FIRTHS FISCAL FISHED FISHER FISHES FITFUL FITTED FITTER FIVERS
+FINITE FIRING FIRMED FIRMER FIRMLY FIRSTS FIRTHS FISCAL FISHED FISHER FISHES FITFUL FITTED FITTER FIVERS
 FIXATE FIXERS FIXING FIXITY FIZZED FIZZES FIZZLE FJORDS FLABBY FLAGON FLAILS FLAIRS FLAKED FLAKES
-FLAMBE FLAMED FLAMES FLANGE FLANKS FLARED FLARES FLASHY FLASKS FLATLY FLAUNT FLAVOR FLAWED FLAXEN
+FLAMBE FLAMED FLAMES FLANGE FLANKS FLAPPY FLARED FLARES FLASHY FLASKS FLATLY FLAUNT FLAVOR FLAWED FLAXEN
 FLAYED FLECKS FLEDGE FLEECE FLEECY FLEETS FLESHY FLEXED FLEXES FLICKS FLIERS FLIGHT FLIMSY FLINCH
 FLINGS FLINTS FLINTY FLIRTS FLIRTY FLOATS FLOATY FLOCKS FLOODS FLOORS FLOPPY FLORAL FLORAS FLORET
 FLORID FLORIN FLOSSY FLOURS FLOURY FLOUTS FLOWED FLOWER FLUENT FLUFFS FLUFFY FLUIDS FLUKED FLUKES
 FLUMES FLUNKS FLUNKY FLURRY FLUTED FLUTES FLYERS FLYING FLYWAY FOALED FOAMED FOBBED FODDER FOGGED
-FOIBLE FOILED FOISTS FOLDED FOLDER FOLKSY FOLLOW FOMENT FONDER FONDLE FONDLY FONDUE FOOLED FOOTED
+FOIBLE FOILED FOISTS FOLDED FOLDER FOLIOS FOLKSY FOLLOW FOMENT FONDER FONDLE FONDLY FONDUE FOODIE FOOLED FOOTED
 FOOTER FORAGE FORAYS FORBAD FORBID FORCED FORCES FORDED FOREGO FOREST FORGED FORGER FORGES FORGET
 FORGOS FORGOT FORKED FORMAL FORMAT FORMED FORMER FORTES FORUMS FOSSIL FOSTER FOUGHT FOULED FOULER
-FOULLY FOUNDS FOUNTS FOURTH FOXIER FOXING FOYERS FRACAS FRAMED FRAMES FRANCS FRAPPE FRAUDS FRAYED
+FOULLY FOUNDS FOUNTS FOURTH FOXIER FOXING FOYERS FRACAS FRAMED FRAMER FRAMES FRANCS FRAPPE FRAUDS FRAYED
 FREAKS FREAKY FREELY FREEST FREEZE FRENZY FRESCO FRIARS FRIARY FRIDGE FRIEND FRIEZE FRIGHT FRIGID
-FRILLS FRILLY FRINGE FRISKS FRISKY FRIZZY FROCKS FROLIC FRONDS FRONTS FROSTS FROSTY FROTHS FROTHY
+FRILLS FRILLY FRINGE FRISKS FRISKY FRIZZY FROCKS FROGGY FROLIC FRONDS FRONTS FROSTS FROSTY FROTHS FROTHY
 FROWNS FROZEN FRUGAL FRUITS FRUITY FRUMPS FRUMPY FRYERS FRYING FUDDLE FUDGED FUDGES FUELED FUGUES
 FULFIL FULLER FUMBLE FUMING FUNDED FUNGAL FUNGUS FUNNEL FURIES FURLED FURORE FURORS FURRED FURROW
 FUSING FUSION FUSSED FUSSES FUTILE FUTONS FUTURE FUZZED FUZZES GABBED GABBLE GABLES GADFLY GADGET
 GAFFER GAFFES GAGGED GAGGLE GAIETY GAINED GAINER GAINLY GAITER GALAXY GALLED GALLEY GALLON GALLOP
 GALOOT GALORE GALOSH GAMBIT GAMBLE GAMBOL GAMELY GAMERS GAMETE GAMIER GAMINE GAMING GAMINS GAMMAS
 GAMMON GAMUTS GANDER GANGED GANGLY GANNET GANTRY GAOLER GAPING GAPPED GARAGE GARBED GARBLE GARDEN
-GARGLE GARISH GARLIC GARNER GARNET GARRET GARTER GASBAG GASHED GASHES GASKET GASPED GASSED GATEAU
+GARGLE GARISH GARLIC GARNER GARNET GARRET GARTER GASBAG GASHED GASHES GASKET GASPED GASSED GASSES GATEAU
 GATHER GATING GATORS GAUCHE GAUCHO GAUGED GAUGES GAUZES GAVELS GAWKED GAWPED GAYEST GAZEBO GAZERS
 GAZING GEARED GECKOS GEEZER GEISHA GELATO GELDED GELLED GENDER GENERA GENIAL GENIES GENIUS GENOME
-GENRES GENTLE GENTLY GENTRY GERBIL GERUND GETUPS GEWGAW GEYSER GHOSTS GHOULS GIANTS GIBBER GIBBET
+GENRES GENTLE GENTLY GENTRY GEODES GERBIL GERUND GETUPS GEWGAW GEYSER GHOSTS GHOULS GIANTS GIBBER GIBBET
 GIBBON GIBING GIBLET GIFTED GIGGED GIGGLE GIGGLY GILDED GILDER GIMBAL GIMLET GINGER GINKGO GIRDED
 GIRDER GIRDLE GIRLIE GIRTHS GIVERS GIVING GIZMOS GLACIS GLADES GLADLY GLAMOR GLANCE GLANDS GLARED
 GLARES GLASSY GLAZED GLAZER GLAZES GLEAMS GLEANS GLEBES GLIBLY GLIDED GLIDER GLIDES GLINTS GLITCH
-GLITZY GLOATS GLOBAL GLOBES GLOOMS GLOOMY GLOSSY GLOVED GLOVES GLOWED GLOWER GLUING GLUMLY GLUTEN
+GLITZY GLOATS GLOBAL GLOBES GLOOMS GLOOMY GLOOPY GLOSSY GLOVED GLOVES GLOWED GLOWER GLUING GLUMLY GLUTEN
 GLYPHS GNARLY GNAWED GNEISS GNOMES GNOMIC GNOMON GOADED GOALIE GOATEE GOBBET GOBBLE GOBLET GOBLIN
-GODSON GOFERS GOGGLE GOITER GOLDEN GOLEMS GOLFED GOLFER GONERS GOOBER GOODIE GOODLY GOOFED GOOGLY
-GOPHER GORGED GORGES GORIER GORING GOSPEL GOSSIP GOTHIC GOTTEN GOUGED GOUGES GOURDS GOVERN GRACED
-GRACES GRADED GRADER GRADES GRAFTS GRAILS GRAINS GRAINY GRANGE GRANNY GRANTS GRAPES GRAPHS GRASPS
+GODSON GOFERS GOGGLE GOITER GOLDEN GOLEMS GOLFED GOLFER GONERS GOOBER GOODIE GOODLY GOOFED GOOGLY GOOIER
+GOPHER GORGED GORGES GORIER GORING GOSPEL GOSSIP GOTCHA GOTHIC GOTTEN GOUGED GOUGES GOURDS GOVERN GRACED
+GRACES GRADED GRADER GRADES GRAFTS GRAILS GRAINS GRAINY GRAMPS GRANGE GRANNY GRANTS GRAPES GRAPHS GRASPS
 GRASSY GRATED GRATER GRATES GRATIN GRATIS GRAVEL GRAVEN GRAVER GRAVES GRAYED GRAYER GRAZED GRAZER
 GRAZES GREASE GREASY GREATS GREBES GREEDY GREENS GREETS GREYED GREYER GRIEFS GRIEVE GRILLE GRILLS
 GRIMES GRIMLY GRINDS GRIPED GRIPES GRISLY GRITTY GROANS GROATS GROCER GROGGY GROINS GROOMS GROOVE
@@ -650,9 +650,9 @@ GUIDED GUIDES GUILDS GUILES GUILTS GUILTY GUINEA GUISES GUITAR GULLED GULLET GUL
 GUMMED GUNMAN GUNMEN GUNNED GUNNEL GUNNER GURGLE GURNEY GUSHED GUSHER GUSHES GUSSET GUSTED GUTTED
 GUTTER GUZZLE GYPING GYPSUM GYRATE HABITS HACKED HACKER HACKLE HAGGIS HAGGLE HAIKUS HAILED HAIRDO
 HALEST HALITE HALLOW HALOES HALTED HALTER HALVED HALVES HAMLET HAMMED HAMMER HAMPER HANDED HANDLE
-HANGAR HANGED HANGER HANGUP HANKER HANSOM HAPPEN HARASS HARBOR HARDEN HARDER HARDLY HAREMS HARING
+HANGAR HANGED HANGER HANGUP HANKER HANKIE HANSOM HAPPEN HARASS HARBOR HARDEN HARDER HARDLY HAREMS HARING
 HARKED HARKEN HARMED HARPED HARROW HASHED HASHES HASSLE HASTEN HASTES HATBOX HATERS HATING HATPIN
-HATRED HATTER HAULED HAULER HAUNCH HAUNTS HAVENS HAVING HAWING HAWKED HAWKER HAWSER HAZARD HAZELS
+HATRED HATTED HATTER HAULED HAULER HAUNCH HAUNTS HAVENS HAVING HAWING HAWKED HAWKER HAWSER HAZARD HAZELS
 HAZIER HAZILY HAZING HEADED HEADER HEALED HEALER HEALTH HEAPED HEARER HEARSE HEARTH HEARTS HEARTY
 HEATED HEATER HEATHS HEAVED HEAVEN HEAVES HECKLE HECTIC HECTOR HEDGED HEDGER HEDGES HEEDED HEELED
 HEFTED HEIFER HEIGHT HEISTS HELIUM HELLOS HELMET HELPED HELPER HEMMED HEMPEN HENNAS HERALD HERBAL
@@ -667,7 +667,7 @@ HORSES HORSEY HOSIER HOSING HOSTED HOSTEL HOTBED HOTDOG HOTELS HOTPOT HOTTER HOU
 HOUSES HOVELS HOVERS HOWDAH HOWLED HOWLER HUBBUB HUBCAP HUBRIS HUDDLE HUFFED HUGELY HUGEST HUGGED
 HUGGER HULKED HULLED HUMANE HUMANS HUMBLE HUMBLY HUMBUG HUMMED HUMMER HUMMUS HUMORS HUMOUR HUMPED
 HUNGER HUNGRY HUNKER HUNTED HUNTER HURDLE HURLED HURLER HURRAH HURRAY HURTLE HUSHED HUSHES HUSKED
-HUSSAR HUSTLE HYBRID HYDRAS HYENAS HYMNAL HYPHEN HYSSOP IAMBIC IBEXES IBISES ICEBOX ICECAP ICEMAN
+HUSSAR HUSTLE HYBRID HYDRAS HYENAS HYMNAL HYPHEN HYPING HYSSOP IAMBIC IBEXES IBISES ICEBOX ICECAP ICEMAN
 ICICLE ICIEST ICONIC IDEALS IDIOCY IDIOMS IDIOTS IDLERS IDLEST IDLING IDYLLS IGLOOS IGNITE IGNORE
 IGUANA ILLEST IMAGES IMBIBE IMBUED IMBUES IMMUNE IMMURE IMPACT IMPAIR IMPALA IMPALE IMPART IMPEDE
 IMPELS IMPEND IMPISH IMPORT IMPOSE IMPOST IMPUGN IMPURE IMPUTE INBORN INBRED INCASE INCHED INCHES
@@ -680,15 +680,15 @@ INVERT INVEST INVITE INVOKE INWARD IODIDE IODINE IONIZE IPECAC IREFUL IRISES IRK
 IRONIC ISLAND ISLETS ISOBAR ISOMER ISSUED ISSUER ISSUES ITALIC ITCHED ITCHES ITSELF JABBED JABBER
 JABOTS JACKAL JACKED JACKET JADING JAGGED JAGUAR JAILED JAILER JALOPY JAMMED JAMMER JANGLE JARGON
 JARRED JASPER JAUNTS JAUNTY JAWING JAZZED JAZZES JEERED JELLED JERKED JERKIN JERSEY JESTED JESTER
-JETSAM JETTED JEWELS JIBING JIGGED JIGGER JIGGLE JIGSAW JILTED JINGLE JINGLY JINXED JINXES JITNEY
+JETSAM JETTED JEWELS JIBING JIGGED JIGGER JIGGLE JIGGLY JIGSAW JILTED JINGLE JINGLY JINXED JINXES JITNEY
 JITTER JIVING JOBBER JOCKEY JOCOSE JOCUND JOGGED JOGGER JOGGLE JOINED JOINER JOINTS JOISTS JOKERS
 JOKING JOLTED JOSTLE JOTTED JOTTER JOULES JOUNCE JOUSTS JOVIAL JOYFUL JOYOUS JUDDER JUDGED JUDGES
 JUGGLE JUICED JUICER JUICES JUJUBE JULEPS JUMBLE JUMBOS JUMPED JUMPER JUNGLE JUNIOR JUNKED JUNKER
-JUNKET JUNKIE JUNTAS JURIES JURIST JURORS JUSTER JUSTLY JUTTED KAFTAN KAOLIN KAPPAS KARATE KARATS
+JUNKET JUNKIE JUNTAS JURIES JURIST JURORS JUSTER JUSTLY JUTTED KABOBS KAFTAN KAOLIN KAPPAS KARATE KARATS
 KARMAS KAYAKS KAZOOS KEBABS KEELED KEENED KEENER KEENLY KEEPER KELVIN KENNED KENNEL KERNEL KETTLE
-KEYING KEYPAD KHAKIS KIBBLE KIBITZ KIBOSH KICKED KICKER KIDDED KIDDER KIDDIE KIDNAP KIDNEY KILLED
+KEYING KEYPAD KHAKIS KIBBLE KIBITZ KIBOSH KICKED KICKER KIDDED KIDDER KIDDIE KIDDOS KIDNAP KIDNEY KILLED
 KILLER KILTED KILTER KIMCHI KIMONO KINDER KINDLE KINDLY KINGLY KINKED KIOSKS KIPPED KIPPER KISMET
-KISSED KISSER KISSES KITBAG KITING KITSCH KITTED KITTEN KNACKS KNAVES KNEADS KNEELS KNELLS KNIFED
+KISSED KISSER KISSES KITBAG KITING KITSCH KITTED KITTEN KLUTZY KNACKS KNAVES KNEADS KNEELS KNELLS KNIFED
 KNIFES KNIGHT KNIVES KNOBBY KNOCKS KNOLLS KNOTTY KOALAS KOSHER KOWTOW KRAKEN KRILLS KRONOR LAAGER
 LABELS LABIAL LABILE LABORS LABOUR LACIER LACILY LACING LACKED LACKEY LACTIC LACUNA LADDER LADDIE
 LADIES LADING LADLED LADLES LAGERS LAGGED LAGOON LAIRDS LAMBDA LAMBED LAMELY LAMENT LAMEST LAMINA
@@ -700,11 +700,11 @@ LAYOFF LAYOUT LAZIER LAZILY LAZING LEADEN LEADER LEAFED LEAGUE LEAKED LEANED LEA
 LEARNT LEASED LEASES LEAVED LEAVEN LEAVER LEAVES LECHER LECTOR LEDGER LEDGES LEERED LEEWAY LEGACY
 LEGATE LEGATO LEGEND LEGGED LEGION LEGUME LEMONS LEMONY LEMURS LENDER LENGTH LENITY LENSES LENTIL
 LEPERS LESION LESSEE LESSEN LESSER LESSON LESSOR LETHAL LETTER LEVEES LEVELS LEVERS LEVIED LEVIES
-LEVITY LEWDER LEWDLY LIABLE LIAISE LIBELS LIBIDO LICHEN LICKED LIEGES LIFERS LIFTED LIFTER LIGAND
+LEVITY LEWDER LEWDLY LIABLE LIAISE LIBELS LIBIDO LICHEN LICKED LIDDED LIEGES LIFERS LIFTED LIFTER LIGAND
 LIGHTS LIKELY LIKENS LIKING LILACS LILIES LILTED LIMBER LIMBOS LIMITS LIMPED LIMPER LIMPET LIMPID
 LIMPLY LINAGE LINDEN LINEAL LINEAR LINENS LINERS LINEUP LINGER LINGOS LINGUA LINING LINKED LINKER
 LINKUP LINNET LINTEL LIPIDS LIPPED LIQUID LIQUOR LISPED LISSOM LISTED LISTEN LITANY LITCHI LITERS
-LITHER LITMUS LITRES LITTER LITTLE LIVELY LIVERS LIVERY LIVING LIZARD LLAMAS LOADED LOADER LOAFED
+LITHER LITMUS LITRES LITTER LITTLE LIVELY LIVENS LIVERS LIVERY LIVING LIZARD LLAMAS LOADED LOADER LOAFED
 LOAFER LOANED LOANER LOATHE LOAVES LOBBED LOCALE LOCALS LOCATE LOCKED LOCKER LOCKET LOCKUP LOCUST
 LODGED LODGER LODGES LOFTED LOGGED LOGGER LOGGIA LOGINS LOGJAM LOGOFF LOGOUT LOITER LOLLED LOLLOP
 LONELY LONERS LONGED LONGER LOOFAH LOOKED LOOKER LOOKUP LOOMED LOONIE LOOPED LOOSED LOOSEN LOOSER
@@ -721,15 +721,15 @@ MARKET MARKUP MARLIN MARMOT MAROON MARQUE MARRED MARROW MARSHY MARTEN MARTIN MAR
 MASERS MASHED MASHER MASHES MASKED MASKER MASONS MASQUE MASSED MASSES MASSIF MASTER MASTIC MATING
 MATINS MATRIX MATRON MATTED MATTER MATTES MATURE MAULED MAUVES MAVENS MAXIMA MAXIMS MAXING MAYDAY
 MAYFLY MAYHEM MAYORS MEADOW MEAGER MEAGRE MEANER MEANIE MEANLY MEASLY MEDALS MEDDLE MEDIAL MEDIAN
-MEDICO MEDICS MEDIUM MEDLAR MEDLEY MEDUSA MEEKER MEEKLY MELDED MELEES MELLOW MELODY MELONS MELTED
+MEDICO MEDICS MEDIUM MEDLAR MEDLEY MEDUSA MEEKER MEEKLY MEETUP MELDED MELEES MELLOW MELODY MELONS MELTED
 MEMBER MEMOIR MEMORY MENACE MENAGE MENDED MENDER MENIAL MENTAL MENTOR MEOWED MERCER MERELY MEREST
 MERGED MERGER MERGES MERINO MERITS MERLIN MERLOT MERMAN MERMEN MESCAL MESHED MESHES MESSED MESSES
-METALS METEOR METERS METHOD METHYL METIER METING METRES METRIC METROS METTLE MEWING MEWLED MIASMA
-MICKEY MICRON MIDAIR MIDDAY MIDDEN MIDDLE MIDRIB MIDWAY MIFFED MIGHTY MIKADO MILDER MILDEW MILDLY
+METALS METEOR METERS METHOD METHYL METIER METING METRES METRIC METROS METTLE MEWING MEWLED MIAOWS MIASMA
+MICKEY MICRON MIDAIR MIDDAY MIDDEN MIDDLE MIDGES MIDRIB MIDWAY MIFFED MIGHTY MIKADO MILDER MILDEW MILDLY
 MILERS MILIEU MILKED MILKER MILLED MILLER MILLET MIMICS MIMING MIMOSA MINCED MINCER MINCES MINDED
 MINDER MINERS MINGLE MINIMA MINING MINION MINNOW MINORS MINTED MINUET MINUTE MINXES MIRAGE MIRING
 MIRROR MISCUE MISERS MISERY MISFIT MISHAP MISHIT MISLAY MISLED MISSAL MISSED MISSES MISSUS MISTED
-MISTER MISUSE MITERS MITRES MITTEN MIXERS MIXING MIZZEN MOANED MOANER MOBBED MOBILE MOCHAS MOCKED
+MISTER MISUSE MITERS MITRES MITTEN MIXERS MIXING MIXUPS MIZZEN MOANED MOANER MOBBED MOBILE MOCHAS MOCKED
 MOCKER MODELS MODEMS MODERN MODEST MODIFY MODISH MODULE MOGULS MOHAIR MOIETY MOLARS MOLDED MOLDER
 MOLEST MOLTED MOLTEN MOMENT MOMMAS MONEYS MONGER MONIES MONKEY MONODY MONTHS MOOING MOONED MOORED
 MOOTED MOPEDS MOPING MOPPED MOPPET MORALE MORALS MORASS MORAYS MORBID MORELS MORGUE MOROSE MORPHS
@@ -740,8 +740,8 @@ MUGGED MUGGER MUKLUK MULISH MULLAH MULLED MULLET MUMBLE MUMMER MURALS MURDER MUR
 MUSERS MUSEUM MUSHED MUSHER MUSHES MUSICS MUSING MUSKET MUSLIN MUSSED MUSSEL MUSSES MUSTER MUTANT
 MUTATE MUTELY MUTEST MUTING MUTINY MUTTER MUTTON MUTUAL MUUMUU MUZZLE MYOPIA MYOPIC MYRIAD MYRTLE
 MYSELF MYSTIC MYTHIC NABBED NABOBS NACHOS NADIRS NAGGED NAGGER NAIADS NAILED NAMELY NAMERS NAMING
-NAPALM NAPKIN NAPPED NAPPER NARROW NATION NATIVE NATTER NATURE NAUGHT NAUSEA NAVIES NEARBY NEARED
-NEARER NEARLY NEATEN NEATER NEATLY NEBULA NECKED NECTAR NEEDED NEEDLE NEGATE NEPHEW NERVED NERVES
+NAPALM NAPKIN NAPPED NAPPER NARROW NATION NATIVE NATTER NATURE NAUGHT NAUSEA NAVELS NAVIES NEARBY NEARED
+NEARER NEARLY NEATEN NEATER NEATLY NEBULA NECKED NECTAR NEEDED NEEDLE NEGATE NEIGHS NEPHEW NERVED NERVES
 NESTED NESTLE NETHER NETTED NETTLE NEURAL NEURON NEUTER NEWBIE NEWEST NEWISH NEWTON NIACIN NIBBLE
 NICELY NICEST NICETY NICHES NICKED NICKEL NICKER NIECES NIGGLE NIGHTS NIGHTY NIMBLE NIMBLY NIMBUS
 NINETY NINJAS NINTHS NIPPED NIPPER NIPPLE NITRIC NITWIT NIXING NOBBLE NOBLER NOBLES NOBODY NODDED
@@ -755,11 +755,11 @@ OILING OILMAN OINKED OKAYED OLDEST OLDIES OLDISH OLIVES OMEGAS OMELET ONAGER ONI
 ONSETS ONSIDE ONUSES ONWARD OODLES OOHING OOZING OPAQUE OPENED OPENER OPENLY OPERAS OPIATE OPINED
 OPINES OPPOSE OPTICS OPTIMA OPTING OPTION OPUSES ORACLE ORALLY ORANGE ORATED ORATES ORATOR ORBITS
 ORCHID ORDAIN ORDEAL ORDERS ORDURE ORGANS ORIELS ORIENT ORIGIN ORIOLE ORISON ORNATE ORNERY ORPHAN
-ORRERY ORYXES OSIERS OSMIUM OSPREY OSSIFY OSTLER OTHERS OTTERS OUNCES OUSTED OUSTER OUTAGE OUTBID
+ORRERY ORYXES OSIERS OSMIUM OSPREY OSSIFY OSTLER OTHERS OTTERS OUNCES OUSTED OUSTER OUTAGE OUTBID OUTBOX
 OUTCRY OUTDID OUTFIT OUTFOX OUTGUN OUTING OUTLAW OUTLAY OUTLET OUTPUT OUTRAN OUTRUN OUTSET OUTWIT
-OVERDO OVERLY OWLETS OWLISH OWNERS OWNING OXBOWS OXCART OXFORD OXIDES OXTAIL OXYGEN OYSTER OZONES
+OVERDO OVERLY OVULES OWLETS OWLISH OWNERS OWNING OXBOWS OXCART OXFORD OXIDES OXTAIL OXYGEN OYSTER OZONES
 PACERS PACIFY PACING PACKED PACKER PACKET PADDED PADDLE PADRES PAEANS PAELLA PAGANS PAGERS PAGING
-PAGODA PAINED PAINTS PAIRED PALACE PALATE PALELY PALEST PALING PALLED PALLET PALLID PALLOR PALMED
+PAGODA PAINED PAINTS PAIRED PAJAMA PALACE PALATE PALELY PALEST PALING PALLED PALLET PALLID PALLOR PALMED
 PALTRY PAMPAS PAMPER PANAMA PANDAS PANDER PANELS PANICS PANNED PANTED PANTRY PAPACY PAPAYA PAPERS
 PAPERY PAPYRI PARADE PARCEL PARDON PARENT PARERS PARIAH PARING PARISH PARITY PARKAS PARKED PARLAY
 PARLEY PARLOR PARODY PAROLE PARRED PARROT PARSEC PARSED PARSER PARSES PARSON PARTED PARTLY PASHAS
@@ -782,8 +782,8 @@ PLEURA PLEXUS PLIANT PLIERS PLIGHT PLINTH PLONKS PLOUGH PLOVER PLOWED PLUCKS PLU
 PLUMES PLUMMY PLUMPS PLUNGE PLUNKS PLURAL PLUSES PLUSHY PLYING POCKET PODDED PODIUM POETIC POETRY
 POGROM POINTS POINTY POISED POISES POISON POKERS POKIER POKING POLICE POLICY POLIES POLING POLISH
 POLITE POLITY POLKAS POLLED POLLEN POLYPS POMADE POMELO POMMEL POMPOM PONCHO PONDER PONIES POODLE
-POOLED POORER POORLY POPGUN POPLAR POPLIN POPPED POPPER POPPET PORING PORKER POROUS PORTAL PORTED
-PORTER PORTLY POSERS POSEUR POSHER POSING POSITS POSSES POSSUM POSTAL POSTED POSTER POTASH POTATO
+POOLED POORER POORLY POPGUN POPLAR POPLIN POPPED POPPER POPPET POPUPS PORING PORKER POROUS PORTAL PORTED
+PORTER PORTLY POSERS POSEUR POSHER POSIES POSING POSITS POSSES POSSUM POSTAL POSTED POSTER POTASH POTATO
 POTENT POTION POTPIE POTTED POTTER POUNCE POUNDS POURED POURER POUTED POWDER POWERS POWWOW PRAISE
 PRANCE PRANKS PRATED PRATER PRATES PRAWNS PRAYED PRAYER PREACH PRECIS PREENS PREFAB PREFER PREFIX
 PRELIM PREMED PREPAY PREPPY PRESET PRESTO PRETTY PREYED PRICED PRICES PRICEY PRICKS PRIDED PRIDES
@@ -793,15 +793,15 @@ PROPEL PROPER PROTON PROVED PROVEN PROVES PROWLS PRUDES PRUNED PRUNES PRYING PSA
 PUBLIC PUCKER PUDDLE PUEBLO PUFFED PUFFER PUFFIN PUKING PULLED PULLET PULLEY PULPED PULPIT PULSAR
 PULSED PULSES PUMICE PUMMEL PUMPED PUNCHY PUNDIT PUNIER PUNISH PUNNED PUNNET PUNTED PUNTER PUPILS
 PUPPET PUREED PUREES PURELY PUREST PURGED PURGES PURIFY PURISM PURIST PURITY PURLED PURPLE PURRED
-PURSED PURSER PURSES PURSUE PURVEY PUSHED PUSHER PUSHES PUSHUP PUTRID PUTSCH PUTTED PUTTER PUZZLE
+PURSED PURSER PURSES PURSUE PURVEY PUSHED PUSHER PUSHES PUSHUP PUTRID PUTSCH PUTTED PUTTER PUZZLE PYJAMA
 PYLONS PYRITE PYTHON QUACKS QUAFFS QUAHOG QUAILS QUAINT QUAKED QUAKER QUAKES QUALMS QUANTA QUARKS
-QUARRY QUARTO QUARTS QUARTZ QUASAR QUAVER QUEASY QUEENS QUELLS QUENCH QUESTS QUEUED QUEUES QUICHE
+QUARRY QUARTO QUARTS QUARTZ QUASAR QUAVER QUEASY QUEENS QUELLS QUENCH QUESTS QUEUED QUEUES QUICHE QUIETS
 QUILLS QUILTS QUINCE QUINOA QUINTS QUIRKS QUIRKY QUIVER QUOITS QUORUM QUOTAS QUOTED QUOTES RABBIS
 RABBIT RABBLE RABIES RACEME RACERS RACIAL RACIER RACILY RACING RACISM RACIST RACKED RACKET RACOON
 RADARS RADIAL RADIAN RADIOS RADISH RADIUM RADIUS RADONS RAFFIA RAFFLE RAFTED RAFTER RAGBAG RAGGED
 RAGING RAGLAN RAGOUT RAGTAG RAIDED RAIDER RAILED RAINED RAISED RAISES RAISIN RAJAHS RAKERS RAKING
 RAKISH RAMBLE RAMIFY RAMJET RAMMED RAMPED RAMROD RANCID RANCOR RANDOM RANGED RANGER RANGES RANKED
-RANKER RANKLE RANSOM RANTED RANTER RAPIER RAPINE RAPPED RAPPER RAPTOR RAREFY RARELY RAREST RARING
+RANKER RANKLE RANSOM RANTED RANTER RAPIDS RAPIER RAPINE RAPPED RAPPER RAPTOR RAREFY RARELY RAREST RARING
 RARITY RASCAL RASHER RASHES RASHLY RASPED RASTER RATERS RATHER RATIFY RATING RATION RATIOS RATTAN
 RATTED RATTER RATTLE RAVAGE RAVELS RAVENS RAVERS RAVINE RAVING RAVISH RAWEST RAYONS RAZING RAZORS
 RAZZED RAZZES REACTS READER REALLY REALMS REALTY REAMED REAMER REAPED REAPER REARED REARMS REASON
@@ -813,8 +813,8 @@ REFUSE REFUTE REGAIN REGALE REGARD REGENT REGGAE REGIME REGION REGRET REGREW REG
 REHIRE REIGNS REINED REJECT REJOIN RELATE RELAYS RELENT RELICS RELIED RELIEF RELIES RELINE RELISH
 RELIVE RELOAD REMADE REMAIN REMAKE REMAND REMARK REMEDY REMIND REMISS REMITS REMORA REMOTE REMOVE
 RENAME RENDER RENEGE RENEWS RENNET RENOWN RENTAL RENTED RENTER REOPEN REPACK REPAID REPAIR REPAST
-REPAYS REPEAL REPEAT REPELS REPENT REPINE REPLAY REPORT REPOSE REPUTE REREAD RERUNS RESALE RESCUE
-RESEAL RESEAT RESEED RESELL RESEND RESENT RESETS RESIDE RESIGN RESINS RESIST RESIZE RESOLD RESOLE
+REPAYS REPEAL REPEAT REPELS REPENT REPINE REPLAY REPORT REPOSE REPOTS REPUTE REREAD RERUNS RESALE RESCUE
+RESEAL RESEAT RESEED RESELL RESEND RESENT RESETS RESIDE RESIGN RESINS RESIST RESITS RESIZE RESOLD RESOLE
 RESORT RESTED RESULT RESUME RETAIL RETAIN RETAKE RETELL RETEST RETIED RETIES RETINA RETIRE RETOLD
 RETOOK RETOOL RETORT RETROD RETUNE RETURN RETYPE REUSED REUSES REVAMP REVEAL REVELS REVERB REVERE
 REVERT REVIEW REVILE REVISE REVIVE REVOKE REVOLT REVUES REVVED REWARD REWASH REWIND REWIRE REWORD
@@ -847,29 +847,29 @@ SENSES SENSOR SENTRY SEPALS SEPIAS SEPSIS SEPTET SEPTIC SEQUEL SEQUIN SERAPE SER
 SERIAL SERIES SERIFS SERMON SEROUS SERUMS SERVAL SERVED SERVER SERVES SERVOS SESAME SETTEE SETTER
 SETTLE SETUPS SEVENS SEVERE SEVERS SEWAGE SEWERS SEWING SEXIER SEXISM SEXIST SEXTET SEXTON SEXUAL
 SHABBY SHACKS SHADED SHADES SHADOW SHAFTS SHAGGY SHAKEN SHAKER SHAKES SHALES SHALOM SHAMAN SHAMED
-SHAMES SHAMUS SHANDY SHANKS SHANTY SHAPED SHAPER SHAPES SHARDS SHARED SHARER SHARES SHARKS SHAVED
+SHAMES SHAMUS SHANDY SHANKS SHANTY SHAPED SHAPER SHAPES SHARDS SHARED SHARER SHARES SHARKS SHARPS SHAVED
 SHAVEN SHAVER SHAVES SHAWLS SHEARS SHEATH SHEAVE SHEENS SHEETS SHEIKH SHEIKS SHEKEL SHELLS SHELVE
 SHERPA SHERRY SHIELD SHIEST SHIFTS SHIFTY SHILLS SHIMMY SHINED SHINER SHINES SHINNY SHIRES SHIRKS
 SHIRTS SHIVER SHOALS SHOCKS SHODDY SHOGUN SHOOED SHOOTS SHORED SHORES SHORTS SHORTY SHOULD SHOUTS
 SHOVED SHOVEL SHOVES SHOWED SHOWER SHRANK SHREDS SHREWD SHREWS SHRIEK SHRIFT SHRIKE SHRILL SHRIMP
-SHRINE SHRINK SHRIVE SHROUD SHRUBS SHRUGS SHRUNK SHTICK SHUCKS SHUNTS SHYING SIBYLS SICKEN SICKER
+SHRINE SHRINK SHRIVE SHROUD SHRUBS SHRUGS SHRUNK SHTICK SHUCKS SHUNTS SHYEST SHYING SIBYLS SICKEN SICKER
 SICKLE SICKLY SIDING SIDLED SIDLES SIEGES SIENNA SIERRA SIESTA SIEVED SIEVES SIFTED SIFTER SIGHED
 SIGHTS SIGILS SIGMAS SIGNAL SIGNED SIGNER SIGNET SILAGE SILENT SILICA SILKEN SILTED SILVER SIMIAN
-SIMILE SIMMER SIMPER SIMPLE SIMPLY SINEWY SINFUL SINGED SINGER SINGES SINGLE SINGLY SINKER SINNED
-SINNER SIPHON SIPPED SIPPER SIRENS SIRING SIRRAH SISALS SISKIN SISTER SITARS SITCOM SITING SITTER
+SIMILE SIMMER SIMPER SIMPLE SIMPLY SINEWS SINEWY SINFUL SINGED SINGER SINGES SINGLE SINGLY SINKER SINNED
+SINNER SIPHON SIPPED SIPPER SIRENS SIRING SIRRAH SISALS SISKIN SISTER SITARS SITCOM SITING SITTER SITUPS
 SIXTHS SIZING SIZZLE SKATED SKATER SKATES SKEINS SKETCH SKEWED SKEWER SKIBOB SKIERS SKIFFS SKIING
 SKILLS SKIMPS SKIMPY SKINKS SKINNY SKIRTS SKIVED SKIVES SKULKS SKULLS SKUNKS SKYCAP SKYWAY SLACKS
 SLAKED SLAKES SLALOM SLANGY SLANTS SLATED SLATES SLAVED SLAVER SLAVES SLAYED SLAYER SLEAZE SLEAZY
 SLEDGE SLEEKS SLEEPS SLEEPY SLEETS SLEETY SLEEVE SLEIGH SLEUTH SLEWED SLICED SLICER SLICES SLICKS
 SLIDER SLIDES SLIEST SLIGHT SLIMED SLIMES SLINGS SLINKS SLINKY SLIPPY SLIVER SLOGAN SLOOPS SLOPED
 SLOPES SLOPPY SLOTHS SLOUCH SLOUGH SLOVEN SLOWED SLOWER SLOWLY SLUDGE SLUDGY SLUICE SLUMPS SLURPS
-SLURRY SLUSHY SMACKS SMARMY SMARTS SMARTY SMEARS SMEARY SMELLS SMELLY SMELTS SMIDGE SMILED SMILES
+SLURRY SLUSHY SLYEST SMACKS SMARMY SMARTS SMARTY SMEARS SMEARY SMELLS SMELLY SMELTS SMIDGE SMILED SMILES
 SMILEY SMIRCH SMIRKS SMITES SMITHS SMITHY SMOCKS SMOGGY SMOKED SMOKER SMOKES SMOOCH SMOOTH SMUDGE
 SMUDGY SMUGLY SMUTTY SNACKS SNAILS SNAKED SNAKES SNAPPY SNARED SNARES SNARKY SNARLS SNATCH SNAZZY
 SNEAKS SNEAKY SNEERS SNEEZE SNEEZY SNIFFS SNIFFY SNIPED SNIPER SNIPES SNIPPY SNITCH SNIVEL SNOBBY
 SNOODS SNOOPS SNOOPY SNOOTS SNOOTY SNOOZE SNORED SNORER SNORES SNORTS SNOTTY SNOUTS SNOWED SNUFFS
 SNUGLY SOAKED SOAPED SOARED SOBBED SOBERS SOCCER SOCIAL SOCKED SOCKET SODDEN SODIUM SOFTEN SOFTER
-SOFTIE SOFTLY SOIGNE SOILED SOIREE SOLACE SOLDER SOLELY SOLEMN SOLING SOLOED SOLUTE SOLVED SOLVER
+SOFTIE SOFTLY SOIGNE SOILED SOIREE SOLACE SOLDER SOLELY SOLEMN SOLIDS SOLING SOLOED SOLUTE SOLVED SOLVER
 SOLVES SOMBER SOMBRE SONARS SONATA SONNET SOONER SOOTHE SOPPED SORBET SORDID SORELY SOREST SORREL
 SORROW SORTED SORTER SORTIE SOUGHS SOUGHT SOUNDS SOURCE SOURED SOURER SOURLY SOUSED SOUSES SOVIET
 SOWERS SOWING SPACED SPACER SPACES SPACEY SPADED SPADES SPANKS SPARED SPARER SPARES SPARKS SPARKY
@@ -884,7 +884,7 @@ SQUIRE SQUIRM SQUIRT SQUISH STABLE STABLY STACKS STADIA STAFFS STAGED STAGER STA
 STAKED STAKES STALER STALKS STALLS STAMEN STAMPS STANCE STANCH STANDS STANZA STAPLE STARCH STARED
 STARER STARES STARRY STARTS STARVE STASIS STATED STATES STATIC STATOR STATUE STATUS STAVED STAVES
 STAYED STAYER STEADS STEADY STEAKS STEALS STEAMS STEAMY STEEDS STEELS STEELY STEEPS STEERS STEINS
-STENCH STENTS STEPPE STEREO STERNS STEWED STICKS STICKY STIFLE STIGMA STILES STILLS STILTS STINGS
+STENCH STENTS STEPPE STEREO STERNS STEWED STICKS STICKY STIFFS STIFLE STIGMA STILES STILLS STILTS STINGS
 STINGY STINKS STINKY STINTS STITCH STOATS STOCKS STOCKY STODGE STODGY STOICS STOKED STOKER STOKES
 STOLEN STOLES STOLID STOMPS STONED STONER STONES STOOGE STOOLS STOOPS STORED STORES STOREY STORKS
 STORMS STORMY STOUTS STOVES STOWED STRAFE STRAIN STRAIT STRAND STRAPS STRATA STRAWS STRAYS STREAK
@@ -909,7 +909,7 @@ TEASER TEASES TECHIE TECHNO TEDIUM TEEING TEEMED TEENSY TEEPEE TEETER TEETHE TEL
 TEMPOS TEMPTS TENANT TENDED TENDER TENDON TENETS TENNER TENNIS TENONS TENORS TENPIN TENSED TENSER
 TENSES TENSOR TENTED TENTHS TENURE TEPEES TERMED TERROR TERSER TESTED TESTER TETCHY TETHER TEXTED
 THANES THANKS THATCH THAWED THEFTS THEIRS THEISM THEIST THEMED THEMES THENCE THEORY THESES THESIS
-THETAS THIEVE THIGHS THINGS THINKS THINLY THIRDS THIRST THIRTY THONGS THORAX THORNS THORNY THOUGH
+THETAS THIEVE THIGHS THINGS THINGY THINKS THINLY THIRDS THIRST THIRTY THONGS THORAX THORNS THORNY THOUGH
 THRALL THRASH THREAD THREAT THREES THRESH THRICE THRIFT THRILL THRIVE THROAT THROBS THROES THRONE
 THRONG THROVE THROWN THROWS THRUMS THRUSH THRUST THUMBS THUMPS THWACK THWART THYMES THYMUS TIARAS
 TIBIAS TICKED TICKER TICKET TICKLE TICKLY TIDBIT TIDDLY TIDIED TIDIER TIDIES TIDILY TIDING TIEPIN
@@ -929,7 +929,7 @@ TROWEL TRUANT TRUCES TRUCKS TRUDGE TRUEST TRUISM TRUMPS TRUNKS TRUSTS TRUSTY TRU
 TRYSTS TSETSE TUBERS TUBFUL TUBING TUBULE TUCKED TUCKER TUFFET TUFTED TUGGED TULIPS TUMBLE TUMORS
 TUMOUR TUMULT TUNDRA TUNERS TUNEUP TUNICS TUNING TUNNEL TUPLES TURBAN TURBID TURBOS TURBOT TUREEN
 TURFED TURGID TURKEY TURNED TURNER TURNIP TURRET TURTLE TUSKER TUSSLE TUTORS TUTTED TUXEDO TWAINS
-TWANGS TWANGY TWEAKS TWEEDS TWEEDY TWEETS TWEEZE TWELVE TWENTY TWERPS TWIGGY TWILLS TWINED TWINES
+TWANGS TWANGY TWEAKS TWEEDS TWEEDY TWEENS TWEETS TWEEZE TWELVE TWENTY TWERPS TWIGGY TWILLS TWINED TWINES
 TWINGE TWIRLS TWIRLY TWISTS TWISTY TWITCH TYCOON TYPHUS TYPIFY TYPING TYPIST TYRANT UDDERS UGLIER
 ULCERS ULLAGE ULSTER UMBELS UMBERS UMLAUT UMPIRE UNABLE UNBEND UNBENT UNBIND UNBOLT UNBORN UNCAGE
 UNCLAD UNCLES UNCLIP UNCLOG UNCOIL UNCOOL UNCORK UNCURL UNDEAD UNDIES UNDOES UNDONE UNDULY UNEASE
@@ -938,7 +938,7 @@ UNISON UNITED UNITES UNJUST UNKIND UNLACE UNLESS UNLIKE UNLOAD UNLOCK UNMADE UNM
 UNPACK UNPAID UNPEGS UNPICK UNPINS UNPLUG UNREAD UNREAL UNREEL UNREST UNRIPE UNROLL UNRULY UNSAFE
 UNSAID UNSEAL UNSEAT UNSEEN UNSENT UNSHOD UNSNAP UNSOLD UNSTOP UNSUNG UNSURE UNTIDY UNTIED UNTIES
 UNTOLD UNTRUE UNUSED UNVEIL UNWARY UNWELL UNWIND UNWISE UNWORN UNWRAP UNZIPS UPBEAT UPCAST UPDATE
-UPENDS UPHELD UPHILL UPHOLD UPKEEP UPLAND UPLIFT UPLINK UPLOAD UPMOST UPPING UPPITY UPRATE UPRISE
+UPENDS UPHELD UPHILL UPHOLD UPKEEP UPLAND UPLIFT UPLINK UPLOAD UPMOST UPPERS UPPING UPPITY UPRATE UPRISE
 UPROAR UPROOT UPRUSH UPSETS UPSHOT UPSIDE UPTAKE UPTICK UPTIME UPTOWN UPTURN UPWARD UPWIND URBANE
 URCHIN URGENT URGING URINAL URSINE USABLE USAGES USEFUL USHERS USURER USURPS UTERUS UTMOST UTOPIA
 UTTERS UVULAS VACANT VACATE VACUUM VAGARY VAGUER VAINER VAINLY VALETS VALISE VALLEY VALOUR VALUED
@@ -959,7 +959,7 @@ WAXING WAYLAY WEAKEN WEAKER WEAKLY WEALTH WEANED WEAPON WEARER WEASEL WEAVED WEA
 WEBCAM WEDDED WEDGED WEDGES WEDGIE WEEDED WEEDER WEEKLY WEENIE WEEPER WEEVIL WEIGHS WEIGHT WEIRDO
 WELDED WELDER WELKIN WELLED WELLIE WELTED WELTER WENDED WETTED WETTER WHACKS WHACKY WHALED WHALER
 WHALES WHAMMY WHARFS WHEELS WHEEZE WHEEZY WHELKS WHELPS WHENCE WHERRY WHIFFS WHILES WHILST WHIMSY
-WHINED WHINER WHINES WHINGE WHINNY WHIRLS WHISKS WHISKY WHITEN WHITER WHITES WHOLES WHOLLY WHOOPS
+WHINED WHINER WHINES WHINGE WHINNY WHIRLS WHIRRS WHISKS WHISKY WHITEN WHITER WHITES WHOLES WHOLLY WHOOPS
 WHOOSH WHORLS WICKED WICKER WICKET WIDELY WIDENS WIDEST WIDGET WIDOWS WIDTHS WIELDS WIENER WIFELY
 WIGEON WIGGED WIGGLE WIGGLY WIGWAM WILDER WILDLY WILFUL WILIER WILING WILLED WILLOW WILTED WIMPLE
 WINCED WINCES WINDED WINDER WINDOW WINDUP WINERY WINGED WINGER WINING WINKED WINKLE WINNER WINNOW
