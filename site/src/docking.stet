@@ -23,7 +23,11 @@ pub fn order(rack: [u8]) -> List<u8> {
 
   claim result == rack or any word: Text { rules.is_unfit_to_show(word) and rack.contains(word) }
 
-  if unfit.any(word => rack.contains(word)) { rack.sorted_by(letter => Int(fares.is_vowel(letter))) } else { rack }
+  if unfit.any(word => rack.contains(word)) {
+    rack.sorted_by(letter => Int(fares.is_vowel(letter)))
+  } else {
+    rack
+  }
 }
 
 // If the bikes stand in that order, then whatever their docks spell is a part of it.
