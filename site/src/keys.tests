@@ -1,5 +1,5 @@
-import test_tabs { BrowserTab, wait }
-import ./playing { open_game, ride, spell, text_of }
+import test_tabs { BrowserTab, css, wait }
+import ./playing { open_game, ride, scoreboard, spell, text_of, verdict }
 
 with test_tabs
 
@@ -67,4 +67,51 @@ test "asking once ends one hour, however long the keys are held and whenever the
   tab.press("enter")
   wait(4s)
   expect text_of(tab, "#time") == "9 am"
+}
+
+test "Enter sends the van after a click on a letter, a station or the map" {
+  set_time_limit(120s)
+  tab = open_game()
+  tab.click("The van")
+  match each("a letter", "a station", "the map") {
+    "a letter" => for label in ["From Harbor", "To Market", "Take T"] { tab.click(label) }
+    "a station" => {
+      tab.click("From Harbor")
+      spell(tab, "T")
+      tab.click("To Market")
+    }
+    else => {
+      tab.click(css(".bike", text: "X"))
+      tab.click(css(".sign", text: "Market"))
+    }
+  }
+
+  tab.press("enter")
+  expect text_of(tab, "#van-status").ends_with(" from Harbor up to Market")
+}
+
+test "Enter sends a ride after a click on Shuffle or Hint" {
+  (button, score, word) = each(
+    ("Shuffle", "8 am|4 of 110|$40", "B|A|R|K"),
+    ("Hint (no fare)", "8 am|4 of 110|$0", "B|A|K|E"),
+  )
+  tab = open_game()
+  spell(tab, "BARK")
+  tab.click(button)
+  tab.press("enter")
+  expect scoreboard(tab) == score and text_of(tab, ".reserved") == word
+}
+
+test "a letter that's reached by Tab is loaded by Enter or Space, and nothing is sent" {
+  tab = open_game()
+  for label in ["The van", "To Market", "From Harbor"] { tab.click(label) }
+
+  key = each("enter", "space")
+  for load in ["T", "T, Y"] {
+    tab.press("tab")
+    tab.press(key)
+    expect verdict(tab) == "The van will take {load} from Harbor up to Market."
+  }
+
+  expect tab.stored(:local, "game") is none
 }
