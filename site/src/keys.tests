@@ -1,5 +1,5 @@
 import test_tabs { BrowserTab, css, wait }
-import ./playing { open_game, ride, scoreboard, spell, text_of, verdict }
+import ./playing { load, open_game, ride, scoreboard, spell, text_of, verdict }
 
 with test_tabs
 
@@ -107,11 +107,68 @@ test "a letter that's reached by Tab is loaded by Enter or Space, and nothing is
   for label in ["The van", "To Market", "From Harbor"] { tab.click(label) }
 
   key = each("enter", "space")
-  for load in ["T", "T, Y"] {
+  for letters in ["T", "T, Y"] {
     tab.press("tab")
     tab.press(key)
-    expect verdict(tab) == "The van will take {load} from Harbor up to Market."
+    expect verdict(tab) == "The van will take {letters} from Harbor up to Market."
   }
 
   expect tab.stored(:local, "game") is none
+}
+
+// Each kind of thing that can be clicked in a card or on the map, whether it finishes the trip,
+// spoils it or leaves it as it was.
+const ride_clicks: List<Text> = [
+  ".job.open .job-title",
+  ".job:not(.open) .job-title[aria-label=Detectives]",
+  ".verdict",
+  ".seats button:first-child",
+  ".rack button:first-child",
+  ".rack button:nth-child(6)",
+  ".rack button:last-child",
+  ".row button:first-child",
+  ".row button:nth-child(2)",
+  ".bike[data-id='1']",
+  ".bike[data-id='47']",
+  ".sign.destination",
+  ".crowd.chosen",
+]
+
+const van_clicks: List<Text> = [
+  ".job.open .job-title", "[aria-label='From Harbor']", "[aria-label='From Mill']",
+  "[aria-label='To Market']", "[aria-label='To Summit']", ".rack button:first-child",
+  ".rack button:last-child", ".bike[data-id='41']", ".bike[data-id='0']", ".sign.destination",
+]
+
+// Has a trip that's ready, in a browser of its own.
+fn with_a_trip(browser: Str, is_van: Bool) -> BrowserTab {
+  tab = open_game(browser: browser)
+  if is_van { load(tab, "Harbor", "TY", "Mill") } else { spell(tab, "BARK") }
+  tab
+}
+
+fn outcome(tab: BrowserTab) -> (Text?, Text) { (tab.stored(:local, "game"), text_of(tab, ".desk")) }
+
+test "after any click in a card or on the map, Enter does just what the card's own button does" {
+  set_time_limit(120s)
+  is_van = each(false, true)
+  target = css(each(if is_van { van_clicks } else { ride_clicks }))
+  (by_key, by_button) = (with_a_trip("key", is_van), with_a_trip("button", is_van))
+  for tab in [by_key, by_button] { tab.click(target) }
+
+  by_key.press("enter")
+  by_button.click(css("#send"))
+  expect outcome(by_key) == outcome(by_button)
+}
+
+test "a button that's given the focus after a click is pressed by Enter or Space" {
+  set_time_limit(120s)
+  (label, key) = (each("Take X", "To Market", "Detectives", "Next hour"), each("enter", "space"))
+  (by_key, by_click) = (with_a_trip("key", true), with_a_trip("click", true))
+  for tab in [by_key, by_click] { tab.click("Take S") }
+
+  by_key.focus(label)
+  by_key.press(key)
+  by_click.click(label)
+  expect outcome(by_key) == outcome(by_click) and by_key.stored(:local, "game") is none
 }

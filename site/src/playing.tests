@@ -10,8 +10,8 @@
 import test_tabs { BrowserTab, css, open_tab, wait }
 
 // The sound is off, since the simulated browser has no audio and Chromium is much slower.
-pub fn open_game() -> BrowserTab {
-  tab = open_tab("/")
+pub fn open_game(browser: Str = "tab") -> BrowserTab {
+  tab = open_tab("/", browser: browser)
   tab.store(:local, "muted", "true")
   tab
 }
