@@ -19,6 +19,7 @@ Choose a group, type or tap its word, and press Enter or Ride. Load and send the
 - A day runs from 8 am to 6 pm and brings 26 groups of two to six, of which 19 go downhill. A group waits for the hour that it comes in and the next, or until closing, and then walks. It can't use letters that arrive as that last hour ends. If only those would have made a word, the reason that's given is "Their letters came too late."
 - Every trip arrives when its hour ends. It reserves its docks as it leaves, and the docks that it leaves are free at once, so the order in which you send trips matters.
 - The van takes up to four bikes from any station to any other, once an hour. It needs docks too.
+- After a click or a tap in a card or on the map, or when no button has the focus, Enter does what Ride or Send the van does. A button that was reached by Tab is pressed by Enter or Space.
 - Next hour waits if the open card has a trip that could go: send it, or put its bikes back. One that's unfinished, or couldn't go, is put back for you. So is any trip when you open another card, reload, or make a move in another tab.
 - Carrying 50%, 65% and 80% of the riders earns one, two and three stars.
 - Every rider pays the sum of the word's letters. A hint lines up the best-paying word that isn't coarse, but that group then rides for free, even after an Undo.
@@ -95,6 +96,7 @@ A deal's letters have to fit their stations, and its groups have to come during 
 - The letters' values and the form of the word list, and that it has some 500 everyday words.
 - The deal. That a new day's bikes fill the docks from the left with no gap, and that a card shows them in that order.
 - That games saved by earlier versions open as they stood.
+- That Enter does what the open card's button does after each kind of click, and presses a button that was reached by Tab.
 - That one press of Next hour ends one hour, even if it's doubled or held.
 - That the browser keeps the save, that play goes on when its storage is full, and playing in two tabs, including one that has fallen behind. No test covers the lost move in limit 2.
 

@@ -2,6 +2,7 @@
 import icons { Icon }
 import random
 import ./draft { Draft }
+import ./keys
 import ./outlook_panel { SendOff }
 import ./picker
 import ./state
@@ -21,7 +22,7 @@ view GroupCard(id: Int) {
   live prospect = state.day.prospect(@request)
   live is_open = state.draft?.carrier == :group(id)
 
-  <li class="job" class.open={@is_open}>
+  <li class="job" class.open={@is_open} on.click={keys.note_click(event)}>
     <button
       class="plain job-title"
       aria-label={@request.name}

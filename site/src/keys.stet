@@ -1,4 +1,5 @@
 // Playing from the keyboard.
+import browser
 import widgets/shortcuts { Command }
 import ./picker
 import ./state
@@ -19,11 +20,28 @@ pub const page_id = "game"
 
 var listener = shortcuts.Listener()
 
+// What a click in a card left the focus on, for as long as it stays there. The player was choosing
+// bikes, and not a button for Enter to press.
+var clicked: Element? = none
+
+// A button that's pressed by a key is clicked too, but with a count of 0.
+pub fn note_click(event: PointerEvent) {
+  if event.click_count > 0 { @clicked = document.active_element }
+}
+
+// Coming back from another window gives the same element the focus again, which changes nothing.
+pub fn note_focus() {
+  if document.active_element != @clicked { @clicked = none }
+}
+
 pub fn press(event: KeyEvent) {
   if @listener.press(event, commands) is some(shortcut) {
     // An hour can't be taken back, so holding the keys down ends only one.
     if shortcut == :next_hour and event.repeat { return }
     run(shortcut)
+  } else if event.key == "Enter" and (event.target_is_self or @clicked is not none) {
+    event.prevent_default()
+    state.send_draft()
   } else {
     state.add_letter(typed_letter(event) else return)
     event.prevent_default()

@@ -172,3 +172,23 @@ test "a button that's given the focus after a click is pressed by Enter or Space
   by_click.click(label)
   expect outcome(by_key) == outcome(by_click) and by_key.stored(:local, "game") is none
 }
+
+test "Enter still sends after a look at another window, which gives the focus back to the letter" {
+  tab = with_a_trip("tab", true)
+  tab.click("Take S")
+  tab.fire_event("Take S", "focusin")
+  tab.press("enter")
+  expect text_of(tab, "#van-status") == "Hauling T, Y, S from Harbor up to Mill"
+}
+
+test "Enter presses a toolbar's button that was clicked, unless the map has been clicked since" {
+  set_time_limit(120s)
+  tab = with_a_trip("tab", true)
+  for label in ["Take S", "Turn sound on"] { tab.click(label) }
+
+  tab.press("enter")
+  expect tab.is_visible("Turn sound on") and tab.stored(:local, "game") is none
+  tab.click(css(".bike", text: "X"))
+  tab.press("enter")
+  expect text_of(tab, "#van-status") == "Hauling T, Y, S, X from Harbor up to Mill"
+}

@@ -2,6 +2,7 @@
 import icons { Icon }
 import ./draft { Draft }
 import ./fleet { van_capacity }
+import ./keys
 import ./outlook_panel { SendOff }
 import ./picker
 import ./state
@@ -12,7 +13,7 @@ pub view VanCard() {
   live haul = state.day.fleet.trips.first_where(trip => trip.carrier == :van)
   live is_open = state.draft?.carrier == :van
 
-  <section class="job" class.open={@is_open}>
+  <section class="job" class.open={@is_open} on.click={keys.note_click(event)}>
     <button
       class="plain job-title"
       aria-label="The van"
