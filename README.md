@@ -97,6 +97,7 @@ A deal's letters have to fit their stations, and its groups have to come during 
 - The deal. That a new day's bikes fill the docks from the left with no gap, and that a card shows them in that order.
 - That games saved by earlier versions open as they stood.
 - That Enter does what the open card's button does after each kind of click, and presses a button that was reached by Tab.
+- That no kind of control moves away or shrinks under the mouse.
 - That one press of Next hour ends one hour, even if it's doubled or held.
 - That the browser keeps the save, that play goes on when its storage is full, and playing in two tabs, including one that has fallen behind. No test covers the lost move in limit 2.
 

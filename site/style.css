@@ -17,6 +17,9 @@
 .game { display: grid; grid-template-columns: minmax(0, 1fr) 24rem; height: 100dvh; }
 .stage { position: relative; min-height: 0; }
 
+/* The look shrinks a pressed button, so a click on its very edge would end outside it. */
+button:active { scale: none; }
+
 /* A job is a card on the desk, for a group or for the van. */
 .job { border: 1px solid var(--border); border-radius: 12px; background: var(--card); }
 .job.open { border-color: var(--primary); box-shadow: 0 0 0 1px var(--primary), 0 4px 14px #0002; }

@@ -20,7 +20,8 @@
 }
 
 .tile.vowel { background: var(--vowel); }
-.tile:hover { translate: 0 -1px; }
+/* A tile that moved could slip from under the mouse, so its outline thickens instead. */
+.tile:hover { box-shadow: 0 0 0 1px var(--ink), 0 2px 0 1px var(--ink); }
 .tile[aria-pressed="true"] { opacity: 0.25; box-shadow: none; }
 .tile sub { position: absolute; right: 2px; bottom: 1px; font-size: 0.42em; line-height: 1; }
 

@@ -58,7 +58,7 @@ test "no kind of control moves away or shrinks as it's pointed at or pressed" {
     "The van",
     "Suggest a load (no fare) for the Fishmongers",
     "Next hour",
-    "Logbook",
+    css("nav button:first-child"),
     css(".bike", text: "X"),
     css(".crowd.chosen"),
     css(".idle-van"),
