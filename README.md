@@ -8,10 +8,6 @@ A word game in a web page. You run a bike share whose bikes are letters, in a to
 
 It's written in Stet, whose pages are experimental. This one has been tried only in Chromium.
 
-## Open question
-
-**What should be said when the only words that a group can make are coarse?** The ticket doesn't say. Such a group isn't impossible, by the spec, so it's still "Can ride", and Ready in the outlook. Asking for a hint says "There's no hint for these letters.", costs nothing and leaves the card's bikes as they were. If it walks, the reason is "They could have ridden." To see it on 2027-03-01, haul T, Y, I, U from the Harbor to the Mill at 8 am, and open the Cheesemakers at 9.
-
 ## How to play
 
 Choose a group, type or tap its word, and press Enter or Ride. Load and send the van if you like, and press Next hour to watch everything go. There's no timer. The ? button has the rules and the keys.
@@ -30,9 +26,10 @@ The 15,000 or so words in site/src/words.txt were compiled for this game, and we
 
 ### Coarse words
 
-- The game never offers any of the 23 coarse words in site/src/words.stet. Only whole words count, so BUMP and TITLE are fine. There's no setting for this.
+- The game never offers any of the 23 coarse words in site/src/words.stet. Hints pass over only those, and only whole words count, so BUMP and TITLE are fine. There's no setting for this.
 - A hint, and "… would have done." in a notice or the logbook, give the best-paying of the other words, and of two that pay the same, the first in the alphabet. That goes for a game that was saved earlier, too.
 - They're still listed words. A player who spells one rides it at its usual fare, and it's shown like any other word that was ridden, as is one that an older version's hint lined up. They count toward "Can ride", the outlook's marks and a suggested load, none of which names a word.
+- A group that can make only coarse words is still "Can ride", and Ready in the outlook, and a suggested load may leave it just such a word. Asking for a hint says "There's no hint for these letters.", costs nothing and leaves the card's bikes as they were. If it walks, the reason is "They could have ridden."
 - As a day is dealt, daily or practice, no station's bikes have one of the 23 side by side from left to right, on the map or in a card. Nor do they have any of the 16 unlisted words in site/src/docking.stet. A station that would have one keeps its letters, with its vowels moved to the right-hand end. The other stations keep their order.
 
 ### The outlook
