@@ -30,7 +30,7 @@ The 15,000 or so words in site/src/words.txt were compiled for this game, and we
 - A hint, and "… would have done." in a notice or the logbook, give the best-paying of the other words, and of two that pay the same, the first in the alphabet. That goes for a game that was saved earlier, too.
 - They're still listed words. A player who spells one rides it at its usual fare, and it's shown like any other word that was ridden, as is one that an older version's hint lined up. They count toward "Can ride", the outlook's marks and a suggested load, none of which names a word.
 - A group that can make only coarse words is still "Can ride", and Ready in the outlook, and a suggested load may leave it just such a word. Asking for a hint says "There's no hint for these letters.", costs nothing and leaves the card's bikes as they were. If it walks, the reason is "They could have ridden."
-- As a day is dealt, daily or practice, no station's bikes have one of the 23 side by side from left to right, on the map or in a card. Nor do they have any of the 16 unlisted words in site/src/docking.stet. A station that would have one keeps its letters, with its vowels moved to the right-hand end. The other stations keep their order.
+- As a day is dealt, daily or practice, no station's bikes have one of the 23 side by side from left to right, on the map or in a card. Nor do they have any of the 16 unlisted words in site/src/docking.stet. A station that would have one keeps its letters, turned round and with the vowels moved to the right-hand end. The other stations keep their order.
 
 ### The outlook
 

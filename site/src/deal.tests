@@ -23,7 +23,7 @@ test "a station that would spell a coarse word has its letters in another order"
   set_time_limit(120s)
   tab = open_date("2027-08-02")
   summit = racks_on_the_map(tab)[0]
-  expect summit.bytes.sorted() == "AAEGKKNOTVW".bytes and not summit.contains("WANK")
+  expect summit.bytes.sorted() == "AAEGKKNOTVW".bytes and summit == "GVKTKNWOEAA"
   dealt: List<Text> = [summit, "OLSITSUEB", "DARATREP", "YDLIERA", "OMEOHS", "CIUXNFE"]
   for _ in 0..2 {
     expect racks_on_the_map(tab) == dealt and racks_on_the_card(tab) == dealt

@@ -15,6 +15,7 @@ const unfit: List<Text> = words.coarse + unlisted
 
 // A rack's letters from left to right. They stand as they were drawn, unless that would spell an
 // unfit word. Then the vowels roll to the end, since every such word has one before a consonant.
+// The rack is turned round first, or the word could still be read in its consonants.
 pub fn order(rack: [u8]) -> List<u8> {
   claim is_permutation(result, rack)
   claim every word: Text {
@@ -24,7 +25,7 @@ pub fn order(rack: [u8]) -> List<u8> {
   claim result == rack or any word: Text { rules.is_unfit_to_show(word) and rack.contains(word) }
 
   if unfit.any(word => rack.contains(word)) {
-    rack.sorted_by(letter => Int(fares.is_vowel(letter)))
+    rack.reversed().sorted_by(letter => Int(fares.is_vowel(letter)))
   } else {
     rack
   }
