@@ -18,7 +18,12 @@ claim never uses state.change_game except [state.play, state.undo, state.start]
 claim never uses Storage.set except [state.change_game, bell.toggle]
 
 view Page() {
-  <main id={keys.page_id} class="game" on.keydown={keys.press(event)} on.focusin={keys.note_focus()}>
+  <main
+    id={keys.page_id}
+    class="game"
+    on.keydown={keys.press(event)}
+    on.focusin={keys.note_focus()}
+  >
     <div class="stage">
       <Masthead/>
       <TownMap/>

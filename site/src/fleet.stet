@@ -60,7 +60,7 @@ pub fn are_distinct(ids: [Int]) -> Bool {
 // Parks a bike for each letter. There's a rack for each station, from the summit down. Saved moves
 // name bikes by their ids, so those follow the racks, whichever docks the bikes are given.
 pub fn Fleet.new(racks: [Text]) -> Fleet {
-  claim result.trips.is_empty()
+  claim racks.size >= Station.all.size and result.trips.is_empty()
   claim every station in Station.all { result.rack(station) == racks[Int(station)].bytes }
   claim every bike in result.bikes {
     docking.order(racks[Int(bike.dock.station)]).get(bike.dock.number) == bike.letter
