@@ -79,7 +79,7 @@ These hold for every state of the town and every move. The first three are the s
 - **Rules 10 and 11 leave out a group on its last chance,** since it isn't in the outlook. A trip, even a suggested one, can take that group's letters or docks. Rule 14 only warns of it.
 - **"Ready" and "Can ride" judge each group alone, and count coarse words.** Two such groups may need the same bikes or docks, and a suggested load may give its group only a coarse word.
 - That a tie between words goes to the first in the alphabet is only tested.
-- The proofs take the word list, the deal, each station's number of docks and each letter's value as given.
+- The proofs take the word list, the letters and groups that are drawn, each station's number of docks and each letter's value as given.
 - They don't rule out a panic, and rule 5 rests on Stet's experimental model of a page.
 
 ### Checked as it runs
@@ -91,7 +91,7 @@ A deal's letters have to fit their stations, and its groups have to come during 
 - That the page draws what the rules say, and that its controls make the moves that they name. Four whole days of random rides, hauls, hints, suggestions, Undos and reloads are compared, after each step, with a plain model that shares only the deal and the word list with the game. Other tests read back the bikes on the map, the report and the logbook.
 - That a phone's notices cover no bike or control, at three sizes of screen, and that at 390 by 800 a trip's changes are in view with the button that sends it.
 - The letters' values and the form of the word list, and that it has some 500 everyday words.
-- The deal. That a new day's bikes fill the docks from the left with no gap, and that a card shows them in that order.
+- The deal. That a new day's bikes fill the docks from the left with no gap, and that a card shows them in that order, even after the last game's Shuffle.
 - That games saved by earlier versions open as they stood.
 - That Enter does what the open card's button does after each kind of click, and presses a button that was reached by Tab.
 - That no kind of control moves away or shrinks under the mouse.

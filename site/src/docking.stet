@@ -50,7 +50,6 @@ pub proof fn nothing_coarse_shows(fleet: Fleet, racks: [Text]) {
     } by {
       if rules.is_unfit_to_show(word) and rules.is_spelled_from(first, word, fleet) {
         shown = order(racks[Int(first.station)])
-        prove every at, letter in word.bytes { shown.get(first.number + at) == letter }
         prove appears_at(shown, word, first.number)
       }
     }
