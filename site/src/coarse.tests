@@ -1,25 +1,12 @@
 // What the page does about coarse words.
-import test_tabs { BrowserTab, css, wait }
-import ./playing { haul, marks, next_hour, open_game, scoreboard, seated, spell, text_of, verdict }
+import test_tabs { BrowserTab, css }
+import ./playing {
+  haul, logbook, marks, next_hour, open_date, open_game, open_saved, pass_hours, scoreboard, seated,
+  spell, text_of, verdict,
+}
 import ./words
 
 with test_tabs
-
-// What the logbook's Word column says for each group, such as "3 cheesemakers".
-fn logbook(tab: BrowserTab) -> Map<Text, Text> {
-  tab.resize(1200, 2400)
-  tab.click("Logbook")
-  cells = tab.texts(css("dialog td"))
-  Map.of(cells.chunks(5).list(), row => (row[1], row[3]))
-}
-
-// Ends each hour from the one that starts at `from`, until it's `to`.
-fn pass_hours(tab: BrowserTab, from: Int, to: Int) {
-  for hour in from..to {
-    tab.click(if hour == 17 { "Close for the day" } else { "Next hour" })
-    wait(4s)
-  }
-}
 
 // Returns what's lined up afterward.
 fn hint(tab: BrowserTab, group: Str) -> Text {
@@ -67,8 +54,7 @@ test "a hint passes over a coarse plural" {
 }
 
 test "a word that only begins with a coarse one is still offered" {
-  tab = open_game()
-  tab.store(:local, "game", `{"deal":{"daily":"2027-04-22"},"moves":[]}`)
+  tab = open_date("2027-04-22")
   next_hour(tab)
   expect hint(tab, "Grandmothers") == "BUMP"
 }
@@ -122,27 +108,17 @@ test "when a group with only a coarse word walks, that word is neither named nor
 
 test "an old game's logbook no longer offers a coarse word" {
   set_time_limit(120s)
-  tab = open_game()
-  tab.store(
-    :local,
-    "game",
-    `{"deal":{"daily":"2027-03-01"},"moves":["next_hour","next_hour","next_hour"]}`,
-  )
-  tab.reload()
+  tab = open_saved(`{"deal":{"daily":"2027-03-01"},"moves":["next_hour","next_hour","next_hour"]}`)
   expect logbook(tab)["3 cheesemakers"] == "Walked. SIX would have done."
 }
 
 test "an old game in which a hint's coarse word was ridden opens as it stood" {
   set_time_limit(120s)
-  tab = open_game()
-  tab.store(
-    :local,
-    "game",
+  tab = open_saved(
     `{"deal":{"daily":"2027-03-01"},"moves":[{"ride":[1,[20,21,25]]},"next_hour",{"hint":3},{"ride":[3,[45,43,46]]}`
       + `,"next_hour"`.repeat(9)
-      + `]}`,
+      + `]}`
   )
-  tab.reload()
   expect scoreboard(tab).starts_with("6 pm|6 of 110|$18|104|HEN, for $18|2 of 20|")
   log = logbook(tab)
   expect log["3 cheesemakers"] == "SEX (hinted)"

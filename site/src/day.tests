@@ -1,8 +1,5 @@
 import ./model { Model }
-
-fn request(size: Int, from: Station, to: Station, hour: Int = 8) -> Request {
-  Request { name: "Poets", size, from, to, hour }
-}
+import ./schedule { request }
 
 // The harbor has room for three more.
 fn day_with(requests: [Request]) -> Day {

@@ -4,7 +4,7 @@ import time
 import ./fleet { Fleet }
 import ./game { Deal, Game }
 import ./model
-import ./playing { offered, open_date, open_game, rows, scoreboard }
+import ./playing { offered, open_date, open_game, open_saved, rows, scoreboard }
 import ./schedule
 import ./town { Station }
 
@@ -32,13 +32,9 @@ test "a station that would spell a coarse word has its letters in another order"
 }
 
 test "a game that was saved when the Harbor read UDDASEX has the same bikes" with test_tabs {
-  tab = open_date("2027-08-04")
-  tab.store(
-    :local,
-    "game",
-    `{"deal":{"daily":"2027-08-04"},"moves":[{"haul":["harbor","mill",[41,47]]},{"ride":[0,[11,17]]},"next_hour"]}`,
+  tab = open_saved(
+    `{"deal":{"daily":"2027-08-04"},"moves":[{"haul":["harbor","mill",[41,47]]},{"ride":[0,[11,17]]},"next_hour"]}`
   )
-  tab.reload()
   expect scoreboard(tab) == "9 am|2 of 107|$10"
   racks = racks_on_the_card(tab)
   expect racks[4].bytes.sorted() == "AIIRSTUX".bytes and racks[5].bytes.sorted() == "ADDES".bytes

@@ -1,6 +1,7 @@
 import test_tabs { css, wait }
 import ./playing {
-  haul, next_hour, offered, open_game, ride, scoreboard, seated, spell, text_of, verdict, waiting,
+  haul, next_hour, offered, open_game, pass_hours, ride, scoreboard, seated, spell, text_of,
+  verdict, waiting,
 }
 
 with test_tabs
@@ -55,7 +56,7 @@ test "the player is told who walked, and why" {
 
 test "a group isn't reported as having no word once the van has brought it one" {
   tab = open_game()
-  for _ in 8..10 { next_hour(tab) }
+  pass_hours(tab, 8, 10)
 
   // With these the Market has PLATES, but they arrive as the fishmongers' last hour ends.
   haul(tab, "Harbor", "ST", "Market")

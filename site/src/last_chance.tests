@@ -1,5 +1,7 @@
 import test_tabs
-import ./playing { badge, changes, next_hour, open_date, open_game, spell, suggest, verdict }
+import ./playing {
+  badge, changes, next_hour, open_date, open_game, pass_hours, spell, suggest, verdict,
+}
 
 with test_tabs
 
@@ -26,8 +28,7 @@ test "a ride says whose docks or letters it would take, and at 5 pm who it would
   spell(tab, "INCOME")
   expect changes(tab) == "Detectives: Can ride → Impossible|Geologists: Ready → No word"
   tab.press("escape")
-  for _ in 9..17 { next_hour(tab) }
-
+  pass_hours(tab, 9, 17)
   tab.click("Tuba players")
   spell(tab, "BAKE")
   expect changes(tab) == "Sailors: Needs docks → Can ride"

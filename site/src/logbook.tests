@@ -3,7 +3,7 @@ import test_tabs { css }
 import time
 import ./game { Game }
 import ./model { Model }
-import ./playing { open_game }
+import ./playing { open_saved }
 
 with test_tabs
 
@@ -28,8 +28,7 @@ test "the logbook says that no word could be made just where the model finds non
 
   expect outcomes.has("Walked. No word could be made.")
   expect outcomes.has("Walked. There was nowhere to park.")
-  tab = open_game()
-  tab.store(:local, "game", json.encode(game))
+  tab = open_saved(json.encode(game))
   tab.resize(1200, 2400)
   tab.click("Logbook")
   expect tab.texts(css("dialog td.wrap")) == outcomes

@@ -1,5 +1,7 @@
 import test_tabs { css, wait }
-import ./playing { haul, next_hour, offered, open_game, ride, scoreboard, seated, spell, text_of }
+import ./playing {
+  haul, next_hour, offered, open_game, open_saved, ride, scoreboard, seated, spell, text_of,
+}
 
 with test_tabs
 
@@ -74,21 +76,15 @@ test "a game that's left overnight goes on, and the next date deals another" {
 }
 
 test "a game that was saved before there was an outlook opens as it stood" {
-  tab = open_game()
-  tab.store(
-    :local,
-    "game",
-    `{"deal":{"daily":"2027-03-01"},"moves":[{"ride":[0,[4,7,0,1]]},{"hint":1},{"ride":[1,[22,20,23]]},{"haul":["harbor","mill",[45,41]]},"next_hour"]}`,
+  tab = open_saved(
+    `{"deal":{"daily":"2027-03-01"},"moves":[{"ride":[0,[4,7,0,1]]},{"hint":1},{"ride":[1,[22,20,23]]},{"haul":["harbor","mill",[45,41]]},"next_hour"]}`
   )
-  tab.reload()
   expect scoreboard(tab) == "9 am|7 of 110|$40"
   expect text_of(tab, ".groups .badge") == "Can ride|Impossible|Needs docks"
 }
 
 test "a saved game that can't be read gives way to a new one" {
-  tab = open_game()
-  tab.store(:local, "game", "KKV")
-  tab.reload()
+  tab = open_saved("KKV")
   ride(tab, "Proofreaders", "BARK")
   expect scoreboard(tab) == "8 am|4 of 110|$40"
 }

@@ -1,5 +1,5 @@
 import test_tabs { BrowserTab, css, wait }
-import ./playing { changes, next_hour, open_game, spell, suggest, text_of }
+import ./playing { changes, next_hour, open_game, pass_hours, spell, suggest, text_of }
 
 with test_tabs
 
@@ -12,8 +12,7 @@ const walked_at_eleven: List<Text> = [
 fn phone_at_eleven(width: Int, height: Int) -> BrowserTab {
   tab = open_game()
   tab.resize(width, height)
-  for _ in 8..11 { next_hour(tab) }
-
+  pass_hours(tab, 8, 11)
   tab
 }
 

@@ -1,7 +1,7 @@
 import test_tabs { css, wait }
 import ./playing {
-  changes, haul, load, marks, next_hour, offered_a_load, open_game, ride, scoreboard, seated, spell,
-  suggest, text_of, verdict, waiting,
+  badge, changes, haul, load, marks, next_hour, offered_a_load, open_game, pass_hours, ride,
+  scoreboard, seated, spell, suggest, text_of, verdict, waiting,
 }
 
 with test_tabs
@@ -20,15 +20,13 @@ test "the outlook has the groups that stay and then the newcomers, each with its
   next_hour(tab)
   expect text_of(tab, ".outlook strong")
     == "Fishmongers|Cheesemakers|Bridesmaids|Poets|Plumbers|Geologists"
-  for _ in 9..11 { next_hour(tab) }
-
+  pass_hours(tab, 9, 11)
   expect marks(tab).contains("Acrobats No docks")
 }
 
 test "the last hour has no outlook" {
   tab = open_game()
-  for _ in 8..16 { next_hour(tab) }
-
+  pass_hours(tab, 8, 16)
   expect text_of(tab, ".outlook h2") == "Outlook for 5 pm"
   next_hour(tab)
   expect text_of(tab, "#time") == "5 pm" and tab.count(css(".outlook")) == 0
@@ -131,7 +129,7 @@ test "a suggestion brings letters and clears docks at once" {
   expect verdict(tab) == "The van will take A, A from Market up to College."
   tab.click("Send the van")
   next_hour(tab)
-  expect text_of(tab, `.job-title[aria-label="Geologists"] .badge`) == "Can ride"
+  expect badge(tab, "Geologists") == "Can ride"
 }
 
 test "if no load would do, that's said, and the saved game and the open card are left alone" {

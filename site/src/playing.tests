@@ -16,11 +16,17 @@ pub fn open_game(browser: Str = "tab") -> BrowserTab {
   tab
 }
 
+// Loads the page in a browser that has this saved as its game.
+pub fn open_saved(saved: Str) -> BrowserTab {
+  tab = open_game()
+  tab.store(:local, "game", saved)
+  tab.reload()
+  tab
+}
+
 // A new game of another date, such as "2027-08-02".
 pub fn open_date(date: Str) -> BrowserTab {
-  tab = open_game()
-  tab.store(:local, "game", `{"deal":{"daily":"` + date + `"},"moves":[]}`)
-  tab
+  open_saved(`{"deal":{"daily":"` + date + `"},"moves":[]}`)
 }
 
 pub fn spell(tab: BrowserTab, word: Str) {
@@ -36,6 +42,14 @@ pub fn ride(tab: BrowserTab, group: Str, word: Str) {
 pub fn next_hour(tab: BrowserTab) {
   tab.click("Next hour")
   wait(4s)
+}
+
+// Ends each hour from the one that starts at `from`, until it's `to`.
+pub fn pass_hours(tab: BrowserTab, from: Int, to: Int) {
+  for hour in from..to {
+    tab.click(if hour == 17 { "Close for the day" } else { "Next hour" })
+    wait(4s)
+  }
 }
 
 pub fn text_of(tab: BrowserTab, selector: Str) -> Text { tab.texts(css(selector)).join("|") }
@@ -65,6 +79,14 @@ pub fn offered_a_load(tab: BrowserTab) -> Text { text_of(tab, ".outlook li:has(b
 
 // The time, the riders carried and the fares.
 pub fn scoreboard(tab: BrowserTab) -> Text { text_of(tab, ".desk dd") }
+
+// What the logbook's Word column says for each group, such as "3 cheesemakers".
+pub fn logbook(tab: BrowserTab) -> Map<Text, Text> {
+  tab.resize(1200, 2400)
+  tab.click("Logbook")
+  cells = tab.texts(css("dialog td"))
+  Map.of(cells.chunks(5).list(), row => (row[1], row[3]))
+}
 
 pub fn load(tab: BrowserTab, from: Str, letters: Str, to: Str) {
   tab.click("The van")

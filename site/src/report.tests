@@ -1,5 +1,7 @@
 import test_tabs { BrowserTab, css, wait }
-import ./playing { haul, next_hour, offered, open_game, ride, scoreboard, seated, text_of }
+import ./playing {
+  haul, next_hour, offered, open_game, pass_hours, ride, scoreboard, seated, text_of,
+}
 
 with test_tabs
 
@@ -13,8 +15,7 @@ fn play_a_lazy_day() -> BrowserTab {
   haul(tab, "Summit", "BREA", "Harbor")
   next_hour(tab)
   ride(tab, "Cheesemakers", "SIX")
-  for _ in 9..17 { next_hour(tab) }
-
+  pass_hours(tab, 9, 17)
   tab.click("Close for the day")
   wait(1s)
   tab

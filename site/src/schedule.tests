@@ -1,3 +1,8 @@
+// A group for a day that a test makes by hand.
+pub fn request(size: Int, from: Station, to: Station, hour: Int = 8) -> Request {
+  Request { name: "Poets", size, from, to, hour }
+}
+
 test "every day starts with 48 bikes that fit their stations" (seed: Int) {
   dealt = racks(seed)
   expect dealt.map(rack => rack.size) == [11, 9, 8, 7, 6, 7]

@@ -4,8 +4,8 @@ import random { Rng }
 import test_tabs { BrowserTab, css, wait }
 import ./model { Model }
 import ./playing {
-  changes, offered_a_load, suggest, haul, marks, next_hour, offered, open_game, ride, scoreboard,
-  seated, spell, text_of, verdict, waiting,
+  changes, haul, marks, next_hour, offered, offered_a_load, open_game, open_saved, ride, scoreboard,
+  seated, spell, suggest, text_of, verdict, waiting,
 }
 
 with test_tabs
@@ -157,9 +157,8 @@ fn Player.end_hour(edit self, tab: BrowserTab) {
 test "all day long, the page accepts and shows just what a plain model does" {
   set_time_limit(120s)
   number = each(1..=4)
-  tab = open_game()
+  tab = open_saved(json.encode(Game { deal: :practice(u16(number)) }))
   tab.set_frame_rate(4)
-  tab.store(:local, "game", json.encode(Game { deal: :practice(u16(number)) }))
   var player = Player { rng: random.new(number), model: Model(number) }
   for _ in 8..18 {
     expect_page_shows(tab, player.model)

@@ -1,10 +1,6 @@
 import random
 import ./model { Model }
-import ./schedule
-
-fn request(size: Int, from: Station, to: Station, hour: Int = 9) -> Request {
-  Request { name: "Poets", size, from, to, hour }
-}
+import ./schedule { request }
 
 fn suggested(day: Day, id: Int) -> Text {
   trip = for_group(day, id) else return "nothing"
@@ -18,16 +14,17 @@ test "a rack's loads are sorted, and none is there twice" {
 
 test "the fewest bikes come before sparing another group" {
   // The Abbey's U makes GNU but spoils UP. The Mill's letters make GYM, but it takes both.
-  groups = [request(3, :summit, :harbor), request(2, :abbey, :harbor)]
+  groups = [request(3, :summit, :harbor, hour: 9), request(2, :abbey, :harbor, hour: 9)]
   expect suggested(Day(["GN", "UP", "", "", "MY", ""], groups), 0) == "U from Abbey to Summit"
   expect suggested(Day(["GN", "P", "", "", "MY", ""], groups), 0) == "MY from Mill to Summit"
 }
 
 test "a haul that spares another Ready group comes before a lower station" {
   racks: List<Text> = ["CT", "A", "", "", "", "AX"]
-  poets = request(3, :summit, :mill)
+  poets = request(3, :summit, :mill, hour: 9)
   expect suggested(Day(racks, [poets]), 0) == "A from Harbor to Summit"
-  expect suggested(Day(racks, [poets, request(2, :harbor, :mill)]), 0) == "A from Abbey to Summit"
+  expect suggested(Day(racks, [poets, request(2, :harbor, :mill, hour: 9)]), 0)
+    == "A from Abbey to Summit"
 
   // A group that comes later isn't in the outlook.
   later = request(2, :harbor, :mill, hour: 10)
@@ -36,31 +33,36 @@ test "a haul that spares another Ready group comes before a lower station" {
 
 test "docks are cleared to the highest station that has room, and isn't needed by a Ready group" {
   racks: List<Text> = ["VVVVVVVVVVV", "VVVVVVVV", "CAT", "", "", "ZZZZZZZZZZZZZYX"]
-  poets = request(3, :college, :harbor)
+  poets = request(3, :college, :harbor, hour: 9)
   expect suggested(Day(racks, [poets]), 0) == "XY from Harbor to Abbey"
-  expect suggested(Day(racks, [poets, request(3, :college, :abbey)]), 0)
+  expect suggested(Day(racks, [poets, request(3, :college, :abbey, hour: 9)]), 0)
     == "XY from Harbor to College"
 }
 
 test "one haul can bring letters and clear docks, and no other will do if both are needed" {
-  poets = request(3, :college, :harbor)
+  poets = request(3, :college, :harbor, hour: 9)
   expect suggested(Day(["", "", "CT", "", "A", "ZZZZZZZZZZZZZZA"], [poets]), 0)
     == "AZ from Harbor to College"
   expect suggested(Day(["", "", "CT", "", "A", "ZZZZZZZZZZZZZZZ"], [poets]), 0) == "nothing"
 }
 
 test "letters need docks at the group's station, and the van holds only four" {
-  expect suggested(Day(["VVVVVVVVVVV", "CAT", "", "", "", ""], [request(3, :summit, :mill)]), 0)
-    == "nothing"
+  poets = request(3, :summit, :mill, hour: 9)
+  expect suggested(Day(["VVVVVVVVVVV", "CAT", "", "", "", ""], [poets]), 0) == "nothing"
   racks: List<Text> = ["", "TRAINS", "", "", "", ""]
-  expect suggested(Day(racks, [request(4, :summit, :mill)]), 0) == "AINR from Abbey to Summit"
-  expect suggested(Day(racks, [request(5, :summit, :mill)]), 0) == "nothing"
+  expect suggested(Day(racks, [request(4, :summit, :mill, hour: 9)]), 0)
+    == "AINR from Abbey to Summit"
+  expect suggested(Day(racks, [request(5, :summit, :mill, hour: 9)]), 0) == "nothing"
 }
 
 test "letters that are on their way count for the group, but can't be hauled" {
   var day = Day(
     ["AT", "C", "", "", "", ""],
-    [request(2, :summit, :mill, hour: 8), request(3, :mill, :harbor), request(3, :abbey, :harbor)],
+    [
+      request(2, :summit, :mill, hour: 8),
+      request(3, :mill, :harbor, hour: 9),
+      request(3, :abbey, :harbor, hour: 9),
+    ],
   )
   day.play(:ride(0, [0, 1]))
   expect suggested(day, 1) == "C from Abbey to Mill" and suggested(day, 2) == "nothing"

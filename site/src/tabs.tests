@@ -2,7 +2,9 @@
 import json
 import test_tabs { BrowserTab, wait }
 import ./game { Game }
-import ./playing { haul, next_hour, open_game, ride, scoreboard, suggest, text_of }
+import ./playing {
+  haul, next_hour, open_game, open_saved, ride, rows, scoreboard, suggest, text_of,
+}
 
 with test_tabs
 
@@ -95,4 +97,17 @@ test "a tab whose moves couldn't be saved isn't taken to be behind" {
   next_hour(tab)
   tab.reload()
   expect scoreboard(tab) == "9 am|7 of 110|$64" and saved_game(tab).moves.size == 4
+}
+
+test "a tab that hears of another's game shows just what one that loads it does" {
+  set_time_limit(120s)
+  tab = open_game()
+  other = open_saved(
+    each(
+      `{"deal":{"daily":"2027-08-02"},"moves":[]}`,
+      `{"deal":{"practice":5},"moves":[{"haul":["summit","harbor",[0]]},"next_hour","next_hour"]}`,
+    )
+  )
+  expect rows(tab)[0] != "RKKEBRVALOE"
+  expect rows(tab) == rows(other) and text_of(tab, ".desk") == text_of(other, ".desk")
 }

@@ -1,5 +1,5 @@
 import test_tabs { css }
-import ./playing { haul, next_hour, offered, open_game, ride, spell, text_of, verdict }
+import ./playing { haul, load, next_hour, offered, open_game, ride, spell, text_of, verdict }
 
 with test_tabs
 
@@ -19,10 +19,7 @@ test "the van brings an impossible group the letters that it needs, once an hour
 
 test "Next hour doesn't throw away a van that's loaded and ready" {
   tab = open_game()
-  tab.click("The van")
-  tab.click("From Harbor")
-  spell(tab, "ST")
-  tab.click("To Market")
+  load(tab, "Harbor", "ST", "Market")
   expect verdict(tab) == "The van will take S, T from Harbor up to Market."
   next_hour(tab)
   expect text_of(tab, "#time") == "8 am"
@@ -62,10 +59,7 @@ test "the van won't leave empty, overloaded, for where it is, or for too few doc
 
 test "a load of one I doesn't read as if the van were speaking" {
   tab = open_game()
-  tab.click("The van")
-  tab.click("From College")
-  spell(tab, "I")
-  tab.click("To Harbor")
+  load(tab, "College", "I", "Harbor")
   expect verdict(tab) == "The van will take I from College down to Harbor."
 }
 
