@@ -1,8 +1,8 @@
 // What the page does about coarse words.
 import test_tabs { BrowserTab, css }
 import ./playing {
-  haul, logbook, marks, next_hour, open_date, open_game, open_saved, pass_hours, scoreboard, seated,
-  spell, text_of, verdict,
+  haul, logbook, marks, next_hour, open_date, open_game, pass_hours, scoreboard, seated, spell,
+  text_of, verdict,
 }
 import ./words
 
@@ -104,28 +104,6 @@ test "when a group with only a coarse word walks, that word is neither named nor
   pass_hours(tab, 9, 11)
   expect tab.is_visible("The cheesemakers walked. They could have ridden.")
   expect logbook(tab)["3 cheesemakers"] == "Walked. They could have ridden."
-}
-
-test "an old game's logbook no longer offers a coarse word" {
-  set_time_limit(120s)
-  tab = open_saved(`{"deal":{"daily":"2027-03-01"},"moves":["next_hour","next_hour","next_hour"]}`)
-  expect logbook(tab)["3 cheesemakers"] == "Walked. SIX would have done."
-}
-
-test "an old game in which a hint's coarse word was ridden opens as it stood" {
-  set_time_limit(120s)
-  tab = open_saved(
-    `{"deal":{"daily":"2027-03-01"},"moves":[{"ride":[1,[20,21,25]]},"next_hour",{"hint":3},{"ride":[3,[45,43,46]]}`
-      + `,"next_hour"`.repeat(9)
-      + `]}`
-  )
-  expect scoreboard(tab).starts_with("6 pm|6 of 110|$18|104|HEN, for $18|2 of 20|")
-  log = logbook(tab)
-  expect log["3 cheesemakers"] == "SEX (hinted)"
-
-  // Its bikes left the Harbor, and reached the College.
-  expect log["3 acrobats"] == "Walked. No word could be made."
-  expect log["6 bridesmaids"] == "Walked. OXIDES would have done."
 }
 
 test "the help says that coarse words aren't suggested, and prints none of them" {

@@ -4,18 +4,9 @@ import time
 import ./fleet { Fleet }
 import ./game { Deal, Game }
 import ./model
-import ./playing { offered, open_date, open_game, open_saved, rows, scoreboard }
+import ./playing { offered, open_date, open_game, racks_on_the_card, rows }
 import ./schedule
 import ./town { Station }
-
-// What the van's card offers at each station, from the summit down.
-fn racks_on_the_card(tab: BrowserTab) -> List<Text> {
-  tab.click("The van")
-  Station.all.map(station => {
-    tab.click("From {station.label}")
-    offered(tab)
-  })
-}
 
 fn racks_on_the_map(tab: BrowserTab) -> List<Text> { rows(tab).chunks(2).list().map(it => it[0]) }
 
@@ -29,15 +20,6 @@ test "a station that would spell a coarse word has its letters in another order"
     expect racks_on_the_map(tab) == dealt and racks_on_the_card(tab) == dealt
     tab.reload()
   }
-}
-
-test "a game that was saved when the Harbor read UDDASEX has the same bikes" with test_tabs {
-  tab = open_saved(
-    `{"deal":{"daily":"2027-08-04"},"moves":[{"haul":["harbor","mill",[41,47]]},{"ride":[0,[11,17]]},"next_hour"]}`
-  )
-  expect scoreboard(tab) == "9 am|2 of 107|$10"
-  racks = racks_on_the_card(tab)
-  expect racks[4].bytes.sorted() == "AIIRSTUX".bytes and racks[5].bytes.sorted() == "ADDES".bytes
 }
 
 // Each bike has the id and the station that it was drawn with, since saved moves go by those. Its

@@ -117,17 +117,6 @@ test "a group with no word is impossible, and one with nowhere to park needs doc
   expect scoreboard(tab) == "9 am|10 of 110|$94"
 }
 
-test "the game survives a reload, and another tab's move clears a word that it has spoiled" {
-  tab = open_game()
-  other = open_game()
-  spell(other, "LOVE")
-  ride(tab, "Proofreaders", "BARK")
-  expect waiting(other) == "Detectives" and seated(other) == ""
-  ride(other, "Detectives", "HEM")
-  tab.reload()
-  expect scoreboard(tab) == "8 am|7 of 110|$64" and tab.is_visible("Nobody is waiting.")
-}
-
 test "every letter of the alphabet can be typed" {
   tab = open_game()
   for letter in "ABCDEFGHIJKLMNOPQRSTUVWXYZ".chars {

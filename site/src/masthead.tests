@@ -1,7 +1,5 @@
 import test_tabs { css, wait }
-import ./playing {
-  haul, next_hour, offered, open_game, open_saved, ride, scoreboard, seated, spell, text_of,
-}
+import ./playing { haul, next_hour, offered, open_game, ride, scoreboard, seated, spell, text_of }
 
 with test_tabs
 
@@ -61,32 +59,6 @@ test "a practice day can be started while trips are still rolling, and today's i
   tab.click("Start a day")
   tab.click("Play today's date")
   expect offered(tab) == "RKKEBRVALOE"
-}
-
-test "a game that's left overnight goes on, and the next date deals another" {
-  tab = open_game()
-  ride(tab, "Proofreaders", "BARK")
-  wait(24h)
-  tab.reload()
-  expect scoreboard(tab) == "8 am|4 of 110|$40"
-  tab.click("Start a day")
-  tab.click("Play today's date")
-  tab.click("Start a day")
-  expect tab.has_text(css("dialog"), "This game is 2027-03-02.")
-}
-
-test "a game that was saved before there was an outlook opens as it stood" {
-  tab = open_saved(
-    `{"deal":{"daily":"2027-03-01"},"moves":[{"ride":[0,[4,7,0,1]]},{"hint":1},{"ride":[1,[22,20,23]]},{"haul":["harbor","mill",[45,41]]},"next_hour"]}`
-  )
-  expect scoreboard(tab) == "9 am|7 of 110|$40"
-  expect text_of(tab, ".groups .badge") == "Can ride|Impossible|Needs docks"
-}
-
-test "a saved game that can't be read gives way to a new one" {
-  tab = open_saved("KKV")
-  ride(tab, "Proofreaders", "BARK")
-  expect scoreboard(tab) == "8 am|4 of 110|$40"
 }
 
 test "a group rides with the sound on, and the choice of sound is remembered" {

@@ -8,6 +8,7 @@
 //   Mill     EADOFS         9 am  Bridesmaids   6  College to Mill
 //   Harbor   TYEISXU       10 am  Poets, Plumbers and Geologists
 import test_tabs { BrowserTab, css, open_tab, wait }
+import ./town { Station }
 
 // The sound is off, since the simulated browser has no audio and Chromium is much slower.
 pub fn open_game(browser: Str = "tab") -> BrowserTab {
@@ -98,6 +99,15 @@ pub fn load(tab: BrowserTab, from: Str, letters: Str, to: Str) {
 pub fn haul(tab: BrowserTab, from: Str, letters: Str, to: Str) {
   load(tab, from, letters, to)
   tab.click("Send the van")
+}
+
+// What the van's card offers at each station, from the summit down.
+pub fn racks_on_the_card(tab: BrowserTab) -> List<Text> {
+  tab.click("The van")
+  Station.all.map(station => {
+    tab.click("From {station.label}")
+    offered(tab)
+  })
 }
 
 // Reads the bikes off the drawing, going by where each one is. There's a row for each station's

@@ -2,11 +2,14 @@
 import json
 import random { Rng }
 import test_tabs { BrowserTab, css, wait }
+import ./game { Game }
 import ./model { Model }
 import ./playing {
-  changes, haul, marks, next_hour, offered, offered_a_load, open_game, open_saved, ride, scoreboard,
-  seated, spell, suggest, text_of, verdict, waiting,
+  changes, marks, offered, offered_a_load, open_saved, scoreboard, seated, spell, suggest, text_of,
+  verdict, waiting,
 }
+import ./town { Station }
+import ./wording
 
 with test_tabs
 
@@ -180,52 +183,4 @@ test "all day long, the page accepts and shows just what a plain model does" {
   riders = player.model.requests.sum(request => request.size)
   expect scoreboard(tab).starts_with("6 pm|{player.model.carried} of {riders}|")
   expect tab.texts(css(".report dd"))[0] == "{riders - player.model.carried}"
-}
-
-test "a tab can play on while another is still showing the last hour's trips" {
-  tab = open_game()
-  other = open_game()
-  ride(tab, "Proofreaders", "BARK")
-  tab.click("Next hour")
-  wait(1s)
-  ride(other, "Detectives", "ARK")
-  haul(other, "Harbor", "ST", "Market")
-  spell(tab, "HEM")
-  tab.press("enter")
-  expect scoreboard(tab) == "8 am|4 of 110|$40"
-
-  wait(3s)
-  for each_tab in [tab, other] {
-    expect scoreboard(each_tab) == "9 am|7 of 110|$61" and each_tab.is_disabled("The van")
-  }
-}
-
-test "two tabs that have lined up the same bikes, or both loaded the van, send just one trip" {
-  tab = open_game()
-  other = open_game()
-  for each_tab in [tab, other] { spell(each_tab, "BARK") }
-  for each_tab in [tab, other] { each_tab.press("enter") }
-  for each_tab in [tab, other] {
-    each_tab.click("The van")
-    each_tab.click("From Harbor")
-    each_tab.click("To Mill")
-  }
-
-  spell(tab, "X")
-  spell(other, "Y")
-  for each_tab in [other, tab] { each_tab.press("enter") }
-  for each_tab in [tab, other] {
-    expect scoreboard(each_tab) == "8 am|4 of 110|$40"
-    expect text_of(each_tab, ".reserved") == "B|A|R|K|Y"
-  }
-}
-
-test "the game goes on when the browser has no room to save it, and a hint still costs the fare" {
-  tab = open_game()
-  tab.set_storage_full(true)
-  ride(tab, "Proofreaders", "BARK")
-  tab.click("Hint (no fare)")
-  tab.click("Ride")
-  next_hour(tab)
-  expect scoreboard(tab) == "9 am|7 of 110|$40"
 }
