@@ -4,7 +4,7 @@ import time
 import ./fleet { Fleet }
 import ./game { Deal, Game }
 import ./model
-import ./playing { offered, open_date, open_game, racks_on_the_card, rows }
+import ./playing { open_date, racks_on_the_card, rows }
 import ./schedule
 import ./town { Station }
 
@@ -51,17 +51,4 @@ test "no coarse word is shown, wherever in a rack it's drawn and whatever is bes
     drawn: List<Text> = [word, "E" + word, word + "E", word + "SEX", "TIT" + word, word + word]
     expect_fair_deal(Fleet(drawn), drawn)
   }
-}
-
-test "the last game's Shuffle doesn't reorder a new game's card" with test_tabs {
-  tab = open_date("2027-08-02")
-  tab.click("Shuffle")
-  way = each("Play today's date", "Play a random practice day", "Start this one over")
-  starter = if each("this tab", "another") == "this tab" { tab } else { open_game() }
-  starter.click("Hint (no fare)")
-  starter.click("Start a day")
-  starter.click(way)
-  shown = offered(tab)
-  tab.reload()
-  expect shown == offered(tab)
 }

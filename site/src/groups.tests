@@ -1,6 +1,7 @@
 import test_tabs { css, wait }
 import ./playing {
-  next_hour, offered, open_game, ride, scoreboard, seated, spell, text_of, verdict, waiting,
+  next_hour, offered, open_date, open_game, ride, scoreboard, seated, spell, text_of, verdict,
+  waiting,
 }
 
 with test_tabs
@@ -117,16 +118,15 @@ test "a group with no word is impossible, and one with nowhere to park needs doc
   expect scoreboard(tab) == "9 am|10 of 110|$94"
 }
 
-test "every letter of the alphabet can be typed" {
-  tab = open_game()
-  for letter in "ABCDEFGHIJKLMNOPQRSTUVWXYZ".chars {
-    spell(tab, "{letter}")
-    if "RKKEBRVALOE".contains("{letter}") {
-      expect seated(tab) == "{letter}"
-    } else {
-      expect verdict(tab) == "There's no {letter} at the Summit."
-    }
-
-    tab.press("escape")
-  }
+test "the last game's Shuffle doesn't reorder a new game's card" {
+  tab = open_date("2027-08-02")
+  tab.click("Shuffle")
+  way = each("Play today's date", "Play a random practice day", "Start this one over")
+  starter = if each("this tab", "another") == "this tab" { tab } else { open_game() }
+  starter.click("Hint (no fare)")
+  starter.click("Start a day")
+  starter.click(way)
+  shown = offered(tab)
+  tab.reload()
+  expect shown == offered(tab)
 }

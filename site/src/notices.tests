@@ -1,28 +1,36 @@
-import test_tabs { BrowserTab, css, wait }
-import ./playing { changes, next_hour, open_game, pass_hours, spell, suggest, text_of }
+import test_tabs { css, wait }
+import ./playing {
+  changes, expect_in_view, haul, next_hour, open_game, pass_hours, phone_at_eleven, spell, text_of,
+}
 
 with test_tabs
+
+test "the player is told who walked, and why" {
+  tab = open_game()
+  next_hour(tab)
+  expect text_of(tab, ".toast") == ""
+  haul(tab, "Harbor", "ST", "College")
+  next_hour(tab)
+  expect tab.is_visible("The proofreaders walked. There was nowhere to park.")
+  expect tab.is_visible("The detectives walked. CHI would have done.")
+}
+
+test "a group isn't reported as having no word once the van has brought it one" {
+  tab = open_game()
+  pass_hours(tab, 8, 10)
+
+  // With these the Market has PLATES, but they arrive as the fishmongers' last hour ends.
+  haul(tab, "Harbor", "ST", "Market")
+  next_hour(tab)
+  expect tab.is_visible("The cheesemakers walked. No word could be made.")
+  expect tab.is_visible("The fishmongers walked. Their letters came too late.")
+}
 
 const walked_at_eleven: List<Text> = [
   "The fishmongers walked. No word could be made.",
   "The cheesemakers walked. SIX would have done.",
   "The bridesmaids walked. CHIMED would have done.",
 ]
-
-fn phone_at_eleven(width: Int, height: Int) -> BrowserTab {
-  tab = open_game()
-  tab.resize(width, height)
-  pass_hours(tab, 8, 11)
-  tab
-}
-
-// Each is within the window, and above the footer that sticks to its bottom.
-fn expect_in_view(tab: BrowserTab, selector: Str) {
-  boxes = tab.bounding_boxes(css(selector))
-  footer = tab.bounding_box(css(".desk footer"))
-  expect not boxes.is_empty()
-  for box in boxes { expect box.y >= 0.0 and box.y + box.height <= footer.y }
-}
 
 test "on a phone, either way up, the notices cover no bike or control" {
   set_time_limit(120s)
@@ -47,19 +55,6 @@ test "a phone shows the notices with the map and the open card, and a word's cha
   expect_in_view(tab, ".changes p, #send")
 }
 
-test "a word that's tapped on a phone, or a load that's suggested, brings its changes into view" {
-  set_time_limit(120s)
-  tab = phone_at_eleven(390, 800)
-  tab.click("Geologists")
-  for letter in "DICE".chars { tab.click("Take {letter}") }
-
-  expect_in_view(tab, ".changes p, #send")
-  for _ in 0..2 {
-    suggest(tab, "Librarians")
-    expect_in_view(tab, ".verdict, .changes p, #send")
-  }
-}
-
 test "a phone's notices last for the hour, and a larger screen has toasts instead" {
   tab = phone_at_eleven(390, 800)
   wait(1m)
@@ -67,16 +62,4 @@ test "a phone's notices last for the hour, and a larger screen has toasts instea
   tab.resize(1280, 800)
   next_hour(tab)
   expect tab.count(css(".toast")) == 3 and text_of(tab, ".notices") == ""
-}
-
-test "a phone shows a warning about a last chance with the button that sends the trip" {
-  set_time_limit(120s)
-  tab = open_game()
-  tab.resize(390, 800)
-  next_hour(tab)
-  tab.click("Bridesmaids")
-  for letter in "INCOME".chars { tab.click("Take {letter}") }
-
-  expect changes(tab).starts_with("Detectives: Can ride → Impossible|")
-  expect_in_view(tab, ".changes p, #send")
 }

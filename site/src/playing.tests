@@ -10,6 +10,10 @@
 import test_tabs { BrowserTab, css, open_tab, wait }
 import ./town { Station }
 
+// The outlook as that day opens, as `marks` gives it.
+pub const opening_marks =
+  "Proofreaders Ready|Detectives Ready|Fishmongers No word|Cheesemakers Ready|Bridesmaids Ready"
+
 // The sound is off, since the simulated browser has no audio and Chromium is much slower.
 pub fn open_game(browser: Str = "tab") -> BrowserTab {
   tab = open_tab("/", browser: browser)
@@ -130,4 +134,19 @@ pub fn rows(tab: BrowserTab) -> List<Text> {
 
 fn number_in(list: Str, position: Int) -> F64 {
   list.cut(')').0.split(',').list()[position].trim().to_float() else panic("that isn't a number")
+}
+
+pub fn phone_at_eleven(width: Int, height: Int) -> BrowserTab {
+  tab = open_game()
+  tab.resize(width, height)
+  pass_hours(tab, 8, 11)
+  tab
+}
+
+// Each is within the window, and above the footer that sticks to its bottom.
+pub fn expect_in_view(tab: BrowserTab, selector: Str) {
+  boxes = tab.bounding_boxes(css(selector))
+  footer = tab.bounding_box(css(".desk footer"))
+  expect not boxes.is_empty()
+  for box in boxes { expect box.y >= 0.0 and box.y + box.height <= footer.y }
 }
