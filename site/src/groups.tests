@@ -118,6 +118,21 @@ test "a group with no word is impossible, and one with nowhere to park needs doc
   expect scoreboard(tab) == "9 am|10 of 110|$94"
 }
 
+test "a badge is green, amber or red by how its group stands" {
+  tab = open_game()
+  ride(tab, "Proofreaders", "BARK")
+  next_hour(tab)
+  expect text_of(tab, "#leaving") == "1 group will walk"
+  for (tone, names, label) in [
+    ("success", "Detectives|Bridesmaids", "Can ride|Can ride"),
+    ("warning", "Cheesemakers", "Needs docks"),
+    ("danger", "Fishmongers", "Impossible"),
+  ] {
+    expect text_of(tab, ".groups li:has(.badge.{tone}) strong") == names
+    expect text_of(tab, ".groups .badge.{tone}") == label
+  }
+}
+
 test "the last game's Shuffle doesn't reorder a new game's card" {
   tab = open_date("2027-08-02")
   tab.click("Shuffle")

@@ -1,8 +1,8 @@
 // Hint, and Suggest a load. Hints that meet a coarse word are in coarse.tests.
 import test_tabs { css, wait }
 import ./playing {
-  badge, changes, haul, marks, next_hour, offered_a_load, open_game, opening_marks, ride,
-  scoreboard, seated, spell, suggest, text_of, verdict,
+  badge, changes, haul, marks, next_hour, offered_a_load, open_game, opening_marks, pass_hours,
+  ride, scoreboard, seated, spell, suggest, text_of, verdict,
 }
 
 with test_tabs
@@ -128,4 +128,17 @@ test "no load is offered once the van is out, or while the hour is ending" {
   tab.click("Next hour")
   wait(1s)
   expect tab.is_disabled("Suggest a load (no fare) for the Fishmongers")
+}
+
+test "a load can be suggested at 4 pm, for the last hour" {
+  tab = open_game()
+  pass_hours(tab, 8, 16)
+  expect offered_a_load(tab) == "Sailors"
+  suggest(tab, "Sailors")
+  expect verdict(tab) == "The van will take A, B, E from Summit down to Mill."
+  tab.click("Send the van")
+  next_hour(tab)
+  expect badge(tab, "Sailors") == "Can ride"
+  ride(tab, "Sailors", "PAW")
+  expect scoreboard(tab) == "5 pm|3 of 110|$0"
 }

@@ -3,9 +3,21 @@ import test_tabs { css }
 import time
 import ./game { Game }
 import ./model { Model }
-import ./playing { open_saved }
+import ./playing { open_game, open_saved, ride }
 
 with test_tabs
+
+test "the logbook has no table until a group has ridden or walked" {
+  set_time_limit(120s)
+  tab = open_game()
+  tab.click("Logbook")
+  expect tab.is_visible("Each group is written here once it has ridden or walked.")
+  expect tab.count(css("dialog table")) == 0
+  tab.click("Close")
+  ride(tab, "Proofreaders", "BARK")
+  tab.click("Logbook")
+  expect tab.count(css("dialog table")) == 1
+}
 
 test "the logbook says that no word could be made just where the model finds none" {
   set_time_limit(120s)

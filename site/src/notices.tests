@@ -1,6 +1,6 @@
 import test_tabs { css, wait }
 import ./playing {
-  changes, expect_in_view, haul, next_hour, open_game, pass_hours, phone_at_eleven, spell, text_of,
+  changes, expect_in_view, haul, next_hour, open_at_eleven, open_game, pass_hours, spell, text_of,
 }
 
 with test_tabs
@@ -35,7 +35,7 @@ const walked_at_eleven: List<Text> = [
 test "on a phone, either way up, the notices cover no bike or control" {
   set_time_limit(120s)
   (width, height) = each((390, 800), (320, 568), (800, 390))
-  tab = phone_at_eleven(width, height)
+  tab = open_at_eleven(width, height)
   expect tab.texts(css(".notices p")) == walked_at_eleven and tab.count(css(".toast")) == 0
   notices = tab.bounding_box(css(".notices"))
   for box in tab.bounding_boxes(css(".bike, .crowd, .sign, .idle-van, button")) {
@@ -47,7 +47,7 @@ test "on a phone, either way up, the notices cover no bike or control" {
 
 test "a phone shows the notices with the map and the open card, and a word's changes with Ride" {
   set_time_limit(120s)
-  tab = phone_at_eleven(390, 800)
+  tab = open_at_eleven(390, 800)
   expect_in_view(tab, ".notices p, .bike, nav button, .job.open button")
   tab.click("Geologists")
   spell(tab, "DICE")
@@ -56,10 +56,23 @@ test "a phone shows the notices with the map and the open card, and a word's cha
 }
 
 test "a phone's notices last for the hour, and a larger screen has toasts instead" {
-  tab = phone_at_eleven(390, 800)
+  tab = open_at_eleven(390, 800)
   wait(1m)
   expect tab.texts(css(".notices p")) == walked_at_eleven
   tab.resize(1280, 800)
   next_hour(tab)
   expect tab.count(css(".toast")) == 3 and text_of(tab, ".notices") == ""
+}
+
+test "an upright tablet has the notices under the score, until a reload" {
+  tab = open_at_eleven(768, 1024)
+  expect tab.texts(css(".notices p")) == walked_at_eleven and tab.count(css(".toast")) == 0
+  tab.reload()
+  expect text_of(tab, ".notices") == "" and tab.count(css(".toast")) == 0
+}
+
+test "a tablet that's on its side has them as toasts" {
+  tab = open_at_eleven(1024, 768)
+  expect tab.texts(css(".toast")) == walked_at_eleven.reversed().map(text => "{text} ×")
+  expect text_of(tab, ".notices") == ""
 }

@@ -71,3 +71,17 @@ test "the waiting cards' badges describe the present during a preview" {
   expect marks(tab).starts_with("Proofreaders No docks|")
   expect text_of(tab, ".groups .badge") == "Can ride|Can ride"
 }
+
+test "a mark is green, amber or red by how its group would stand" {
+  tab = open_game()
+  ride(tab, "Proofreaders", "BARK")
+  next_hour(tab)
+  for (tone, name, mark) in [
+    ("success", "Bridesmaids", "Ready"),
+    ("warning", "Cheesemakers", "No docks"),
+    ("danger", "Fishmongers", "No word"),
+  ] {
+    expect tab.texts(css(".outlook li:has(.badge.{tone}) strong")).has(name)
+    expect tab.texts(css(".outlook .badge.{tone}")).all(label => label == mark)
+  }
+}

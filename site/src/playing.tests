@@ -34,6 +34,25 @@ pub fn open_date(date: Str) -> BrowserTab {
   open_saved(`{"deal":{"daily":"` + date + `"},"moves":[]}`)
 }
 
+// A window of this size at 11 am, when three groups have just walked.
+pub fn open_at_eleven(width: Int, height: Int) -> BrowserTab {
+  tab = open_game()
+  tab.resize(width, height)
+  pass_hours(tab, 8, 11)
+  tab
+}
+
+// The van has taken every bike from the Summit, and it's 11 am.
+pub fn open_with_summit_empty() -> BrowserTab {
+  tab = open_game()
+  for (letters, to) in [("RKKE", "Harbor"), ("BRVA", "Harbor"), ("LOE", "Mill")] {
+    haul(tab, "Summit", letters, to)
+    next_hour(tab)
+  }
+
+  tab
+}
+
 pub fn spell(tab: BrowserTab, word: Str) {
   for letter in word.lower_ascii().chars { tab.press("{letter}") }
 }
@@ -134,13 +153,6 @@ pub fn rows(tab: BrowserTab) -> List<Text> {
 
 fn number_in(list: Str, position: Int) -> F64 {
   list.cut(')').0.split(',').list()[position].trim().to_float() else panic("that isn't a number")
-}
-
-pub fn phone_at_eleven(width: Int, height: Int) -> BrowserTab {
-  tab = open_game()
-  tab.resize(width, height)
-  pass_hours(tab, 8, 11)
-  tab
 }
 
 // Each is within the window, and above the footer that sticks to its bottom.

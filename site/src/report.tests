@@ -1,6 +1,7 @@
 import test_tabs { BrowserTab, css, wait }
 import ./playing {
-  haul, next_hour, offered, open_game, pass_hours, ride, scoreboard, seated, text_of,
+  haul, next_hour, offered, open_game, open_saved, open_with_summit_empty, pass_hours, ride,
+  scoreboard, seated, text_of,
 }
 
 with test_tabs
@@ -78,4 +79,22 @@ test "every hint can be ridden, all day, and enough riders earn a star" {
   expect text_of(tab, ".goal.reached") == "★55"
     and text_of(tab, ".report h2") == "The wheels kept turning"
   expect tab.texts(css(".report dd"))[0] == "{110 - carried}"
+}
+
+test "a day with no rides has no best word, and the summit may be left with nothing" {
+  tab = open_with_summit_empty()
+  pass_hours(tab, 11, 18)
+  expect text_of(tab, ".report h2") == "A good day for walking"
+  expect text_of(tab, ".report dt") == "Riders who walked|Vowels at the harbor|Left at the summit"
+  expect text_of(tab, ".report dd") == "110|5 of 20|Nothing at all"
+}
+
+test "a practice day's result is copied under its number" {
+  tab = open_saved(`{"deal":{"practice":7},"moves":[]}`)
+  pass_hours(tab, 8, 18)
+  tab.click("Copy my result")
+  expect tab.is_visible("Copied.")
+  row = "⬜".repeat(13)
+  expect tab.copied()
+    == "All the Vowels Roll Downhill, practice day 7\n☆☆☆ 0 of 105 riders, $0\n{row}\n{row}"
 }

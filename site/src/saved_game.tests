@@ -24,6 +24,16 @@ test "a saved game that can't be read gives way to a new one" {
   expect scoreboard(tab) == "8 am|4 of 110|$40"
 }
 
+test "a saved move that the rules refuse is skipped, with no message" {
+  // The first ride spells RKKE.
+  tab = open_saved(
+    `{"deal":{"daily":"2027-03-01"},"moves":[{"ride":[0,[0,1,2,3]]},{"ride":[1,[20,21,25]]},"next_hour"]}`
+  )
+  expect scoreboard(tab) == "9 am|3 of 110|$18"
+  expect text_of(tab, ".job:has(.last-chance) strong") == "Proofreaders"
+  expect text_of(tab, ".toast, .notices p, .verdict.danger, [role=alert]") == ""
+}
+
 test "the game goes on when the browser has no room to save it, and a hint still costs the fare" {
   tab = open_game()
   tab.set_storage_full(true)

@@ -1,8 +1,8 @@
 // What the open card says that its trip would change.
-import test_tabs
+import test_tabs { css }
 import ./playing {
-  badge, changes, expect_in_view, load, marks, next_hour, open_date, open_game, pass_hours,
-  phone_at_eleven, ride, spell, suggest, text_of, verdict,
+  badge, changes, expect_in_view, load, marks, next_hour, open_at_eleven, open_date, open_game,
+  pass_hours, ride, spell, suggest, text_of, verdict,
 }
 
 with test_tabs
@@ -45,9 +45,26 @@ test "a ride says whose docks or letters it would take, and at 5 pm who it would
   expect changes(tab) == "Sailors: Needs docks → Can ride"
 }
 
+test "last chances come first, and a line is green if it gains a ride and red if it loses one" {
+  tab = open_game()
+  pass_hours(tab, 8, 16)
+  load(tab, "Summit", "ABV", "Market")
+  lines: List<Text> = [
+    "Grandmothers: Needs docks → Impossible",
+    "Bakers: Can ride → Needs docks",
+    "Retired spies: Can ride → Needs docks",
+    "Sailors: No docks → Ready",
+    "Tax inspectors: Ready → No docks",
+  ]
+  expect tab.texts(css(".changes p")) == lines
+  expect tab.texts(css(".changes .success")) == [lines[3]]
+  expect tab.texts(css(".changes .danger")) == [lines[1], lines[2], lines[4]]
+  expect tab.count(css(".changes .warning")) == 0
+}
+
 test "a word that's tapped on a phone, or a load that's suggested, brings its changes into view" {
   set_time_limit(120s)
-  tab = phone_at_eleven(390, 800)
+  tab = open_at_eleven(390, 800)
   tab.click("Geologists")
   for letter in "DICE".chars { tab.click("Take {letter}") }
 

@@ -1,5 +1,7 @@
 import test_tabs { css }
-import ./playing { haul, load, next_hour, offered, open_game, ride, spell, text_of, verdict }
+import ./playing {
+  haul, load, next_hour, offered, open_game, open_with_summit_empty, ride, spell, text_of, verdict,
+}
 
 with test_tabs
 
@@ -77,4 +79,13 @@ test "the van opens when nobody is left to serve" {
   ride(tab, "Proofreaders", "BARK")
   ride(tab, "Detectives", "HEM")
   expect tab.is_visible("Send the van")
+}
+
+test "the van's card says when a station has no bikes, or just one free dock" {
+  tab = open_with_summit_empty()
+  tab.click("The van")
+  tab.click("From Summit")
+  expect text_of(tab, ".rack") == "There are no bikes at the Summit."
+  load(tab, "Mill", "AD", "Harbor")
+  expect verdict(tab) == "The Harbor has 1 free dock, and the van has 2 bikes."
 }
