@@ -10,7 +10,7 @@ import ./town { Station }
 
 fn racks_on_the_map(tab: BrowserTab) -> List<Text> { rows(tab).chunks(2).list().map(it => it[0]) }
 
-test "a station that would spell a coarse word has its letters in another order" with test_tabs {
+test "a station that would spell an unfit word has its letters in another order" with test_tabs {
   set_time_limit(120s)
   tab = open_date("2027-08-02")
   summit = racks_on_the_map(tab)[0]
@@ -23,7 +23,7 @@ test "a station that would spell a coarse word has its letters in another order"
 }
 
 // Each bike has the id and the station that it was drawn with, since saved moves go by those. Its
-// station reads as it was drawn too, unless that would be coarse.
+// station reads as it was drawn too, unless that would spell an unfit word.
 fn expect_fair_deal(fleet: Fleet, drawn: [Text]) {
   expect fleet.bikes.map(bike => (bike.dock.station, bike.letter))
     == Station.all.flat_map(station => drawn[Int(station)].bytes.map(letter => (station, letter)))
@@ -37,7 +37,7 @@ fn expect_fair_deal(fleet: Fleet, drawn: [Text]) {
   }
 }
 
-test "no date in 2027, nor a practice day, is dealt with a coarse word showing" {
+test "no date in 2027, nor a practice day, is dealt with an unfit word showing" {
   for number in 0..365 {
     date = time.Date.of(2027, 1, 1)?.plus_days(number) else panic("no such date")
     for deal in [Deal.daily(date), Deal.practice(u16(number))] {
@@ -46,7 +46,7 @@ test "no date in 2027, nor a practice day, is dealt with a coarse word showing" 
   }
 }
 
-test "no coarse word is shown, wherever in a rack it's drawn and whatever is beside it" {
+test "no unfit word is shown, wherever in a rack it's drawn and whatever is beside it" {
   for word in model.unfit_words() {
     drawn: List<Text> = [word, "E" + word, word + "E", word + "SEX", "TIT" + word, word + word]
     expect_fair_deal(Fleet(drawn), drawn)

@@ -5,14 +5,6 @@ import ./rules
 import ./town { Station }
 import ./words
 
-// These aren't in the word list, but are no more fit to be shown than the coarse words that are.
-const unlisted: List<Text> = [
-  "ANAL", "ANUS", "ARSE", "ASS", "CUNT", "DICK", "FAG", "FUCK", "PISS", "PORN", "RAPE", "SHIT",
-  "SLUT", "TURD", "TWAT", "WANK",
-]
-
-const unfit: List<Text> = words.coarse + unlisted
-
 // A rack's letters from left to right. They stand as they were drawn, unless that would spell an
 // unfit word. Then the vowels roll to the end, since every such word has one before a consonant.
 // The rack is turned round first, or the word could still be read in its consonants.
@@ -24,7 +16,7 @@ pub fn order(rack: [u8]) -> List<u8> {
 
   claim result == rack or any word: Text { rules.is_unfit_to_show(word) and rack.contains(word) }
 
-  if unfit.any(word => rack.contains(word)) {
+  if words.unfit.any(word => rack.contains(word)) {
     rack.reversed().sorted_by(letter => Int(fares.is_vowel(letter)))
   } else {
     rack
@@ -32,13 +24,13 @@ pub fn order(rack: [u8]) -> List<u8> {
 }
 
 // If the bikes stand in that order, then whatever their docks spell is a part of it.
-pub proof fn nothing_coarse_shows(fleet: Fleet, racks: [Text]) {
+pub proof fn nothing_unfit_shows(fleet: Fleet, racks: [Text]) {
   require racks.size >= Station.all.size
   require every bike in fleet.bikes {
     order(racks[Int(bike.dock.station)]).get(bike.dock.number) == bike.letter
   }
 
-  claim rules.shows_nothing_coarse(fleet)
+  claim rules.shows_nothing_unfit(fleet)
 
   prove every word: Text {
     if rules.is_unfit_to_show(word) {

@@ -31,7 +31,7 @@ pub fn fullest_station(fleet: Fleet) -> Station {
 }
 
 // What to open when the player hasn't chosen: the first group that can ride, or else the van.
-pub fn Draft.suggested(day: Day) -> Draft? {
+pub fn Draft.by_default(day: Day) -> Draft? {
   ready = day.waiting().first_where(id => day.prospect(day.groups[id].request) is :ready(_))
   if ready is some(id) { return Draft.for_group(day, id) }
   if day.fleet.is_van_out() { return none }

@@ -66,7 +66,7 @@ pub fn Fleet.new(racks: [Text]) -> Fleet {
     docking.order(racks[Int(bike.dock.station)]).get(bike.dock.number) == bike.letter
   }
 
-  claim rules.shows_nothing_coarse(result)
+  claim rules.shows_nothing_unfit(result)
 
   var bikes = List<Bike>()
   for row, station in Station.all {
@@ -89,7 +89,7 @@ pub fn Fleet.new(racks: [Text]) -> Fleet {
   }
 
   parked = Fleet { bikes }
-  proof docking.nothing_coarse_shows(parked, racks)
+  proof docking.nothing_unfit_shows(parked, racks)
   parked
 }
 

@@ -23,7 +23,7 @@ pub data Game is Json { deal: Deal, moves: List<Move> = [] }
 pub fn Game.replay(self) -> Day {
   spec opening = Day(schedule.racks(@deal.seed()), schedule.requests(@deal.seed()))
   claim result == replayed(opening, @moves)
-  claim if @moves.is_empty() { rules.shows_nothing_coarse(result.fleet) }
+  claim if @moves.is_empty() { rules.shows_nothing_unfit(result.fleet) }
 
   var day = Day(schedule.racks(@deal.seed()), schedule.requests(@deal.seed()))
   for done, move in @moves {

@@ -1,5 +1,4 @@
 // What a haul would do to a group, going by its letters, and the proofs that it does just that.
-import ./arrivals
 import ./day { Day }
 import ./fleet { Fleet, Trip }
 import ./game
@@ -7,6 +6,7 @@ import ./lineups
 import ./outlook
 import ./rules
 import ./schedule { Request }
+import ./stock_proofs
 import ./suggestion
 import ./town { Station }
 import ./words
@@ -128,13 +128,13 @@ proof fn haul_comes_true(
   claim (outlook.mark(now, request) == :ready) == leaves_ready(before, request, haul)
 
   trip = Trip { carrier: :van, from: haul.from, to: haul.to, bikes }
-  arrivals.trip_moves_stock(now, before, trip, request.to, 'A')
+  stock_proofs.trip_moves_stock(now, before, trip, request.to, 'A')
   prove every letter: u8 {
     now.stock(request.from).count(it => it == letter)
       == before.stock(request.from).count(it => it == letter)
         + haul.gain(request.from, haul.letters.count(it => it == letter))
   } by {
-    arrivals.trip_moves_stock(now, before, trip, request.from, letter)
+    stock_proofs.trip_moves_stock(now, before, trip, request.from, letter)
   }
 
   prove every word in words.all {

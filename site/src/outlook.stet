@@ -1,10 +1,10 @@
 // Who would be waiting if the hour ended now, and how each of those groups would stand.
-import ./arrivals
 import ./day { Day, Move, Prospect }
 import ./fleet { Fleet }
 import ./game
 import ./rules
 import ./schedule { Request }
+import ./stock_proofs
 import ./words
 
 pub type Mark = ready | no_docks | no_word
@@ -66,8 +66,8 @@ proof fn mark_comes_true(day: Day, next: Day, request: Request) {
   require fleet.are_same_letters(next.fleet.bikes, day.fleet.bikes)
   claim if next.prospect(request) returns prospect { mark(day.fleet, request) == mark_of(prospect) }
 
-  arrivals.stock_arrives(next.fleet, day.fleet, request.from)
-  arrivals.stock_arrives(next.fleet, day.fleet, request.to)
+  stock_proofs.stock_arrives(next.fleet, day.fleet, request.from)
+  stock_proofs.stock_arrives(next.fleet, day.fleet, request.to)
 }
 
 spec fn mark_of(prospect: Prospect) -> Mark {

@@ -143,7 +143,7 @@ pub spec fn is_coarse(word: Text) -> Bool {
 }
 
 // No station's bikes spell a word that mustn't be shown, from whichever dock they're read.
-pub spec fn shows_nothing_coarse(fleet: Fleet) -> Bool {
+pub spec fn shows_nothing_unfit(fleet: Fleet) -> Bool {
   every word: Text {
     if is_unfit_to_show(word) {
       every first: Dock { not is_spelled_from(first, word, fleet) }

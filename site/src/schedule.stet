@@ -63,7 +63,7 @@ const names = [
 ]
 
 // How many groups come in each hour, with a rush in the morning, at lunch and after work.
-const arrivals = [2, 3, 3, 2, 3, 3, 2, 3, 3, 2]
+const groups_per_hour = [2, 3, 3, 2, 3, 3, 2, 3, 3, 2]
 
 // Sizes are drawn from this list, so most groups are of four or five.
 const sizes = [2, 3, 3, 3, 4, 4, 4, 4, 5, 5, 5, 5, 6, 6]
@@ -84,12 +84,12 @@ table popularity(station: Station) -> (F64, F64) {
 // Returns the day's groups, in the order in which they come. No station gets two in one hour.
 pub fn requests(seed: Int) -> List<Request> {
   var rng = random.stream(seed, 1)
-  todays_names = rng.sample(names, arrivals.sum())
+  todays_names = rng.sample(names, groups_per_hour.sum())
   climbers = rng.sample(todays_names, climb_count)
   var found = List<Request>()
   for hour in opening_hour..closing_hour {
     var busy = List<Station>()
-    for _ in 0..arrivals[hour - opening_hour] {
+    for _ in 0..groups_per_hour[hour - opening_hour] {
       name = todays_names[found.size]
       (from, to) = pick_route(edit rng, climbers.has(name), busy)
       busy.push(from)

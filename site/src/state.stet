@@ -41,12 +41,12 @@ pub live score = Score.of(@day)
 pub live is_under_way = not @saved.value.moves.is_empty() and not @latest.is_over()
 
 var chosen: Draft? = none
-live suggested = Draft.suggested(@day)
+live default_draft = Draft.by_default(@day)
 
 pub live draft: Draft? = if @is_rolling or @day.is_over() {
   none
 } else if @chosen is none {
-  @suggested
+  @default_draft
 } else {
   @chosen
 }

@@ -36,7 +36,7 @@ pub fn best_ride(day: Day) -> (Text, Int)? {
 
 pub fn summit_leftovers(day: Day) -> Text {
   rack = day.fleet.rack(:summit).sorted()
-  if rack.is_empty() { "Nothing at all" } else { wording.listed(rack) }
+  if rack.is_empty() { "Nothing at all" } else { wording.comma_separated(rack) }
 }
 
 pub fn harbor_vowels(day: Day) -> Text {

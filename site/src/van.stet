@@ -27,7 +27,7 @@ pub view VanCard() {
         <strong>"The van"</strong>
         <small id="van-status">
           if @haul is some(haul) {
-            "Hauling {wording.listed(state.day.fleet.letters_of(haul.bikes))} from {wording.route(haul.from, haul.to)}"
+            "Hauling {wording.comma_separated(state.day.fleet.letters_of(haul.bikes))} from {wording.route(haul.from, haul.to)}"
           } else {
             "Can haul up to {van_capacity} bikes this hour"
           }
@@ -59,7 +59,7 @@ view Loader(draft: Draft) {
     <picker.Verdict
       text={
         @obstacle
-          else "The van will take {wording.listed(@fleet.letters_of(draft.bikes))} from {wording.route(draft.from, draft.to)}."
+          else "The van will take {wording.comma_separated(@fleet.letters_of(draft.bikes))} from {wording.route(draft.from, draft.to)}."
       }
       is_good={@obstacle is none}
     />

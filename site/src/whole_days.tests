@@ -124,7 +124,7 @@ fn Player.try_a_suggestion(edit self, tab: BrowserTab) {
   }
 
   expect verdict(tab)
-    == "The van will take {wording.listed(letters)} from {wording.route(from, to)}."
+    == "The van will take {wording.comma_separated(letters)} from {wording.route(from, to)}."
   @model.hinted.push(id)
   var hauled = copy @model
   expect hauled.haul(from, to, letters)

@@ -158,4 +158,4 @@ pub fn route(from: Station, to: Station) -> Text {
   "{from.label} {if town.descent(from, to) > 0 { "down" } else { "up" }} to {to.label}"
 }
 
-pub fn listed(letters: [u8]) -> Text { letters.map(letter => "{Char(letter)}").join(", ") }
+pub fn comma_separated(letters: [u8]) -> Text { letters.map(letter => "{Char(letter)}").join(", ") }

@@ -11,6 +11,15 @@ pub const coarse: List<Text> = [
   "TITS",
 ]
 
+// These aren't in the word list, but are no more fit to be shown than the coarse words that are.
+const unlisted_unfit: List<Text> = [
+  "ANAL", "ANUS", "ARSE", "ASS", "CUNT", "DICK", "FAG", "FUCK", "PISS", "PORN", "RAPE", "SHIT",
+  "SLUT", "TURD", "TWAT", "WANK",
+]
+
+// A day is never dealt with one of these showing.
+pub const unfit: List<Text> = coarse + unlisted_unfit
+
 // Whether the rack has every letter of the word, as many times as the word uses it.
 pub fn can_make(word: [u8], rack: [u8]) -> Bool {
   claim result == every letter in word {
