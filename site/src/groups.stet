@@ -3,6 +3,7 @@ import icons { Icon }
 import random
 import ./draft { Draft }
 import ./keys
+import ./obstacles
 import ./outlook_panel { SendOff }
 import ./picker
 import ./state
@@ -66,7 +67,7 @@ view GroupCard(id: Int) {
 view Speller(draft: Draft, has_hint: Bool, can_ride: Bool) {
   var shuffles = 0
   live rack = in_shuffled_order(state.day.fleet.parked_at(draft.from), @shuffles)
-  live obstacle = wording.obstacle(state.day, draft)
+  live obstacle = obstacles.first(state.day, draft)
 
   <picker.Body>
     <picker.Seats draft={draft}/>

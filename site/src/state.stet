@@ -8,6 +8,7 @@ import ./draft { Draft }
 import ./fleet { Carrier }
 import ./game { Deal, Game }
 import ./last_chance
+import ./obstacles
 import ./outlook
 import ./rules
 import ./score { Score }
@@ -246,7 +247,7 @@ pub fn send_draft() {
   }
 
   ready = copy @draft else return
-  @complaint = wording.obstacle(@day, ready)
+  @complaint = obstacles.first(@day, ready)
   if @complaint is not none { return }
   if play(ready.move()) and ready.carrier != :van {
     bell.ring(ready.seats, town.descent(ready.from, ready.to) < 0)
@@ -258,7 +259,7 @@ pub action end_hour() {
   skip if running
 
   if @day.is_over() { return }
-  if @chosen is some(unsent) and wording.obstacle(@day, unsent) is none {
+  if @chosen is some(unsent) and obstacles.first(@day, unsent) is none {
     @complaint = "Before the hour ends, send these bikes off or put them back."
     return
   }

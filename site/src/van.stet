@@ -3,6 +3,7 @@ import icons { Icon }
 import ./draft { Draft }
 import ./fleet { van_capacity }
 import ./keys
+import ./obstacles
 import ./outlook_panel { SendOff }
 import ./picker
 import ./state
@@ -40,7 +41,7 @@ pub view VanCard() {
 
 view Loader(draft: Draft) {
   live fleet = state.day.fleet
-  live obstacle = wording.obstacle(state.day, draft)
+  live obstacle = obstacles.first(state.day, draft)
 
   <picker.Body>
     <StationChoice

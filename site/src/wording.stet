@@ -1,24 +1,15 @@
-// The sentences that explain the state of play.
+// The sentences that explain the state of play. Nothing here decides a rule.
 import ./day { Day, Prospect, Reason, patience }
 import ./draft { Draft, Slip }
 import ./fares
-import ./fleet { Fleet, van_capacity }
-import ./lineups
 import ./outlook { Mark }
-import ./rules
-import ./schedule { Request }
 import ./town { Station }
-import ./words
 
 pub fn clock(hour: Int) -> Text {
   "{(hour + 11) % 12 + 1} {if hour < 12 { "am" } else { "pm" }}"
 }
 
 expect [8, 11, 12, 13, 18].map(clock) == ["8 am", "11 am", "12 pm", "1 pm", "6 pm"]
-
-pub fn free_docks(room: Int) -> Text {
-  if room == 0 { "no free docks" } else { room.with_noun("free dock", "free docks") }
-}
 
 pub fn prospect(prospect: Prospect) -> Str {
   claim (result == "Impossible") == (prospect == :impossible)
@@ -51,75 +42,6 @@ pub fn slip(slip: Slip, draft: Draft) -> Text {
     :no_such_letter(letter) => "There's no {Char(letter)} at the {draft.from.label}."
     :no_more_of(letter) => "There isn't another {Char(letter)} at the {draft.from.label}."
   }
-}
-
-// What would stop a draft, if it were sent off now. The page sends a draft whenever this finds
-// nothing, so it has to agree with Day.play.
-pub fn obstacle(day: Day, draft: Draft) -> Text? {
-  claim (result is none) == rules.allows(day, draft.move())
-
-  if day.is_over() { return "The day is over." }
-  match draft.carrier {
-    :group(id) => ride_obstacle(day, id, draft.bikes)
-    :van => haul_obstacle(day.fleet, draft)
-  }
-}
-
-fn haul_obstacle(fleet: Fleet, draft: Draft) -> Text? {
-  claim (result is none) == rules.may_haul(fleet, draft.from, draft.to, draft.bikes)
-
-  room = fleet.room_at(draft.to)
-  if fleet.is_van_out() { return "The van is already on the road." }
-  if not 1 <= draft.bikes.size <= van_capacity {
-    return "Choose up to {van_capacity} bikes to load."
-  }
-
-  if not fleet.are_parked_at(draft.bikes, draft.from) { return not_parked_at(draft.from) }
-  if draft.from == draft.to { return "Choose another station to take them to." }
-  if room < draft.bikes.size {
-    return "The {draft.to.label} has {free_docks(room)}, and the van has {draft.bikes.size.with_noun("bike", "bikes")}."
-  }
-
-  none
-}
-
-fn ride_obstacle(day: Day, id: Int, bikes: [Int]) -> Text? {
-  claim (result is none) == rules.may_ride(day, id, bikes)
-  claim if rules.is_waiting(day, id) and result == no_word_for(day.groups[id].request) {
-    not rules.has_word(day.fleet, day.groups[id].request)
-  }
-
-  if not day.is_waiting(id) { return "That group isn't waiting." }
-  request = day.groups[id].request
-  if bikes.size > request.size { return "They need only {request.size} bikes." }
-  if not day.fleet.are_parked_at(bikes, request.from) { return not_parked_at(request.from) }
-  letters = day.fleet.letters_of(bikes)
-
-  // If these bikes spell a word, then the group isn't impossible.
-  proof lineups.rack_makes_any_lineup(day.fleet, request.from, bikes)
-  match day.prospect(request) {
-    :impossible => return no_word_for(request)
-    :no_room => return "The {request.to.label} has {free_docks(day.fleet.room_at(request.to))}, and they need {request.size}."
-    :ready(_) => {}
-  }
-
-  if bikes.size < request.size {
-    return "Choose {(request.size - bikes.size).with_noun("more bike", "more bikes")}."
-  }
-
-  if not words.is_listed(words.all, letters) {
-    return "{letters.utf8_lossy()} isn't in the word list."
-  }
-
-  none
-}
-
-fn no_word_for(request: Request) -> Text {
-  "No listed {request.size}-letter word can be made at the {request.from.label}."
-}
-
-fn not_parked_at(station: Station) -> Text {
-  "Those bikes aren't all parked at the {station.label}."
 }
 
 pub fn why_walked(reason: Reason) -> Text {

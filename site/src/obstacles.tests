@@ -18,15 +18,15 @@ fn haul(bikes: List<Int>) -> Draft {
 
 test "a draft that the game has left behind is stopped, with a reason" {
   var day = small_day()
-  expect obstacle(day, ride(0, [4, 3, 2])) is none and obstacle(day, haul([6])) is none
-  expect obstacle(day, ride(1, [9, 8, 7])) == "That group isn't waiting."
-  expect obstacle(day, ride(0, [1, 3, 4, 5, 2])) == "They need only 3 bikes."
-  expect obstacle(day, ride(0, [9, 8, 7])) == "Those bikes aren't all parked at the Summit."
-  expect obstacle(day, haul([0])) == "Those bikes aren't all parked at the College."
+  expect first(day, ride(0, [4, 3, 2])) is none and first(day, haul([6])) is none
+  expect first(day, ride(1, [9, 8, 7])) == "That group isn't waiting."
+  expect first(day, ride(0, [1, 3, 4, 5, 2])) == "They need only 3 bikes."
+  expect first(day, ride(0, [9, 8, 7])) == "Those bikes aren't all parked at the Summit."
+  expect first(day, haul([0])) == "Those bikes aren't all parked at the College."
 
   day.play(haul([7]).move())
-  expect obstacle(day, haul([6])) == "The van is already on the road."
+  expect first(day, haul([6])) == "The van is already on the road."
   while not day.is_over() { day.play(:next_hour) }
 
-  expect obstacle(day, haul([6])) == "The day is over."
+  expect first(day, haul([6])) == "The day is over."
 }
