@@ -1,11 +1,13 @@
 // The list of waiting groups. The one that's chosen opens, so that its word can be spelled.
 import icons { Icon }
 import random
+import ./badge { Badge }
 import ./draft { Draft }
 import ./keys
 import ./obstacles
 import ./outlook_panel { SendOff }
 import ./picker
+import ./standing { Standing }
 import ./state
 import ./wording
 
@@ -20,7 +22,7 @@ pub view WaitingGroups() {
 
 view GroupCard(id: Int) {
   live request = state.day.groups[id].request
-  live prospect = state.day.prospect(@request)
+  live standing = Standing.of(state.day.prospect(@request))
   live is_open = state.draft?.carrier == :group(id)
 
   <li class="job" class.open={@is_open} on.click={keys.note_click(event)}>
@@ -37,14 +39,7 @@ view GroupCard(id: Int) {
         <small id="route-{id}">{wording.route(@request.from, @request.to)}</small>
       </span>
       <span class="standing" id="standing-{id}">
-        <span
-          class="badge"
-          class.success={@prospect is :ready(_)}
-          class.warning={@prospect == :no_room}
-          class.danger={@prospect == :impossible}
-        >
-          {wording.prospect(@prospect)}
-        </span>
+        <Badge standing={@standing} label={wording.badge(@standing)}/>
         if state.day.is_last_chance(@request) {
           <small class="last-chance">"Last chance"</small>
         } else {
@@ -58,7 +53,7 @@ view GroupCard(id: Int) {
         key={state.fresh_starts}
         draft={draft}
         has_hint={state.day.groups[id].has_hint}
-        can_ride={@prospect is :ready(_)}
+        can_ride={@standing == :ready}
       />
     }
   </li>

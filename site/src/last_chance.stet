@@ -1,12 +1,12 @@
 // What a trip would do to the groups that have to ride this hour, and so aren't in the outlook.
-import ./day { Day, Move, Prospect }
+import ./day { Day, Move }
 import ./fleet { Fleet }
 import ./game
 import ./rules
 import ./schedule { Request }
-import ./wording
+import ./standing { Standing }
 
-pub data Change { key id: Int, from: Prospect, to: Prospect }
+pub data Change { key id: Int, from: Standing, to: Standing }
 
 // Each group on its last chance that would go on waiting under another badge, in order of coming.
 // There are none if the move would be refused.
@@ -15,8 +15,8 @@ pub fn badge_changes(day: Day, move: Move) -> List<Change> {
   claim if game.after(day, move) returns some(sent) {
     every change in result {
       is_changed(day, sent, change.id)
-        and wording.prospect(change.from) == true_badge(day.fleet, day.groups[change.id].request)
-        and wording.prospect(change.to) == true_badge(sent.fleet, day.groups[change.id].request)
+        and change.from == true_standing(day.fleet, day.groups[change.id].request)
+        and change.to == true_standing(sent.fleet, day.groups[change.id].request)
     }
   }
 
@@ -35,8 +35,9 @@ pub fn badge_changes(day: Day, move: Move) -> List<Change> {
   var found = List<Change>()
   for id, group in day.groups {
     if not imagined.is_waiting(id) or not day.is_last_chance(group.request) { continue }
-    (from, to) = (day.prospect(group.request), imagined.prospect(group.request))
-    if wording.prospect(from) != wording.prospect(to) { found.push(Change { id, from, to }) }
+    from = Standing.of(day.prospect(group.request))
+    to = Standing.of(imagined.prospect(group.request))
+    if from != to { found.push(Change { id, from, to }) }
   }
 
   found
@@ -45,11 +46,11 @@ pub fn badge_changes(day: Day, move: Move) -> List<Change> {
 spec fn is_changed(before: Day, now: Day, id: Int) -> Bool {
   rules.is_waiting(now, id)
     and rules.is_last_hour(before.hour, before.groups[id].request)
-    and true_badge(before.fleet, before.groups[id].request)
-      != true_badge(now.fleet, before.groups[id].request)
+    and true_standing(before.fleet, before.groups[id].request)
+      != true_standing(now.fleet, before.groups[id].request)
 }
 
-spec fn true_badge(fleet: Fleet, request: Request) -> Str {
-  if not rules.has_word(fleet, request) { return "Impossible" }
-  if fleet.room_at(request.to) < request.size { "Needs docks" } else { "Can ride" }
+spec fn true_standing(fleet: Fleet, request: Request) -> Standing {
+  if not rules.has_word(fleet, request) { return :no_word }
+  if fleet.room_at(request.to) < request.size { :no_docks } else { :ready }
 }

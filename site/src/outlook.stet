@@ -4,13 +4,12 @@ import ./fleet { Fleet }
 import ./game
 import ./rules
 import ./schedule { Request }
+import ./standing { Standing }
 import ./stock_proofs
 import ./words
 
-pub type Mark = ready | no_docks | no_word
-
-pub data Entry { key id: Int, mark: Mark }
-pub data Change { key id: Int, from: Mark, to: Mark }
+pub data Entry { key id: Int, mark: Standing }
+pub data Change { key id: Int, from: Standing, to: Standing }
 
 // The groups that stay and then the newcomers, in order of coming. It's empty in the last hour.
 pub fn of(day: Day) -> List<Entry> {
@@ -70,7 +69,7 @@ proof fn mark_comes_true(day: Day, next: Day, request: Request) {
   stock_proofs.stock_arrives(next.fleet, day.fleet, request.to)
 }
 
-spec fn mark_of(prospect: Prospect) -> Mark {
+spec fn mark_of(prospect: Prospect) -> Standing {
   match prospect {
     :ready(_) => :ready
     :no_room => :no_docks
@@ -79,7 +78,7 @@ spec fn mark_of(prospect: Prospect) -> Mark {
 }
 
 // A trip holds its docks from the start, so its arrival brings letters but doesn't change the room.
-pub fn mark(fleet: Fleet, request: Request) -> Mark {
+pub fn mark(fleet: Fleet, request: Request) -> Standing {
   if not words.has_makeable(words.all, request.size, fleet.stock(request.from)) { return :no_word }
   if fleet.room_at(request.to) < request.size { :no_docks } else { :ready }
 }

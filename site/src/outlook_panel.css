@@ -8,7 +8,7 @@ li { display: grid; grid-column: 1 / -1; grid-template-columns: subgrid; align-i
 li + li { border-top: 1px solid var(--border); }
 .size { width: 1.2rem; border-radius: 50%; background: var(--secondary); font: 700 0.8rem / 1.2rem var(--font-letters); text-align: center; }
 small { font-size: 0.75rem; }
-.badge { justify-self: end; }
+li :global(.badge) { justify-self: end; }
 li button, .answer { grid-column: 2 / -1; justify-self: start; margin: 0; }
 li button { height: auto; min-height: 1.6rem; margin-block: 1px 2px; padding: 0 0.4rem; border: 1px solid var(--input); color: var(--primary-text); font-size: 0.75rem; }
 .answer { font-weight: 600; }

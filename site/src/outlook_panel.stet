@@ -1,5 +1,6 @@
 // The outlook, as it's shown on the desk.
 import icons { Icon }
+import ./badge { Badge }
 import ./outlook { Entry }
 import ./picker
 import ./state
@@ -37,14 +38,7 @@ view Row(entry: Entry) {
     <span class="size">"{@request.size}"</span>
     <strong>{@request.name}</strong>
     <small>{wording.route(@request.from, @request.to)}</small>
-    <span
-      class="badge"
-      class.success={entry.mark == :ready}
-      class.warning={entry.mark == :no_docks}
-      class.danger={entry.mark == :no_word}
-    >
-      {wording.mark(entry.mark)}
-    </span>
+    <Badge standing={entry.mark} label={wording.mark(entry.mark)}/>
     if state.can_suggest_load(entry.id) {
       <button
         class="ghost small"
@@ -76,8 +70,8 @@ pub view SendOff(children: view()) {
     <div class="changes" role="status">
       for change in state.last_chance_changes {
         name = state.day.groups[change.id].request.name
-        <p class.success={change.to is :ready(_)} class.danger={change.from is :ready(_)}>
-          "{name}: {wording.prospect(change.from)} → {wording.prospect(change.to)}"
+        <p class.success={change.to == :ready} class.danger={change.from == :ready}>
+          "{name}: {wording.badge(change.from)} → {wording.badge(change.to)}"
         </p>
       }
       for change in @changes {

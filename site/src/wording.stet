@@ -1,8 +1,8 @@
 // The sentences that explain the state of play. Nothing here decides a rule.
-import ./day { Day, Prospect, Reason, patience }
+import ./day { Day, Reason, patience }
 import ./draft { Draft, Slip }
 import ./fares
-import ./outlook { Mark }
+import ./standing { Standing }
 import ./town { Station }
 
 pub fn clock(hour: Int) -> Text {
@@ -11,25 +11,28 @@ pub fn clock(hour: Int) -> Text {
 
 expect [8, 11, 12, 13, 18].map(clock) == ["8 am", "11 am", "12 pm", "1 pm", "6 pm"]
 
-pub fn prospect(prospect: Prospect) -> Str {
-  claim (result == "Impossible") == (prospect == :impossible)
-  claim (result == "Needs docks") == (prospect == :no_room)
-
-  match prospect {
-    :ready(_) => "Can ride"
-    :no_room => "Needs docks"
-    :impossible => "Impossible"
-  }
+// What a card calls a standing.
+pub table badge(standing: Standing) -> Str {
+  :ready    => "Can ride"
+  :no_docks => "Needs docks"
+  :no_word  => "Impossible"
 }
 
-pub table mark(mark: Mark) -> Str {
+// What the outlook calls it.
+pub table mark(standing: Standing) -> Str {
   :ready    => "Ready"
   :no_docks => "No docks"
   :no_word  => "No word"
 }
 
-// No mark is shown under another's name.
-claim every it: Mark {
+// No standing is shown under another's name.
+claim every it: Standing {
+  (badge(it) == "Can ride") == (it == :ready)
+    and (badge(it) == "Needs docks") == (it == :no_docks)
+    and (badge(it) == "Impossible") == (it == :no_word)
+}
+
+claim every it: Standing {
   (mark(it) == "Ready") == (it == :ready) and (mark(it) == "No word") == (it == :no_word)
 }
 
