@@ -5,8 +5,8 @@ import ./badge { Badge }
 import ./draft { Draft }
 import ./keys
 import ./obstacles
-import ./outlook_panel { SendOff }
 import ./picker
+import ./send_off { SendOff }
 import ./standing { Standing }
 import ./state
 import ./wording

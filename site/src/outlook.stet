@@ -1,5 +1,5 @@
 // Who would be waiting if the hour ended now, and how each of those groups would stand.
-import ./day { Day, Move, Prospect }
+import ./day { Day, Prospect }
 import ./fleet { Fleet }
 import ./game
 import ./rules
@@ -9,7 +9,6 @@ import ./stock_proofs
 import ./words
 
 pub data Entry { key id: Int, mark: Standing }
-pub data Change { key id: Int, from: Standing, to: Standing }
 
 // The groups that stay and then the newcomers, in order of coming. It's empty in the last hour.
 pub fn of(day: Day) -> List<Entry> {
@@ -81,34 +80,4 @@ spec fn mark_of(prospect: Prospect) -> Standing {
 pub fn mark(fleet: Fleet, request: Request) -> Standing {
   if not words.has_makeable(words.all, request.size, fleet.stock(request.from)) { return :no_word }
   if fleet.room_at(request.to) < request.size { :no_docks } else { :ready }
-}
-
-// The outlook as if this move had been made, or none if it would be refused.
-pub fn preview(day: Day, move: Move) -> List<Entry>? {
-  claim (result is not none) == rules.allows(day, move)
-  claim if game.after(day, move) returns some(sent) { result == of(sent) }
-
-  var imagined = copy day
-  imagined.play(move) catch _ { return none }
-  of(imagined)
-}
-
-// The groups that are in both outlooks, with different marks.
-pub fn changes(before: [Entry], after: [Entry]) -> List<Change> {
-  claim every change in result {
-    change.from != change.to
-      and before.has(Entry { id: change.id, mark: change.from })
-      and after.has(Entry { id: change.id, mark: change.to })
-  }
-
-  claim every now in after {
-    if before.any(was => was.id == now.id) and not before.has(now) {
-      any change in result { change.id == now.id }
-    }
-  }
-
-  after.filter_map(now => {
-    was = try before.first_where(entry => entry.id == now.id)
-    if was.mark == now.mark { none } else { Change { id: now.id, from: was.mark, to: now.mark } }
-  })
 }

@@ -7,7 +7,7 @@ import ./state
 import ./wording
 
 pub view OutlookPanel() {
-  live entries = state.preview else state.sent_outlook
+  live entries = state.preview?.outlook else state.sent_outlook
 
   if not @entries.is_empty() {
     <section class="outlook" class.previewing={state.preview is not none} aria-label="Outlook">
@@ -53,34 +53,4 @@ view Row(entry: Entry) {
       </p>
     }
   </li>
-}
-
-// The foot of the open card: each group whose badge or mark its trip would change, and its buttons.
-pub view SendOff(children: view()) {
-  live changes = outlook.changes(state.sent_outlook, state.preview else state.sent_outlook)
-
-  // The changes push the buttons down. While there are bikes left to tap, nothing should move.
-  task keep_in_view {
-    run while state.draft?.is_full() == true
-
-    Window.scroll_into_view(picker.send_button)
-  }
-
-  <div class="send-off">
-    <div class="changes" role="status">
-      for change in state.last_chance_changes {
-        name = state.day.groups[change.id].request.name
-        <p class.success={change.to == :ready} class.danger={change.from == :ready}>
-          "{name}: {wording.badge(change.from)} → {wording.badge(change.to)}"
-        </p>
-      }
-      for change in @changes {
-        name = state.day.groups[change.id].request.name
-        <p class.success={change.to == :ready} class.danger={change.from == :ready}>
-          "{name}: {wording.mark(change.from)} → {wording.mark(change.to)}"
-        </p>
-      }
-    </div>
-    children()
-  </div>
 }

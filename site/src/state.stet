@@ -7,9 +7,9 @@ import ./day { Day, Move }
 import ./draft { Draft }
 import ./fleet { Carrier }
 import ./game { Deal, Game }
-import ./last_chance
 import ./obstacles
 import ./outlook
+import ./preview { Preview }
 import ./rules
 import ./score { Score }
 import ./suggestion
@@ -55,14 +55,11 @@ pub live draft: Draft? = if @is_rolling or @day.is_over() {
 // The outlook by the trips that have been sent.
 pub live sent_outlook = outlook.of(@day)
 
-// The outlook as if the open card's trip had been sent too, while that could go.
-pub live preview = if @draft is some(draft) { outlook.preview(@day, draft.move()) } else { none }
-
-// What that trip would do to the groups that the outlook leaves out.
-pub live last_chance_changes: List<last_chance.Change> = if @draft is some(draft) {
-  last_chance.badge_changes(@day, draft.move())
+// What the open card's trip would change, while that could go.
+pub live preview = if @draft is some(draft) {
+  Preview.of(@day, @sent_outlook, draft.move())
 } else {
-  []
+  none
 }
 
 pub live walking_notices = wording.walking_notices(@day)

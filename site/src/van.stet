@@ -4,8 +4,8 @@ import ./draft { Draft }
 import ./fleet { van_capacity }
 import ./keys
 import ./obstacles
-import ./outlook_panel { SendOff }
 import ./picker
+import ./send_off { SendOff }
 import ./state
 import ./town { Station }
 import ./wording

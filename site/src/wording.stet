@@ -2,6 +2,7 @@
 import ./day { Day, Reason, patience }
 import ./draft { Draft, Slip }
 import ./fares
+import ./preview { Change }
 import ./standing { Standing }
 import ./town { Station }
 
@@ -34,6 +35,13 @@ claim every it: Standing {
 
 claim every it: Standing {
   (mark(it) == "Ready") == (it == :ready) and (mark(it) == "No word") == (it == :no_word)
+}
+
+pub fn change(name: Str, change: Change) -> Text {
+  match change.label {
+    :badge => "{name}: {badge(change.from)} → {badge(change.to)}"
+    :mark => "{name}: {mark(change.from)} → {mark(change.to)}"
+  }
 }
 
 pub fn slip(slip: Slip, draft: Draft) -> Text {

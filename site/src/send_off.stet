@@ -1,0 +1,24 @@
+// The foot of the open card: each group whose badge or mark its trip would change, and its buttons.
+import ./picker
+import ./state
+import ./wording
+
+pub view SendOff(children: view()) {
+  // The changes push the buttons down. While there are bikes left to tap, nothing should move.
+  task keep_in_view {
+    run while state.draft?.is_full() == true
+
+    Window.scroll_into_view(picker.send_button)
+  }
+
+  <div class="send-off">
+    <div class="changes" role="status">
+      for change in state.preview?.changes else [] {
+        <p class.success={change.to == :ready} class.danger={change.from == :ready}>
+          {wording.change(state.day.groups[change.id].request.name, change)}
+        </p>
+      }
+    </div>
+    children()
+  </div>
+}
