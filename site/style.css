@@ -48,7 +48,7 @@ button:active { scale: none; }
 /* Toasts go in the sky, where they hide no station. */
 .toasts { --toasts-inset: 4rem 24.9rem auto auto; width: 15rem; }
 
-/* On a narrow screen the desk goes under the map. */
+/* On a narrow screen (src/screen.stet) the desk goes under the map. */
 @media (max-width: 56rem) and (orientation: portrait), (max-width: 36rem) {
   .game { grid-template: auto 1fr / minmax(0, 1fr); height: auto; min-height: 100dvh; }
   .stage { overflow: hidden; }

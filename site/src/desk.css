@@ -38,6 +38,7 @@ dd small { font: 400 0.85rem var(--font-sans); }
 
 .work[inert] { opacity: 0.55; }
 
+/* On a narrow screen (screen.stet) the desk scrolls with the page, and the score takes one line. */
 @media (max-width: 56rem) and (orientation: portrait), (max-width: 36rem) {
   .desk { border-left: none; }
   header, footer { padding-block: 0.35rem; }
@@ -48,7 +49,7 @@ dd small { font: 400 0.85rem var(--font-sans); }
   .work { padding: 0.5rem; overflow: visible; }
 }
 
-/* A short window has no room to keep the score and the outlook in place. */
+/* A short screen (screen.stet) has no room to keep the score and the outlook in place. */
 @media (max-height: 36rem) and (min-width: 36rem) {
   .desk { overflow-y: auto; }
   .work { flex: 1 0 auto; overflow: visible; }

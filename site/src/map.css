@@ -39,7 +39,7 @@ svg {
 /* The trips are moved a frame at a time, and jump from one stretch of road to another. */
 .rolling :is(.bike, .cab) { transition: none; }
 
-/* On a narrow screen the edges are cut off, so that the letters can be larger. */
+/* On a narrow screen (screen.stet) the edges are cut off, so that the letters can be larger. */
 @media (max-width: 56rem) and (orientation: portrait), (max-width: 36rem) {
   svg { width: 113%; height: auto; margin: -5% 0 -1.5% -5.5%; max-width: none; scroll-margin-top: 3rem; }
 }

@@ -30,6 +30,7 @@ button:hover { background: #fff; }
   from { transform: rotate(-1turn); }
 }
 
+/* A narrow screen (screen.stet) has no sky to spare, so this is a bar above the map. */
 @media (max-width: 56rem) and (orientation: portrait), (max-width: 36rem) {
   header { position: relative; inset: 0; gap: 0.25rem; justify-content: space-between; padding: 0.25rem 0.5rem; background: #bfe0f2; }
   h1 { font-size: min(3.6vw, 1.4rem); }

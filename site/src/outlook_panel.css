@@ -13,7 +13,7 @@ li button, .answer { grid-column: 2 / -1; justify-self: start; margin: 0; }
 li button { height: auto; min-height: 1.6rem; margin-block: 1px 2px; padding: 0 0.4rem; border: 1px solid var(--input); color: var(--primary-text); font-size: 0.75rem; }
 .answer { font-weight: 600; }
 
-/* On these screens it isn't pinned under the cards, so it needn't leave them room. */
+/* On a narrow or short screen (screen.stet) it isn't pinned under the cards, so it needn't leave them room. */
 @media (max-width: 56rem) and (orientation: portrait), (max-width: 36rem), (max-height: 36rem) {
   .outlook { max-height: none; }
   li button { min-height: 2rem; }

@@ -7,6 +7,7 @@ import ./day { Day, Move }
 import ./draft { Draft }
 import ./fleet { Carrier }
 import ./game { Deal, Game }
+import ./notices
 import ./obstacles
 import ./outlook
 import ./preview { Preview }
@@ -17,10 +18,6 @@ import ./town { Station }
 import ./wording
 
 const rolling_ms = 2600.0
-
-// A phone, either way up, has no sky to spare for toasts.
-const phone_screen =
-  "(max-width: 56rem) and (orientation: portrait), (max-width: 36rem), (max-height: 36rem)"
 
 var first_game = Game { deal: todays_deal() }
 live saved = storage.slot("game", @first_game, on.outside_change: follow_other_tab())
@@ -61,11 +58,6 @@ pub live preview = if @draft is some(draft) {
 } else {
   none
 }
-
-pub live walking_notices = wording.walking_notices(@day)
-
-// This is looked at as each hour ends, to choose where the notices go.
-pub var is_phone = false
 
 pub live has_begun = @chosen is not none or not @saved.value.moves.is_empty()
 
@@ -272,10 +264,7 @@ pub action end_hour() {
 
   (@ending, @progress) = (none, 0.0)
   forget_draft()
-  @is_phone = Window.matches_media(phone_screen)
-  if not @is_phone {
-    for notice in @walking_notices { toasts.show(notice) }
-  }
+  notices.announce()
 }
 
 fn roll() {
