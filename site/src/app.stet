@@ -1,15 +1,17 @@
 import widgets/toasts
 import ./bell
+import ./card
 import ./desk { Desk }
 import ./game
+import ./hints
 import ./keys
 import ./map { TownMap }
 import ./masthead { Masthead }
 import ./state
 
 // No other handler makes a move or takes one back, including any that's added later.
-claim never uses state.play except [state.send_draft, state.take_hint, state.end_hour]
-claim never uses state.take_hint except [state.hint, state.suggest_load]
+claim never uses state.play except [card.send_draft, hints.take_hint, state.end_hour]
+claim never uses hints.take_hint except [hints.hint, hints.suggest_load]
 claim never uses game.Game.play except [state.play]
 claim never uses game.Game.undo except [state.undo]
 

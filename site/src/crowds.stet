@@ -1,4 +1,5 @@
 // The waiting groups and next hour's, as they're drawn on the map.
+import ./card
 import ./layout
 import ./schedule { Request }
 import ./state
@@ -16,12 +17,12 @@ pub view Crowd(id: Int) {
   <g
     class="crowd"
     role="presentation"
-    class.chosen={state.draft?.carrier == :group(id)}
+    class.chosen={card.draft?.carrier == :group(id)}
     class.no-room={@prospect == :no_room}
     class.impossible={@prospect == :impossible}
     class.restless={state.day.is_last_chance(@request)}
     transform="translate({@spot.x} {@spot.y})"
-    on.click={state.choose_group(id)}
+    on.click={card.choose_group(id)}
   >
     <rect class="reach" x="-44" y="-64" width="88" height="68"/>
     <People group={id} size={@request.size}/>

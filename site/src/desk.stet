@@ -1,6 +1,7 @@
 // The dispatcher's desk, beside the map: the time and the score, the work to do, and the button
 // that ends the hour.
 import icons { Icon }
+import ./card
 import ./groups { WaitingGroups }
 import ./help { Prompt }
 import ./notices { Notices }
@@ -78,7 +79,7 @@ view HourControls() {
     <small id="leaving">
       if @leaving > 0 { "{@leaving.with_noun("group", "groups")} will walk" }
     </small>
-    <button class.primary={state.draft is none} aria-busy={state.is_rolling} on.click={end_hour()}>
+    <button class.primary={card.draft is none} aria-busy={state.is_rolling} on.click={end_hour()}>
       if state.day.hour + 1 == closing_hour { "Close for the day" } else { "Next hour" }
     </button>
   </footer>

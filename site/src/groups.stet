@@ -2,7 +2,9 @@
 import icons { Icon }
 import random
 import ./badge { Badge }
+import ./card
 import ./draft { Draft }
+import ./hints
 import ./keys
 import ./obstacles
 import ./picker
@@ -23,7 +25,7 @@ pub view WaitingGroups() {
 view GroupCard(id: Int) {
   live request = state.day.groups[id].request
   live standing = Standing.of(state.day.prospect(@request))
-  live is_open = state.draft?.carrier == :group(id)
+  live is_open = card.draft?.carrier == :group(id)
 
   <li class="job" class.open={@is_open} on.click={keys.note_click(event)}>
     <button
@@ -31,7 +33,7 @@ view GroupCard(id: Int) {
       aria-label={@request.name}
       aria-describedby="route-{id} standing-{id}"
       aria-expanded={@is_open}
-      on.click={state.choose_group(id)}
+      on.click={card.choose_group(id)}
     >
       <span class="job-mark">"{@request.size}"</span>
       <span class="job-words">
@@ -47,10 +49,9 @@ view GroupCard(id: Int) {
         }
       </span>
     </button>
-    if @is_open and state.draft is some(draft) {
-      // A new day's bikes are shown as they were dealt, whatever the last one's Shuffle did.
+    if @is_open and card.draft is some(draft) {
       <Speller
-        key={state.fresh_starts}
+        key={card.shuffle_key}
         draft={draft}
         has_hint={state.day.groups[id].has_hint}
         can_ride={@standing == :ready}
@@ -76,7 +77,7 @@ view Speller(draft: Draft, has_hint: Bool, can_ride: Bool) {
         <button class="ghost small" on.click={@shuffles += 1}>
           <Icon name={icons.shuffle}/>"Shuffle"
         </button>
-        <button class="ghost small" disabled={not can_ride} on.click={state.hint()}>
+        <button class="ghost small" disabled={not can_ride} on.click={hints.hint()}>
           <Icon name={icons.lightbulb}/>
           "Hint (no fare)"
         </button>
@@ -85,7 +86,7 @@ view Speller(draft: Draft, has_hint: Bool, can_ride: Bool) {
           class="end"
           class.primary={@obstacle is none}
           autofocus={draft.is_full()}
-          on.click={state.send_draft()}
+          on.click={card.send_draft()}
         >
           <Icon name={icons.bike}/>"Ride"
         </button>

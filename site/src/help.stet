@@ -1,6 +1,7 @@
 // The rules, and the prompts that lead a player through the first hour.
 import widgets/dialog
 import widgets/shortcuts
+import ./card
 import ./fleet { van_capacity }
 import ./keys
 import ./schedule { closing_hour, opening_hour }
@@ -66,7 +67,7 @@ pub view Prompt() {
     <p class="prompt">
       if state.day.fleet.is_van_out() and state.day.waiting().is_empty() {
         "That's all for now. Press Next hour, and watch them go."
-      } else if state.draft?.carrier == :van {
+      } else if card.draft?.carrier == :van {
         "The van can take bikes to where the next groups will need them. Load it and send it if you like, and then press Next hour."
       } else {
         "The bikes are letters. Type or tap a word for each group, and they'll ride it to their destination."

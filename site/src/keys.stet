@@ -1,6 +1,7 @@
 // Playing from the keyboard.
 import browser
 import widgets/shortcuts { Command }
+import ./card
 import ./picker
 import ./state
 
@@ -41,9 +42,9 @@ pub fn press(event: KeyEvent) {
     run(shortcut)
   } else if event.key == "Enter" and (event.target_is_self or @clicked is not none) {
     event.prevent_default()
-    state.send_draft()
+    card.send_draft()
   } else {
-    state.add_letter(typed_letter(event) else return)
+    card.add_letter(typed_letter(event) else return)
     event.prevent_default()
   }
 
@@ -54,10 +55,10 @@ pub fn press(event: KeyEvent) {
 
 fn run(shortcut: Shortcut) {
   match shortcut {
-    :next_card => state.step_choice(1)
-    :previous_card => state.step_choice(-1)
-    :remove_last => state.remove_last()
-    :clear => state.clear()
+    :next_card => card.step_choice(1)
+    :previous_card => card.step_choice(-1)
+    :remove_last => card.remove_last()
+    :clear => card.clear()
     :undo => state.undo()
     :next_hour => state.end_hour()
   }

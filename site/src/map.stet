@@ -1,5 +1,6 @@
 // The picture of the town, with every dock and every bike. All that can be clicked here can also be
 // done from the desk.
+import ./card
 import ./crowds { Crowd, Newcomers, Person }
 import ./fares
 import ./fleet { Dock, Trip }
@@ -9,7 +10,7 @@ import ./state
 import ./town { Station }
 
 // The draft's bikes line up on the road too, so that its word can be seen taking shape.
-live lineups = state.day.fleet.trips + if state.draft is some(draft) { [draft.trip()] } else { [] }
+live lineups = state.day.fleet.trips + if card.draft is some(draft) { [draft.trip()] } else { [] }
 
 fn seat(trip: Int, place: Int) -> Spot { layout.seat(@lineups, trip, place, state.progress) }
 
@@ -40,15 +41,15 @@ pub view TownMap() {
 
 view Rack(station: Station) {
   live sign = layout.landmark(station)
-  live is_van_open = state.draft?.carrier == :van
+  live is_van_open = card.draft?.carrier == :van
 
   <g
     class="sign"
     role="presentation"
-    class.destination={state.draft?.to == station}
+    class.destination={card.draft?.to == station}
     class.clickable={@is_van_open}
     transform="translate({@sign.x + 4.0} {@sign.y + 16.0})"
-    on.click={if @is_van_open { state.haul_to(station) }}
+    on.click={if @is_van_open { card.haul_to(station) }}
   >
     <rect x="-46" y="-14" width="92" height="28" rx="7"/>
     <text y="6">{station.label}</text>
@@ -92,7 +93,7 @@ view Bike(id: Int) {
     class.vowel={fares.is_vowel(@bike.letter)}
     class.clickable={@bike.place == :parked}
     class.hauled={@trip?.carrier == :van}
-    on.click={state.point_at_bike(id)}
+    on.click={card.point_at_bike(id)}
   >
     <g class="parts">
       <circle class="wheel" cx="-9" cy="-5" r="6.5"/>
@@ -135,7 +136,7 @@ view Van() {
       <Cab faces_left={is_uphill}/>
     </Placed>
   } else {
-    <Placed class="idle-van clickable" spot={layout.garage} on.click={state.choose_van()}>
+    <Placed class="idle-van clickable" spot={layout.garage} on.click={card.choose_van()}>
       <Cab faces_left={true}/>
       <g transform="translate({layout.rider_spacing} 1)"><Flatbed/></g>
     </Placed>

@@ -1,21 +1,23 @@
 // The outlook, as it's shown on the desk.
 import icons { Icon }
 import ./badge { Badge }
+import ./card
+import ./hints
 import ./outlook { Entry }
 import ./picker
 import ./state
 import ./wording
 
 pub view OutlookPanel() {
-  live entries = state.preview?.outlook else state.sent_outlook
+  live entries = card.preview?.outlook else state.sent_outlook
 
   if not @entries.is_empty() {
-    <section class="outlook" class.previewing={state.preview is not none} aria-label="Outlook">
+    <section class="outlook" class.previewing={card.preview is not none} aria-label="Outlook">
       <h2>
         "Outlook for {wording.clock(state.day.hour + 1)}"
-        if state.preview is not none {
+        if card.preview is not none {
           <b>
-            ", as if this {if state.draft?.carrier == :van { "load" } else { "ride" }} had been sent"
+            ", as if this {if card.draft?.carrier == :van { "load" } else { "ride" }} had been sent"
           </b>
         }
       </h2>
@@ -30,7 +32,7 @@ view Row(entry: Entry) {
   live request = state.day.groups[entry.id].request
 
   fn suggest_load() {
-    if state.suggest_load(entry.id) { return picker.focus_send_button() }
+    if hints.suggest_load(entry.id) { return picker.focus_send_button() }
     Window.scroll_into_view("answer-{entry.id}")
   }
 
@@ -39,7 +41,7 @@ view Row(entry: Entry) {
     <strong>{@request.name}</strong>
     <small>{wording.route(@request.from, @request.to)}</small>
     <Badge standing={entry.mark} label={wording.mark(entry.mark)}/>
-    if state.can_suggest_load(entry.id) {
+    if hints.can_suggest_load(entry.id) {
       <button
         class="ghost small"
         aria-label="Suggest a load (no fare) for the {@request.name}"
@@ -49,7 +51,7 @@ view Row(entry: Entry) {
         <Icon name={icons.lightbulb}/>"Suggest a load (no fare)"
       </button>
       <p id="answer-{entry.id}" class="answer danger" role="status">
-        if state.beyond_help.has(entry.id) { "No van load can get them ready." }
+        if hints.beyond_help.has(entry.id) { "No van load can get them ready." }
       </p>
     }
   </li>

@@ -1,4 +1,5 @@
 // The controls for choosing a trip's bikes.
+import ./card
 import ./draft { Draft }
 import ./fares
 import ./state
@@ -8,7 +9,7 @@ pub const send_button = "send"
 
 // This also brings the open card's verdict into view.
 pub fn focus_send_button() {
-  if state.draft is none { return }
+  if card.draft is none { return }
   Window.focus(send_button)
   Window.scroll_into_view(send_button)
 }
@@ -16,10 +17,12 @@ pub fn focus_send_button() {
 // The part of a card that opens. It may have been opened from the map or by a key, so it brings
 // itself into view, except on the first screen.
 pub view Body(children: view()) {
+  live has_begun = card.chosen is not none or state.has_moves
+
   <div
     id="open-job"
     class="job-body"
-    on.mount={if state.has_begun { Window.scroll_into_view("open-job") }}
+    on.mount={if @has_begun { Window.scroll_into_view("open-job") }}
   >
     children()
   </div>
@@ -57,7 +60,7 @@ view Tile(id: Int, verb: Str, is_taken: Bool? = none) {
     class.vowel={fares.is_vowel(@letter)}
     aria-label="{verb} {Char(@letter)}"
     aria-pressed={is_taken}
-    on.click={state.toggle_bike(id)}
+    on.click={card.toggle_bike(id)}
   >
     <b>"{Char(@letter)}"</b>
     <sub>"{fares.value(@letter)}"</sub>
@@ -69,9 +72,9 @@ pub view Verdict(text: Str, is_good: Bool) {
   <p
     class="verdict"
     role="status"
-    class.success={is_good and state.complaint is none}
-    class.danger={state.complaint is not none}
+    class.success={is_good and card.complaint is none}
+    class.danger={card.complaint is not none}
   >
-    {state.complaint else text}
+    {card.complaint else text}
   </p>
 }

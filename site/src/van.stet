@@ -1,5 +1,6 @@
 // The van's card on the desk.
 import icons { Icon }
+import ./card
 import ./draft { Draft }
 import ./fleet { van_capacity }
 import ./keys
@@ -12,7 +13,7 @@ import ./wording
 
 pub view VanCard() {
   live haul = state.day.fleet.trips.first_where(trip => trip.carrier == :van)
-  live is_open = state.draft?.carrier == :van
+  live is_open = card.draft?.carrier == :van
 
   <section class="job" class.open={@is_open} on.click={keys.note_click(event)}>
     <button
@@ -21,7 +22,7 @@ pub view VanCard() {
       aria-describedby="van-status"
       aria-expanded={@is_open}
       disabled={@haul is not none}
-      on.click={state.choose_van()}
+      on.click={card.choose_van()}
     >
       <span class="job-mark"><Icon name={icons.truck}/></span>
       <span class="job-words">
@@ -35,7 +36,7 @@ pub view VanCard() {
         </small>
       </span>
     </button>
-    if @is_open and state.draft is some(draft) { <Loader draft={draft}/> }
+    if @is_open and card.draft is some(draft) { <Loader draft={draft}/> }
   </section>
 }
 
@@ -48,14 +49,14 @@ view Loader(draft: Draft) {
       label="From"
       chosen={draft.from}
       notes={Station.all.map(it => @fleet.rack(it).size.with_noun("bike", "bikes"))}
-      on.choose={state.haul_from(value)}
+      on.choose={card.haul_from(value)}
     />
     <picker.Rack draft={draft} ids={@fleet.parked_at(draft.from)}/>
     <StationChoice
       label="To"
       chosen={draft.to}
       notes={Station.all.map(it => "{@fleet.room_at(it)} free")}
-      on.choose={state.haul_to(value)}
+      on.choose={card.haul_to(value)}
     />
     <picker.Verdict
       text={
@@ -68,7 +69,7 @@ view Loader(draft: Draft) {
       <button
         id={picker.send_button}
         class.primary={@obstacle is none}
-        on.click={state.send_draft()}
+        on.click={card.send_draft()}
       >
         <Icon name={icons.truck}/>
         "Send the van"
