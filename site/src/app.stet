@@ -4,20 +4,21 @@ import ./card
 import ./desk { Desk }
 import ./game
 import ./hints
+import ./hour
 import ./keys
 import ./map { TownMap }
 import ./masthead { Masthead }
-import ./state
+import ./saved_game
 
 // No other handler makes a move or takes one back, including any that's added later.
-claim never uses state.play except [card.send_draft, hints.take_hint, state.end_hour]
+claim never uses saved_game.play except [card.send_draft, hints.take_hint, hour.end]
 claim never uses hints.take_hint except [hints.hint, hints.suggest_load]
-claim never uses game.Game.play except [state.play]
-claim never uses game.Game.undo except [state.undo]
+claim never uses game.Game.play except [saved_game.play]
+claim never uses game.Game.undo except [saved_game.undo]
 
 // Nor does one write to the saved game by another way. The bell's setting has a slot of its own.
-claim never uses state.change_game except [state.play, state.undo, state.start]
-claim never uses Storage.set except [state.change_game, bell.toggle]
+claim never uses saved_game.change_game except [saved_game.play, saved_game.undo, saved_game.start]
+claim never uses Storage.set except [saved_game.change_game, bell.toggle]
 
 view Page() {
   <main

@@ -2,9 +2,11 @@
 import ./bell
 import ./draft { Draft }
 import ./fleet { Carrier }
+import ./hour
 import ./obstacles
 import ./preview { Preview }
 import ./rules
+import ./saved_game
 import ./state
 import ./town { Station }
 import ./wording
@@ -20,7 +22,7 @@ pub var shuffle_key = 0
 
 live default_draft = Draft.by_default(state.day)
 
-pub live draft: Draft? = if state.is_rolling or state.day.is_over() {
+pub live draft: Draft? = if hour.is_rolling or state.day.is_over() {
   none
 } else if @chosen is none {
   @default_draft
@@ -103,13 +105,13 @@ pub fn point_at_bike(id: Int) {
 
 pub fn send_draft() {
   claim if old @draft is some(draft) and rules.allows(old state.day, draft.move()) {
-    state.play(move: draft.move()) called
+    saved_game.play(move: draft.move()) called
   }
 
   ready = copy @draft else return
   @complaint = obstacles.first(state.day, ready)
   if @complaint is not none { return }
-  if state.play(ready.move()) and ready.carrier != :van {
+  if saved_game.play(ready.move()) and ready.carrier != :van {
     bell.ring(ready.seats, town.descent(ready.from, ready.to) < 0)
   }
 }

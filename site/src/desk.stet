@@ -4,10 +4,12 @@ import icons { Icon }
 import ./card
 import ./groups { WaitingGroups }
 import ./help { Prompt }
+import ./hour
 import ./notices { Notices }
 import ./outlook_panel { OutlookPanel }
 import ./picker
 import ./report { Report }
+import ./saved_game
 import ./schedule { closing_hour }
 import ./score { star_percents }
 import ./state
@@ -18,7 +20,7 @@ pub view Desk() {
   <aside class="desk" aria-label="Dispatcher's desk">
     <Scoreboard/>
     <Notices/>
-    <div class="work" inert={state.is_rolling}>
+    <div class="work" inert={hour.is_rolling}>
       if state.day.is_over() {
         <Report/>
       } else {
@@ -64,7 +66,7 @@ view Scoreboard() {
 
 // The hour doesn't end while a trip is ready and unsent. Its card then says so.
 fn end_hour() {
-  state.end_hour()
+  hour.end()
   picker.focus_send_button()
 }
 
@@ -73,13 +75,13 @@ view HourControls() {
     state.day.waiting().count(id => state.day.is_last_chance(state.day.groups[id].request))
 
   <footer>
-    <button class="ghost" disabled={not state.can_undo} on.click={state.undo()}>
+    <button class="ghost" disabled={not saved_game.can_undo} on.click={saved_game.undo()}>
       <Icon name={icons.undo_2}/>"Undo"
     </button>
     <small id="leaving">
       if @leaving > 0 { "{@leaving.with_noun("group", "groups")} will walk" }
     </small>
-    <button class.primary={card.draft is none} aria-busy={state.is_rolling} on.click={end_hour()}>
+    <button class.primary={card.draft is none} aria-busy={hour.is_rolling} on.click={end_hour()}>
       if state.day.hour + 1 == closing_hour { "Close for the day" } else { "Next hour" }
     </button>
   </footer>

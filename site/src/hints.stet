@@ -1,6 +1,8 @@
 // Hint, and Suggest a load. Each fills in a card for the player, and costs its group's fare.
 import ./card
 import ./draft { Draft }
+import ./hour
+import ./saved_game
 import ./state
 import ./suggestion
 
@@ -10,7 +12,7 @@ pub var beyond_help: List<Int> = []
 pub fn forget_answers() { @beyond_help.clear() }
 
 // Makes the group's ride free. Returns false if this tab had fallen behind.
-fn take_hint(id: Int) -> Bool { state.day.groups[id].has_hint or state.play(:hint(id)) }
+fn take_hint(id: Int) -> Bool { state.day.groups[id].has_hint or saved_game.play(:hint(id)) }
 
 // Lines up the best word for the chosen group, whose ride is then free. If it can make only coarse
 // words, there's none to line up, and asking costs nothing.
@@ -38,9 +40,9 @@ pub fn can_suggest_load(id: Int) -> Bool {
 // Loads the van for a group, whose ride is then free. Returns false if it hasn't.
 pub fn suggest_load(id: Int) -> Bool {
   // It sends nothing. All that it can save is a hint, which moves no bike.
-  claim never uses state.change_game except [take_hint]
+  claim never uses saved_game.change_game except [take_hint]
 
-  if state.is_rolling or not can_suggest_load(id) { return false }
+  if hour.is_rolling or not can_suggest_load(id) { return false }
   haul = suggestion.for_group(state.day, id) else {
     if not @beyond_help.has(id) { @beyond_help.push(id) }
     return false

@@ -2,8 +2,9 @@
 import browser
 import widgets/shortcuts { Command }
 import ./card
+import ./hour
 import ./picker
-import ./state
+import ./saved_game
 
 pub type Shortcut = next_card | previous_card | remove_last | clear | undo | next_hour
 
@@ -50,7 +51,7 @@ pub fn press(event: KeyEvent) {
 
   // Enter should now send these bikes off, and not press whichever button was clicked last. While
   // trips are rolling there's nothing to send, and that button is likely to be Next hour.
-  if state.is_rolling { Window.focus(page_id) } else { picker.focus_send_button() }
+  if hour.is_rolling { Window.focus(page_id) } else { picker.focus_send_button() }
 }
 
 fn run(shortcut: Shortcut) {
@@ -59,8 +60,8 @@ fn run(shortcut: Shortcut) {
     :previous_card => card.step_choice(-1)
     :remove_last => card.remove_last()
     :clear => card.clear()
-    :undo => state.undo()
-    :next_hour => state.end_hour()
+    :undo => saved_game.undo()
+    :next_hour => hour.end()
   }
 }
 

@@ -4,6 +4,7 @@ import ./card
 import ./crowds { Crowd, Newcomers, Person }
 import ./fares
 import ./fleet { Dock, Trip }
+import ./hour
 import ./layout { Spot }
 import ./scenery { Scenery }
 import ./state
@@ -12,12 +13,12 @@ import ./town { Station }
 // The draft's bikes line up on the road too, so that its word can be seen taking shape.
 live lineups = state.day.fleet.trips + if card.draft is some(draft) { [draft.trip()] } else { [] }
 
-fn seat(trip: Int, place: Int) -> Spot { layout.seat(@lineups, trip, place, state.progress) }
+fn seat(trip: Int, place: Int) -> Spot { layout.seat(@lineups, trip, place, hour.progress) }
 
 pub view TownMap() {
   // On a phone the map may have been scrolled away.
   task show_the_ride {
-    run while state.is_rolling
+    run while hour.is_rolling
 
     Window.scroll_into_view("map")
   }
@@ -25,7 +26,7 @@ pub view TownMap() {
   <svg
     id="map"
     viewBox="0 0 {layout.width} {layout.height}"
-    class.rolling={state.is_rolling}
+    class.rolling={hour.is_rolling}
     role="img"
     aria-label="The town's six stations, and their bikes"
   >
@@ -87,7 +88,7 @@ view Bike(id: Int) {
   live trip = @lineups.first_where(trip => trip.bikes.has(id))
 
   <Placed
-    spot={layout.bike(state.day.fleet, @lineups, id, state.progress)}
+    spot={layout.bike(state.day.fleet, @lineups, id, hour.progress)}
     class="bike"
     data-id={id}
     class.vowel={fares.is_vowel(@bike.letter)}

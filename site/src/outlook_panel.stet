@@ -3,6 +3,7 @@ import icons { Icon }
 import ./badge { Badge }
 import ./card
 import ./hints
+import ./hour
 import ./outlook { Entry }
 import ./picker
 import ./state
@@ -45,7 +46,7 @@ view Row(entry: Entry) {
       <button
         class="ghost small"
         aria-label="Suggest a load (no fare) for the {@request.name}"
-        disabled={state.is_rolling}
+        disabled={hour.is_rolling}
         on.click={suggest_load()}
       >
         <Icon name={icons.lightbulb}/>"Suggest a load (no fare)"

@@ -2,6 +2,7 @@
 import ./card
 import ./draft { Draft }
 import ./fares
+import ./saved_game
 import ./state
 
 // The id of the button that sends the draft off.
@@ -17,7 +18,7 @@ pub fn focus_send_button() {
 // The part of a card that opens. It may have been opened from the map or by a key, so it brings
 // itself into view, except on the first screen.
 pub view Body(children: view()) {
-  live has_begun = card.chosen is not none or state.has_moves
+  live has_begun = card.chosen is not none or saved_game.has_moves
 
   <div
     id="open-job"

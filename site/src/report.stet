@@ -3,6 +3,7 @@ import icons { Icon }
 import widgets/toasts
 import ./logbook { Logbook }
 import ./new_day { NewDay }
+import ./saved_game
 import ./state
 import ./summary
 
@@ -37,7 +38,7 @@ pub view Report() {
 }
 
 fn copy_result() {
-  if await Clipboard.write(summary.to_share(state.deal, state.day)) {
+  if await Clipboard.write(summary.to_share(saved_game.deal, state.day)) {
     toasts.show("Copied.", kind: :success)
   } else {
     toasts.show("This browser wouldn't copy it.", kind: :error)
