@@ -138,3 +138,18 @@ test "the Enter after a word that was typed during the ride doesn't end another 
   wait(4s)
   expect text_of(tab, "#time") == "9 am"
 }
+
+test "Ride takes the focus when a word's last seat is filled, but Send the van doesn't" {
+  tab = open_game()
+  tab.click("Detectives")
+  for label in ["Take H", "Take E"] { tab.press_in(label, "enter") }
+  expect tab.is_focused("Take E")
+  tab.press_in("Take M", "enter")
+  expect tab.is_focused("Ride")
+  tab.press("enter")
+  expect scoreboard(tab) == "8 am|3 of 110|$24"
+
+  for label in ["The van", "From Harbor"] { tab.click(label) }
+  for letter in "SIXT".chars { tab.press_in("Take {letter}", "enter") }
+  expect tab.is_focused("Take T") and tab.count(css(`.rack [aria-pressed="true"]`)) == 4
+}
