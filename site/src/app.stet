@@ -2,6 +2,7 @@ import widgets/toasts
 import ./bell
 import ./card
 import ./desk { Desk }
+import ./enter
 import ./game
 import ./hints
 import ./hour
@@ -22,10 +23,10 @@ claim never uses Storage.set except [saved_game.change_game, bell.toggle]
 
 view Page() {
   <main
-    id={keys.page_id}
+    id={enter.page_id}
     class="game"
     on.keydown={keys.press(event)}
-    on.focusin={keys.note_focus()}
+    on.focusin={enter.note_focus()}
   >
     <div class="stage">
       <Masthead/>

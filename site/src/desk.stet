@@ -2,12 +2,12 @@
 // that ends the hour.
 import icons { Icon }
 import ./card
+import ./enter
 import ./groups { WaitingGroups }
 import ./help { Prompt }
 import ./hour
 import ./notices { Notices }
 import ./outlook_panel { OutlookPanel }
-import ./picker
 import ./report { Report }
 import ./saved_game
 import ./schedule { closing_hour }
@@ -67,7 +67,7 @@ view Scoreboard() {
 // The hour doesn't end while a trip is ready and unsent. Its card then says so.
 fn end_hour() {
   hour.end()
-  picker.focus_send_button()
+  enter.focus_send_button()
 }
 
 view HourControls() {

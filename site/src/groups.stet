@@ -4,8 +4,8 @@ import random
 import ./badge { Badge }
 import ./card
 import ./draft { Draft }
+import ./enter { SendButton }
 import ./hints
-import ./keys
 import ./obstacles
 import ./picker
 import ./send_off { SendOff }
@@ -27,7 +27,7 @@ view GroupCard(id: Int) {
   live standing = Standing.of(state.day.prospect(@request))
   live is_open = card.draft?.carrier == :group(id)
 
-  <li class="job" class.open={@is_open} on.click={keys.note_click(event)}>
+  <li class="job" class.open={@is_open} on.click={enter.note_click(event)}>
     <button
       class="plain job-title"
       aria-label={@request.name}
@@ -81,15 +81,9 @@ view Speller(draft: Draft, has_hint: Bool, can_ride: Bool) {
           <Icon name={icons.lightbulb}/>
           "Hint (no fare)"
         </button>
-        <button
-          id={picker.send_button}
-          class="end"
-          class.primary={@obstacle is none}
-          autofocus={draft.is_full()}
-          on.click={card.send_draft()}
-        >
+        <SendButton class="end" draft={draft} can_go={@obstacle is none}>
           <Icon name={icons.bike}/>"Ride"
-        </button>
+        </SendButton>
       </div>
     </SendOff>
   </picker.Body>

@@ -1,9 +1,8 @@
 // Playing from the keyboard.
-import browser
 import widgets/shortcuts { Command }
 import ./card
+import ./enter
 import ./hour
-import ./picker
 import ./saved_game
 
 pub type Shortcut = next_card | previous_card | remove_last | clear | undo | next_hour
@@ -17,31 +16,14 @@ pub const commands: List<Command<Shortcut>> = [
   Command { id: :next_hour, label: "Next hour", keys: "mod+enter" },
 ]
 
-// The id of the element that hears the keys.
-pub const page_id = "game"
-
 var listener = shortcuts.Listener()
-
-// What a click in a card left the focus on, for as long as it stays there. The player was choosing
-// bikes, and not a button for Enter to press.
-var clicked: Element? = none
-
-// A button that's pressed by a key is clicked too, but with a count of 0.
-pub fn note_click(event: PointerEvent) {
-  if event.click_count > 0 { @clicked = document.active_element }
-}
-
-// Coming back from another window gives the same element the focus again, which changes nothing.
-pub fn note_focus() {
-  if document.active_element != @clicked { @clicked = none }
-}
 
 pub fn press(event: KeyEvent) {
   if @listener.press(event, commands) is some(shortcut) {
     // An hour can't be taken back, so holding the keys down ends only one.
     if shortcut == :next_hour and event.repeat { return }
     run(shortcut)
-  } else if event.key == "Enter" and (event.target_is_self or @clicked is not none) {
+  } else if enter.should_send(event) {
     event.prevent_default()
     card.send_draft()
   } else {
@@ -49,9 +31,7 @@ pub fn press(event: KeyEvent) {
     event.prevent_default()
   }
 
-  // Enter should now send these bikes off, and not press whichever button was clicked last. While
-  // trips are rolling there's nothing to send, and that button is likely to be Next hour.
-  if hour.is_rolling { Window.focus(page_id) } else { picker.focus_send_button() }
+  enter.follow_key()
 }
 
 fn run(shortcut: Shortcut) {

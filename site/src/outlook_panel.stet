@@ -2,10 +2,10 @@
 import icons { Icon }
 import ./badge { Badge }
 import ./card
+import ./enter
 import ./hints
 import ./hour
 import ./outlook { Entry }
-import ./picker
 import ./state
 import ./wording
 
@@ -33,7 +33,7 @@ view Row(entry: Entry) {
   live request = state.day.groups[entry.id].request
 
   fn suggest_load() {
-    if hints.suggest_load(entry.id) { return picker.focus_send_button() }
+    if hints.suggest_load(entry.id) { return enter.focus_send_button() }
     Window.scroll_into_view("answer-{entry.id}")
   }
 

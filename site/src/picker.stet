@@ -5,16 +5,6 @@ import ./fares
 import ./saved_game
 import ./state
 
-// The id of the button that sends the draft off.
-pub const send_button = "send"
-
-// This also brings the open card's verdict into view.
-pub fn focus_send_button() {
-  if card.draft is none { return }
-  Window.focus(send_button)
-  Window.scroll_into_view(send_button)
-}
-
 // The part of a card that opens. It may have been opened from the map or by a key, so it brings
 // itself into view, except on the first screen.
 pub view Body(children: view()) {

@@ -1,6 +1,6 @@
 // The foot of the open card: each group whose badge or mark its trip would change, and its buttons.
 import ./card
-import ./picker
+import ./enter
 import ./state
 import ./wording
 
@@ -9,7 +9,7 @@ pub view SendOff(children: view()) {
   task keep_in_view {
     run while card.draft?.is_full() == true
 
-    Window.scroll_into_view(picker.send_button)
+    Window.scroll_into_view(enter.send_button_id)
   }
 
   <div class="send-off">

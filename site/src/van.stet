@@ -2,8 +2,8 @@
 import icons { Icon }
 import ./card
 import ./draft { Draft }
+import ./enter { SendButton }
 import ./fleet { van_capacity }
-import ./keys
 import ./obstacles
 import ./picker
 import ./send_off { SendOff }
@@ -15,7 +15,7 @@ pub view VanCard() {
   live haul = state.day.fleet.trips.first_where(trip => trip.carrier == :van)
   live is_open = card.draft?.carrier == :van
 
-  <section class="job" class.open={@is_open} on.click={keys.note_click(event)}>
+  <section class="job" class.open={@is_open} on.click={enter.note_click(event)}>
     <button
       class="plain job-title"
       aria-label="The van"
@@ -66,14 +66,10 @@ view Loader(draft: Draft) {
       is_good={@obstacle is none}
     />
     <SendOff>
-      <button
-        id={picker.send_button}
-        class.primary={@obstacle is none}
-        on.click={card.send_draft()}
-      >
+      <SendButton draft={draft} can_go={@obstacle is none}>
         <Icon name={icons.truck}/>
         "Send the van"
-      </button>
+      </SendButton>
     </SendOff>
   </picker.Body>
 }
