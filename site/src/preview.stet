@@ -18,6 +18,7 @@ pub data Preview { outlook: List<Entry>, changes: List<Change> }
 // Returns none if the move would be refused. `before` is the day's own outlook, which the page has
 // already, and would be slow to work out again at every key.
 pub fn Preview.of(day: Day, before: [Entry], move: Move) -> Preview? {
+  proved require before == outlook.of(day)
   claim (result is not none) == rules.allows(day, move)
   claim if game.after(day, move) returns some(sent) {
     result is some(it)
