@@ -50,6 +50,9 @@ The 15,000 or so words in site/src/words.txt were compiled for this game, and we
 4. **The word list is incomplete.** ADZE, OBI and LIMNED are among the words that it lacks, so a group can be "impossible" when a player sees a word. A word can be added. Removing one, or changing which letters are drawn or in what order, would make a saved game silently skip the moves that no longer fit.
 5. **Three stars aren't promised.** Nothing checks that a day allows them.
 6. **Trips and Shuffle may spell a coarse word by chance.** Only the deal is kept free of them.
+7. **On a later date the page opens the saved day.** It shows that day's date only in Start a day and in the copied result.
+8. **Small screens have rough edges.** On a small phone that's on its side, the title is cut and the notices can be out of sight. At 320 pixels wide the page can overflow. Toasts can cover a group on a small tablet. "The game had moved on in another tab" is a toast on a phone too.
+9. **A hint may offer an odd word.** It may be much like the coarse ones, such as KINKY, or be one of the list's few non-words, such as AROSES.
 
 ## The rules that it keeps
 
